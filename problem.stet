@@ -1,0 +1,13 @@
+// The reasons why the package refuses a request.
+
+pub type Problem = bad_size(Int, Int) | too_many_cells(Int, Int) | reserved_outside(Int, Int)
+
+pub Problem is Shown {
+  fn text(self) -> Text {
+    match self {
+      :bad_size(width, height) => "a tile must be at least 1 by 1, and not {width} by {height}"
+      :too_many_cells(width, height) => "a tile of {width} by {height} has more than 2^32 cells"
+      :reserved_outside(x, y) => "the reserved cell ({x}, {y}) is outside the tile"
+    }
+  }
+}
