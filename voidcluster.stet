@@ -2,9 +2,11 @@
 
 pub module
 
+import ./mask
 import ./problem
 import ./tile
 
 pub type Cell = tile.Cell
 pub type Tile = tile.Tile
+pub type Mask = mask.Mask
 pub type Problem = problem.Problem
