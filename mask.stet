@@ -3,6 +3,9 @@
 // A mask starts in reading order, and can only be changed by exchanging two ranks. So its rules
 // hold whatever order the search for clusters and gaps chooses.
 
+import ./coverage { nearest_count }
+import ./pattern { Pattern }
+import ./problem { Problem }
 import ./tile { Cell, Tile }
 
 // `order` has the cell of each rank, and `ranks` has the rank of each cell.
@@ -12,7 +15,7 @@ pub type Mask {
   internal readonly ranks: List<Size?>,
 }
   // The usable cells have ranks, and the reserved ones don't.
-  claim @ranks.size == @tile.usable.size
+  claim @order.size <= @ranks.size and @ranks.size == @tile.usable.size
   claim every index, rank in @ranks { (rank is not none) == @tile.usable[index] }
 
   // No rank is skipped.
@@ -68,4 +71,57 @@ pub fn Mask.cell_with_rank(self, rank: Int) -> Cell? {
   }
 
   @tile.cell_at(try @order.get(rank))
+}
+
+// Switches on exactly this many cells, which are those with the lowest ranks.
+pub fn Mask.pattern_with_count(self, count: Int) -> Pattern fails Problem {
+  claim succeeds == (0 <= count <= @size())
+  claim if succeeds { result.count() == count and @is_band(result, 0, count) }
+
+  if not (0 <= count <= @size()) { fail :bad_count(count, @size()) }
+  @band(0, count)
+}
+
+// Switches on a share of the usable cells, from 0.0 for none to 1.0 for all.
+pub fn Mask.pattern(self, coverage: F64) -> Pattern fails Problem {
+  claim succeeds == (0.0 <= coverage <= 1.0)
+  claim if succeeds { @is_band(result, 0, @count_for(coverage)) }
+
+  @band(0, @count_for(coverage))
+}
+
+// Says whether one cell is on at this coverage, without making the whole pattern. To halftone a
+// picture, call it for each pixel with that pixel's darkness.
+pub fn Mask.is_on(self, x: Int, y: Int, coverage: F64) -> Bool fails Problem {
+  claim succeeds == (0.0 <= coverage <= 1.0)
+  claim if succeeds { result == @pattern(coverage).is_on(x, y) }
+
+  count = @count_for(coverage)
+  @rank_at(x, y) is some(rank) and rank < count
+}
+
+// The whole number of cells that's nearest to a coverage.
+pub fn Mask.count_for(self, coverage: F64) -> Size fails Problem {
+  claim succeeds == (0.0 <= coverage <= 1.0)
+  claim if succeeds {
+    result <= @size() and (F64(result) - coverage * F64(@size())).abs() <= 0.50001
+  }
+
+  if not (0.0 <= coverage <= 1.0) { fail :bad_coverage(coverage) }
+  nearest_count(coverage, @size())
+}
+
+// Switches on the cells whose ranks are in from..to.
+internal fn Mask.band(self, from: Size, to: Size) -> Pattern {
+  require from <= to <= @order.size
+  claim result.count() == to - from and @is_band(result, from, to)
+
+  Pattern.of(@tile, @order[from..to])
+}
+
+// Whether the cells that are on are just those whose ranks are in from..to.
+pub spec fn Mask.is_band(self, pattern: Pattern, from: Int, to: Int) -> Bool {
+  pattern.tile == @tile and every index, entry in @ranks {
+    pattern.on[index] == (entry is some(rank) and from <= rank < to)
+  }
 }

@@ -1,6 +1,11 @@
 // The reasons why the package refuses a request.
 
-pub type Problem = bad_size(Int, Int) | too_many_cells(Int, Int) | reserved_outside(Int, Int)
+pub type Problem =
+  | bad_size(Int, Int)
+  | too_many_cells(Int, Int)
+  | reserved_outside(Int, Int)
+  | bad_count(Int, Int)
+  | bad_coverage(F64)
 
 pub Problem is Shown {
   fn text(self) -> Text {
@@ -8,6 +13,9 @@ pub Problem is Shown {
       :bad_size(width, height) => "a tile must be at least 1 by 1, and not {width} by {height}"
       :too_many_cells(width, height) => "a tile of {width} by {height} has more than 2^32 cells"
       :reserved_outside(x, y) => "the reserved cell ({x}, {y}) is outside the tile"
+      :bad_count(count, available) =>
+        "{count} cells were asked for, and there are {available} to give"
+      :bad_coverage(coverage) => "a coverage must be from 0 to 1, and not {coverage}"
     }
   }
 }

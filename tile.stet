@@ -14,7 +14,10 @@ pub type Tile {
   pub readonly height: Size,
   internal readonly usable: List<Bool>,
 }
-  claim @width >= 1 and @height >= 1 and @usable.size == @width * @height
+  claim @width >= 1
+    and @height >= 1
+    and @usable.size == @width * @height
+    and @usable.size <= max_cells
 
 // Reserved cells are never switched on. They may come in any order, and may repeat.
 pub fn Tile.new(width: Int, height: Int, reserved: [Cell] = []) -> Tile fails Problem {

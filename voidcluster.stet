@@ -3,10 +3,12 @@
 pub module
 
 import ./mask
+import ./pattern
 import ./problem
 import ./tile
 
 pub type Cell = tile.Cell
 pub type Tile = tile.Tile
 pub type Mask = mask.Mask
+pub type Pattern = pattern.Pattern
 pub type Problem = problem.Problem

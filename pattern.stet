@@ -1,0 +1,53 @@
+// A choice of which of a tile's cells are on.
+
+import ./tile { Cell, Tile }
+
+pub type Pattern { pub readonly tile: Tile, internal readonly on: List<Bool> }
+  claim @on.size == @tile.usable.size
+
+  // A reserved cell is never on.
+  claim every index, is_on in @on {
+    if is_on { @tile.usable[index] }
+  }
+
+// Switches on the cells that have these indexes.
+internal fn Pattern.of(take tile: Tile, indexes: [Size]) -> Pattern {
+  proved require every index in indexes { index < tile.usable.size and tile.usable[index] }
+  proved require every i in 0..indexes.size {
+    every j in 0..i { indexes[i] != indexes[j] }
+  }
+
+  claim result.tile == old tile
+  claim every index, is_on in result.on { is_on == indexes.has(index) }
+  claim result.count() == indexes.size
+
+  var on = List.filled(tile.usable.size, false)
+  for done, index in indexes {
+    invariant on.size == tile.usable.size
+    invariant every other, is_on in on { is_on == indexes[..done].has(other) }
+    invariant on.count(is_on => is_on) == done
+
+    on[index] = true
+  }
+
+  Pattern { tile, on }
+}
+
+pub fn Pattern.is_on(self, x: Int, y: Int) -> Bool {
+  claim if result { not @tile.is_reserved(x, y) }
+
+  @on[@tile.index_of(x, y)]
+}
+
+// Counts the cells that are on in one tile.
+pub fn Pattern.count(self) -> Size { @on.count(is_on => is_on) }
+
+// Lists the cells that are on in one tile, in reading order.
+pub fn Pattern.cells(self) -> List<Cell> {
+  var cells = List<Cell>()
+  for index, is_on in @on {
+    if is_on { cells.push(@tile.cell_at(index)) }
+  }
+
+  cells
+}
