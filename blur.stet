@@ -1,0 +1,82 @@
+// A Gaussian blur that wraps around a tile's edges.
+//
+// Its weights are whole numbers, so that taking a dot away undoes adding it exactly, however many
+// changes came between. The weight between two cells is a weight across times a weight down.
+
+import ./tile { Tile }
+
+// The weight at no distance, along one axis. Weights round to 0 beyond about 4.2 radii.
+const peak = 4096.0
+
+pub type Blur { pub readonly across: Axis, pub readonly down: Axis }
+
+// The weights along an axis of `size` cells. They start `before` cells ahead of the center, and
+// reach no cell twice, so each cell is measured by the shorter way around.
+pub type Axis { pub readonly size: Size, before: Size, pub readonly weights: List<Int> }
+
+pub fn Blur.new(tile: Tile, radius: F64) -> Blur {
+  require radius > 0.0
+
+  Blur { across: Axis(tile.width, radius), down: Axis(tile.height, radius) }
+}
+
+fn Axis.new(size: Size, radius: F64) -> Axis {
+  var after = 0
+  while after < size / 2 and weight_at(after + 1, radius) > 0 { after += 1 }
+  before = min(after, size - 1 - after)
+  weights = List.filled_by(before + 1 + after, i => weight_at(i - before, radius))
+  Axis { size, before, weights }
+}
+
+fn weight_at(offset: Int, radius: F64) -> Int {
+  radii = F64(offset) / radius
+  (peak * (-0.5 * radii * radii).exp()).round().to_int() else panic("a weight is finite")
+}
+
+// Where the weights around `center` fall: `head` begins at `start`, and `tail` is the part that
+// passes the edge and begins again at 0.
+pub data Span { start: Size, head: [Int], tail: [Int] }
+
+pub fn Axis.around(self, center: Size) -> Span {
+  start = if center >= @before { center - @before } else { center - @before + @size }
+  split = min(@weights.size, @size - start)
+  Span { start, head: @weights[..split], tail: @weights[split..] }
+}
+
+// Calls `visit` with each position that's in reach of `center`, and its weight.
+pub fn Axis.each_near(self, center: Size, visit: fn(Size, Int)) {
+  span = @around(center)
+  for offset, weight in span.head { visit(span.start + offset, weight) }
+  for position, weight in span.tail { visit(position, weight) }
+}
+
+// Returns, for each cell, the sum of its weights to the marked cells.
+pub fn Blur.apply(self, marked: [Bool]) -> List<Int> {
+  require marked.size == @across.size * @down.size
+
+  width = @across.size
+  var sums = List.filled(marked.size, 0), row = List.filled(width, 0)
+  for y in 0..@down.size {
+    marks = marked[y * width..(y + 1) * width]
+    if not marks.has(true) { continue }
+
+    row.fill(0)
+    for x, is_marked in marks {
+      if not is_marked { continue }
+      span = @across.around(x)
+      add_scaled(edit row[span.start..], span.head, 1)
+      add_scaled(edit row, span.tail, 1)
+    }
+
+    @down.each_near(y, (near, weight) => add_scaled(edit sums[near * width..], row, weight))
+  }
+
+  sums
+}
+
+// Adds a multiple of each amount to the sum at the same position.
+pub fn add_scaled(edit sums: [Int], amounts: [Int], factor: Int) {
+  require amounts.size <= sums.size
+
+  for i, amount in amounts { sums[i] += amount * factor }
+}

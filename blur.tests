@@ -1,0 +1,22 @@
+import ./plain { Layout, weight_to_all }
+
+test "a dot in a corner blurs across both edges" {
+  var marked = List.filled(5 * 4, false)
+  marked[0] = true
+  sums = Blur(Tile(5, 4), 1.0).apply(marked)
+  expect sums[..5] == [4096, 2484, 554, 554, 2484].map(weight => weight * 4096)
+  expect [sums[5], sums[10], sums[15]] == [2484 * 4096, 554 * 4096, 2484 * 4096]
+  expect sums[19] == 2484 * 2484
+}
+
+test "a blur is the sum of the weights to each marked cell" (layout: Layout) {
+  tile = layout.tile()
+  radius = each(0.4, 0.7, 1.5, 40.0)
+  expected = List.filled_by(tile.usable.size, i => weight_to_all(tile, radius, i, tile.usable))
+  expect Blur(tile, radius).apply(tile.usable) == expected
+}
+
+test "the narrowest blur reaches one cell, and the widest reaches each cell once" {
+  expect Axis(6, F64.from_bits(1)).weights == [4096]
+  expect Axis(6, F64.max_value()).weights == List.filled(6, 4096)
+}
