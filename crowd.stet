@@ -1,0 +1,51 @@
+// A set of cells, and how crowded each of them is by the others.
+//
+// The tightest cluster among the cells that are off is the largest gap between those that are on,
+// so this one search finds both.
+
+import ./blur { Blur }
+import ./peaks { Peaks }
+
+// Added to each member's crowding. It's more than any crowding, so the peak is always a member.
+const membership = 1 << 60
+
+pub type Crowd { blur: Blur, peaks: Peaks }
+
+// Each cell starts with its jitter, which is far less than a near neighbor's weight. Without it,
+// ties would be settled in reading order, which draws stripes.
+pub fn Crowd.new(take blur: Blur, is_member: [Bool], jitter: [u8]) -> Crowd {
+  require jitter.size == is_member.size
+
+  var crowding = blur.apply(is_member)
+  for index in 0..crowding.size {
+    crowding[index] += Int(jitter[index]) + if is_member[index] { membership } else { 0 }
+  }
+
+  Crowd { blur, peaks: Peaks(crowding) }
+}
+
+// The most crowded member. There has to be at least one.
+pub fn Crowd.tightest(self) -> Size {
+  index = @peaks.highest()
+  if @peaks.value(index) < membership { panic("the crowd is empty") }
+  index
+}
+
+pub fn Crowd.is_tighter(self, member: Size, other: Size) -> Bool {
+  @peaks.value(member) > @peaks.value(other)
+}
+
+pub fn Crowd.add(edit self, index: Size) { @change(index, 1) }
+
+pub fn Crowd.remove(edit self, member: Size) { @change(member, -1) }
+
+fn Crowd.change(edit self, index: Size, sign: Int) {
+  width = @blur.across.size
+  span = @blur.across.around(index % width)
+  @blur.down.each_near(index / width, (y, weight) => {
+    @peaks.add(y * width + span.start, span.head, sign * weight)
+    @peaks.add(y * width, span.tail, sign * weight)
+  })
+
+  @peaks.add(index, [membership], sign)
+}
