@@ -4,6 +4,7 @@ pub type Problem =
   | bad_size(Int, Int)
   | too_many_cells(Int, Int)
   | reserved_outside(Int, Int)
+  | bad_radius(F64)
   | bad_count(Int, Int)
   | bad_coverage(F64)
 
@@ -13,6 +14,7 @@ pub Problem is Shown {
       :bad_size(width, height) => "a tile must be at least 1 by 1, and not {width} by {height}"
       :too_many_cells(width, height) => "a tile of {width} by {height} has more than 2^32 cells"
       :reserved_outside(x, y) => "the reserved cell ({x}, {y}) is outside the tile"
+      :bad_radius(radius) => "a blur radius must be finite and above 0, and not {radius}"
       :bad_count(count, available) =>
         "{count} cells were asked for, and there are {available} to give"
       :bad_coverage(coverage) => "a coverage must be from 0 to 1, and not {coverage}"

@@ -2,9 +2,11 @@
 
 pub module
 
+import random
 import ./mask
 import ./pattern
 import ./problem
+import ./scatter
 import ./tile
 
 pub type Cell = tile.Cell
@@ -12,3 +14,13 @@ pub type Tile = tile.Tile
 pub type Mask = mask.Mask
 pub type Pattern = pattern.Pattern
 pub type Problem = problem.Problem
+
+// Ranks a tile's usable cells. The radius is the blur's standard deviation in cells, and 1.5 suits
+// most uses. The same tile, radius and random numbers give the same mask.
+pub fn generate(tile: Tile, radius: F64, edit rng: random.Rng) -> Mask fails Problem {
+  claim succeeds == (radius.is_finite() and radius > 0.0)
+  claim if succeeds { result.tile == tile }
+
+  if not (radius.is_finite() and radius > 0.0) { fail :bad_radius(radius) }
+  scatter.rank_cells(tile, radius, edit rng)
+}

@@ -1,0 +1,79 @@
+// Ulichney's void-and-cluster method, which chooses the order of a mask's ranks.
+
+import random
+import ./blur { Blur }
+import ./crowd { Crowd }
+import ./mask { Mask }
+import ./tile { Tile }
+
+// What stays the same during one run of the method.
+type Scatter { radius: F64, jitter: List<u8> }
+
+pub fn rank_cells(tile: Tile, radius: F64, edit rng: random.Rng) -> Mask {
+  require radius > 0.0
+  claim result.tile == tile
+
+  var mask = Mask.in_reading_order(tile)
+  scatter = Scatter { radius, jitter: rng.bytes(tile.usable.size) }
+
+  // A tenth of the cells are switched on at random, and then evened out. The ranks below that level
+  // come from taking dots away, and those above it from adding more.
+  start = mask.size() / 10
+  for rank in 0..start {
+    mask.place(mask.order[rng.between(rank, mask.size() - 1)], rank)
+  }
+
+  scatter.even_out(edit mask, start)
+  scatter.remove_clusters(edit mask, start)
+  scatter.fill_gaps(edit mask, start)
+  mask
+}
+
+// Moves the dot in the tightest cluster to the largest gap, until it leaves no smaller a gap
+// behind. This ends, since each move lowers the total crowding of the cells that are off.
+fn Scatter.even_out(self, edit mask: Mask, level: Size) {
+  claim mask.tile == old mask.tile
+
+  if level == 0 { return }
+  var on = @crowd(mask, 0, level), off = @crowd(mask, level, mask.size())
+  loop {
+    cluster = on.tightest()
+    on.remove(cluster)
+    off.add(cluster)
+    gap = off.tightest()
+    if not off.is_tighter(gap, cluster) { return }
+
+    off.remove(gap)
+    on.add(gap)
+    mask.place(gap, mask.ranks[cluster] else panic("a dot is on a usable cell"))
+  }
+}
+
+// Ranks the cells that are on at this level, from the highest rank down.
+fn Scatter.remove_clusters(self, edit mask: Mask, level: Size) {
+  claim mask.tile == old mask.tile
+
+  var on = @crowd(mask, 0, level)
+  for rank in reverse 0..level {
+    cluster = on.tightest()
+    on.remove(cluster)
+    mask.place(cluster, rank)
+  }
+}
+
+// Ranks the cells that are off at this level, from the lowest rank up.
+fn Scatter.fill_gaps(self, edit mask: Mask, level: Size) {
+  claim mask.tile == old mask.tile
+
+  var off = @crowd(mask, level, mask.size())
+  for rank in level..mask.size() {
+    gap = off.tightest()
+    off.remove(gap)
+    mask.place(gap, rank)
+  }
+}
+
+// The cells whose ranks are in from..to.
+fn Scatter.crowd(self, mask: Mask, from: Size, to: Size) -> Crowd {
+  Crowd(Blur(mask.tile, @radius), mask.band(from, to).on, @jitter)
+}

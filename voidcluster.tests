@@ -1,0 +1,38 @@
+import ./plain { Layout }
+
+fn seeded(tile: Tile, radius: F64, seed: Int) -> Mask {
+  var rng = random.new(seed)
+  generate(tile, radius, edit rng)
+}
+
+test "each usable cell gets its own rank, and none is skipped" (layout: Layout, seed: u8) {
+  mask = seeded(layout.tile(), each(1e-300, 1.5, 1e300), seed)
+  reserved = layout.cells(layout.picks)
+  var ranks = List<Int>()
+  for y in 0..layout.height {
+    for x in 0..layout.width {
+      expect (mask.rank_at(x, y) is none) == reserved.has(Cell { x, y })
+      if mask.rank_at(x, y) is some(rank) { ranks.push(rank) }
+    }
+  }
+
+  expect ranks.sorted() == List.filled_by(mask.size(), rank => rank)
+}
+
+test "a tile may have one usable cell, or none" {
+  expect seeded(Tile(1, 1), 1.5, 0).rank_at(0, 0) == 0
+  empty = seeded(Tile(1, 1, [Cell { x: 0, y: 0 }]), 1.5, 0)
+  expect empty.size() == 0 and empty.pattern(1.0).count() == 0
+}
+
+test "the random numbers decide the mask" {
+  tile = Tile(12, 10)
+  expect seeded(tile, 1.5, 1).order == seeded(tile, 1.5, 1).order
+  expect seeded(tile, 1.5, 1).order != seeded(tile, 1.5, 2).order
+  expect seeded(tile, 1.5, 1).order != seeded(tile, 2.5, 1).order
+}
+
+test "a radius has to be finite and above 0" {
+  radius = each(0.0, -1.5, F64.infinity(), 0.0 / 0.0)
+  expect seeded(Tile(4, 4), radius, 0) fails :bad_radius(_)
+}
