@@ -111,6 +111,17 @@ pub fn Mask.count_for(self, coverage: F64) -> Size fails Problem {
   nearest_count(coverage, @size())
 }
 
+// The mean of `Pattern.clumping` at the coverages 1/16, 2/16 and so on up to 15/16. Lower is
+// better. It doesn't use the mask's own radius, so it can compare masks that have different ones.
+pub fn Mask.clumping(self) -> F64 {
+  var total = 0.0
+  for step in 1..16 {
+    total += @band(0, nearest_count(F64(step) / 16.0, @size())).clumping()
+  }
+
+  total / 15.0
+}
+
 // Switches on the cells whose ranks are in from..to.
 internal fn Mask.band(self, from: Size, to: Size) -> Pattern {
   require from <= to <= @order.size

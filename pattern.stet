@@ -1,5 +1,6 @@
 // A choice of which of a tile's cells are on.
 
+import ./clumping
 import ./tile { Cell, Tile }
 
 pub type Pattern { pub readonly tile: Tile, internal readonly on: List<Bool> }
@@ -51,3 +52,7 @@ pub fn Pattern.cells(self) -> List<Cell> {
 
   cells
 }
+
+// Scores how clumped the pattern is. It's near 0 for evenly spaced dots, 1 on average for dots that
+// are placed at random, and more for those that gather. An empty or a full pattern scores 0.
+pub fn Pattern.clumping(self) -> F64 { clumping.score(@tile, @on) }

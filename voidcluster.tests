@@ -36,3 +36,9 @@ test "a radius has to be finite and above 0" {
   radius = each(0.0, -1.5, F64.infinity(), 0.0 / 0.0)
   expect seeded(Tile(4, 4), radius, 0) fails :bad_radius(_)
 }
+
+test "a generated mask scores far better than chance, and one in reading order far worse" {
+  tile = Tile(32, 32)
+  expect seeded(tile, 1.5, 1).clumping() < 0.15
+  expect Mask.in_reading_order(tile).clumping() > 5.0
+}

@@ -1,0 +1,32 @@
+// Scores how clumped a set of dots is.
+
+import ./blur { Axis, Blur }
+import ./tile { Tile }
+
+// Blurs the dots by half of their spacing, and adds up the squares of how far each cell is from an
+// even gray. The score is that sum, over its mean for all the ways to place as many dots.
+pub fn score(tile: Tile, on: [Bool]) -> F64 {
+  usable = tile.usable.count(is_usable => is_usable)
+  dots = on.count(is_on => is_on)
+  if dots == 0 or dots == usable { return 0.0 }
+
+  // Above half coverage, it's the holes that stand out.
+  blur = Blur(tile, 0.5 * tile.spacing(usable, min(dots, usable - dots)))
+  blurred_dots = blur.apply(on)
+  blurred_usable = blur.apply(tile.usable)
+  coverage = F64(dots) / F64(usable)
+
+  var unevenness = 0.0, usable_squares = 0.0
+  for index, solid in blurred_usable {
+    unevenness += (F64(blurred_dots[index]) - coverage * F64(solid)).powi(2)
+    usable_squares += F64(solid).powi(2)
+  }
+
+  // This is the variance of a weighted sum over a sample that's drawn without replacement.
+  n = F64(usable)
+  weight_squares = n * sum_of_squares(blur.across) * sum_of_squares(blur.down)
+  by_chance = coverage * (1.0 - coverage) * n / (n - 1.0) * (weight_squares - usable_squares / n)
+  unevenness / by_chance
+}
+
+fn sum_of_squares(axis: Axis) -> F64 { F64(axis.weights.sum(weight => weight * weight)) }
