@@ -6,6 +6,10 @@ import ./crowd { Crowd }
 import ./mask { Mask }
 import ./tile { Tile }
 
+// The narrowest blur, as a share of the distance between dots. Sparse dots would be out of reach of
+// a fixed blur, and so be placed no better than at random.
+const radius_per_spacing = 0.4
+
 // What stays the same during one run of the method.
 type Scatter { radius: F64, jitter: List<u8> }
 
@@ -53,11 +57,17 @@ fn Scatter.even_out(self, edit mask: Mask, level: Size) {
 fn Scatter.remove_clusters(self, edit mask: Mask, level: Size) {
   claim mask.tile == old mask.tile
 
-  var on = @crowd(mask, 0, level)
-  for rank in reverse 0..level {
-    cluster = on.tightest()
-    on.remove(cluster)
-    mask.place(cluster, rank)
+  var dots = level
+  while dots > 0 {
+    decreases dots
+
+    var on = @crowd(mask, 0, dots)
+    for _ in 0..stage_length(mask, dots) {
+      cluster = on.tightest()
+      on.remove(cluster)
+      dots -= 1
+      mask.place(cluster, dots)
+    }
   }
 }
 
@@ -65,15 +75,30 @@ fn Scatter.remove_clusters(self, edit mask: Mask, level: Size) {
 fn Scatter.fill_gaps(self, edit mask: Mask, level: Size) {
   claim mask.tile == old mask.tile
 
-  var off = @crowd(mask, level, mask.size())
-  for rank in level..mask.size() {
-    gap = off.tightest()
-    off.remove(gap)
-    mask.place(gap, rank)
+  var dots = level
+  while dots < mask.size() {
+    decreases mask.size() - dots
+
+    var off = @crowd(mask, dots, mask.size())
+    for _ in 0..stage_length(mask, dots) {
+      gap = off.tightest()
+      off.remove(gap)
+      mask.place(gap, dots)
+      dots += 1
+    }
   }
 }
 
+// How many ranks are given out from this level, before the spacing has changed enough for the crowd
+// to be measured afresh.
+fn stage_length(mask: Mask, level: Size) -> Size { minority(mask, level).ceil_div(4) }
+
+// The number of dots at this level, or of holes if they're fewer. It's at least 1.
+fn minority(mask: Mask, level: Size) -> Size { max(1, min(level, mask.size() - level)) }
+
 // The cells whose ranks are in from..to.
 fn Scatter.crowd(self, mask: Mask, from: Size, to: Size) -> Crowd {
-  Crowd(Blur(mask.tile, @radius), mask.band(from, to).on, @jitter)
+  spacing = mask.tile.spacing(mask.size(), minority(mask, to - from))
+  radius = max(@radius, radius_per_spacing * spacing)
+  Crowd(Blur(mask.tile, radius), mask.band(from, to).on, @jitter)
 }

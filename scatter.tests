@@ -1,7 +1,29 @@
 import ./plain { Layout, weight_to_all }
 
-// How crowded each cell is by those whose ranks are in from..to, or -1 if it isn't one of them.
-fn crowding(mask: Mask, radius: F64, jitter: [u8], from: Int, to: Int) -> List<Int> {
+// The size of a crowd when it was last measured. That's done each time that the dots, or the holes
+// if they're fewer, have changed by a quarter.
+fn size_when_measured(usable: Int, at_first: Int, now: Int) -> Int {
+  var size = at_first
+  loop {
+    next = size - max(1, (min(size, usable - size) + 3) / 4)
+    if next < now { return size }
+    size = next
+  }
+}
+
+fn widened(mask: Mask, radius: F64, members: Int) -> F64 {
+  area = F64(mask.size()) / F64(max(1, min(members, mask.size() - members)))
+  narrow_side = F64(min(mask.tile.width, mask.tile.height))
+  max(radius, 0.4 * if area.sqrt() > narrow_side { area / narrow_side } else { area.sqrt() })
+}
+
+// How crowded each cell is when this rank is given out, or -1 if it isn't in the running.
+fn crowding(mask: Mask, given_radius: F64, jitter: [u8], given: Int) -> List<Int> {
+  start = mask.size() / 10
+  (from, to) = if given < start { (0, given + 1) } else { (given, mask.size()) }
+  at_first = if given < start { start } else { mask.size() - start }
+  measured = size_when_measured(mask.size(), at_first, to - from)
+  radius = widened(mask, given_radius, measured)
   members = mask.ranks.map(entry => entry is some(rank) and from <= rank < to)
   List.filled_by(members.size, i => {
     if members[i] { weight_to_all(mask.tile, radius, i, members) + jitter[i] } else { -1 }
@@ -14,8 +36,7 @@ test "each rank goes to the tightest cluster or the largest gap" (layout: Layout
   mask = rank_cells(tile, 1.5, edit rng)
   jitter = same_rng.bytes(tile.usable.size)
   for rank, index in mask.order {
-    (from, to) = if rank < mask.size() / 10 { (0, rank + 1) } else { (rank, mask.size()) }
-    measured = crowding(mask, 1.5, jitter, from, to)
+    measured = crowding(mask, 1.5, jitter, rank)
     expect measured[index] == measured.max()
   }
 }
