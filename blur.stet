@@ -11,7 +11,7 @@ const peak = 4096.0
 pub type Blur { pub readonly across: Axis, pub readonly down: Axis }
 
 // The weights along an axis of `size` cells. They start `before` cells ahead of the center, and
-// reach no cell twice, so each cell is measured by the shorter way around.
+// reach no cell twice.
 pub type Axis { pub readonly size: Size, before: Size, pub readonly weights: List<Int> }
 
 pub fn Blur.new(tile: Tile, radius: F64) -> Blur {
@@ -22,15 +22,30 @@ pub fn Blur.new(tile: Tile, radius: F64) -> Blur {
 
 fn Axis.new(size: Size, radius: F64) -> Axis {
   var after = 0
-  while after < size / 2 and weight_at(after + 1, radius) > 0 { after += 1 }
+  while after < size / 2 and weight_at(after + 1, size, radius) > 0 { after += 1 }
   before = min(after, size - 1 - after)
-  weights = List.filled_by(before + 1 + after, i => weight_at(i - before, radius))
+  weights = List.filled_by(before + 1 + after, i => weight_at((i - before).abs(), size, radius))
   Axis { size, before, weights }
 }
 
-fn weight_at(offset: Int, radius: F64) -> Int {
-  radii = F64(offset) / radius
-  (peak * (-0.5 * radii * radii).exp()).round().to_int() else panic("a weight is finite")
+fn weight_at(distance: Size, size: Size, radius: F64) -> Int {
+  share = wrapped_gaussian(distance, size, radius) / wrapped_gaussian(0, size, radius)
+  (peak * share).round().to_int() else panic("a weight is finite")
+}
+
+// Adds up a dot's blur from each repeat of the tile. Counting only the nearest repeat would put a
+// crease in a blur that's wide for its tile, and the crease draws dots into clumps.
+fn wrapped_gaussian(distance: Size, size: Size, radius: F64) -> F64 {
+  // By this width the sum is flat to within 1e-8, far less than a weight can show.
+  if radius >= F64(size) { return 1.0 }
+
+  var sum = 0.0
+  for repeat in -6..=6 {
+    radii = F64(distance + repeat * size) / radius
+    sum += (-0.5 * radii * radii).exp()
+  }
+
+  sum
 }
 
 // Where the weights around `center` fall: `head` begins at `start`, and `tail` is the part that

@@ -1,17 +1,17 @@
 import ./plain { Layout, weight_to_all }
 
 test "a dot in a corner blurs across both edges" {
-  var marked = List.filled(5 * 4, false)
+  var marked = List.filled(9 * 8, false)
   marked[0] = true
-  sums = Blur(Tile(5, 4), 1.0).apply(marked)
-  expect sums[..5] == [4096, 2484, 554, 554, 2484].map(weight => weight * 4096)
-  expect [sums[5], sums[10], sums[15]] == [2484 * 4096, 554 * 4096, 2484 * 4096]
-  expect sums[19] == 2484 * 2484
+  sums = Blur(Tile(9, 8), 1.0).apply(marked)
+  expect sums[..9] == [4096, 2484, 554, 46, 1, 1, 46, 554, 2484].map(weight => weight * 4096)
+  expect [sums[9], sums[18], sums[63]] == [2484 * 4096, 554 * 4096, 2484 * 4096]
+  expect sums[71] == 2484 * 2484
 }
 
 test "a blur is the sum of the weights to each marked cell" (layout: Layout) {
   tile = layout.tile()
-  radius = each(0.4, 0.7, 1.5, 40.0)
+  radius = each(0.4, 0.7, 1.5, 6.0)
   expected = List.filled_by(tile.usable.size, i => weight_to_all(tile, radius, i, tile.usable))
   expect Blur(tile, radius).apply(tile.usable) == expected
 }
@@ -19,4 +19,9 @@ test "a blur is the sum of the weights to each marked cell" (layout: Layout) {
 test "the narrowest blur reaches one cell, and the widest reaches each cell once" {
   expect Axis(6, F64.from_bits(1)).weights == [4096]
   expect Axis(6, F64.max_value()).weights == List.filled(6, 4096)
+}
+
+test "a blur that's wide for its tile adds up over the tile's repeats" {
+  // A dot is 2 cells from the first cell in both directions, so its weight is about twice 554.
+  expect Axis(4, 1.0).weights == [2528, 4096, 2528, 1108]
 }

@@ -16,19 +16,26 @@ pub fn Layout.tile(self) -> Tile {
 }
 
 // The blur's weight between the cells that have two indexes.
-pub fn weight_between(tile: Tile, radius: F64, a: Int, b: Int) -> Int {
-  across = wrapped_distance(a % tile.width, b % tile.width, tile.width)
-  down = wrapped_distance(a / tile.width, b / tile.width, tile.height)
-  gaussian(across, radius) * gaussian(down, radius)
+fn weight_between(tile: Tile, radius: F64, a: Int, b: Int) -> Int {
+  across = axis_weight(a % tile.width - b % tile.width, tile.width, radius)
+  down = axis_weight(a / tile.width - b / tile.width, tile.height, radius)
+  across * down
 }
 
-pub fn wrapped_distance(a: Int, b: Int, size: Int) -> Int {
-  min((a - b).abs(), size - (a - b).abs())
+fn axis_weight(offset: Int, size: Int, radius: F64) -> Int {
+  share = over_all_repeats(offset, size, radius) / over_all_repeats(0, size, radius)
+  (4096.0 * share).round().to_int() else panic("not finite")
 }
 
-fn gaussian(distance: Int, radius: F64) -> Int {
-  height = (-F64(distance * distance) / (2.0 * radius * radius)).exp()
-  (4096.0 * height).round().to_int() else panic("not finite")
+// Adds up a Gaussian at every whole number of tiles from an offset, out to eight radii or more.
+fn over_all_repeats(offset: Int, size: Int, radius: F64) -> F64 {
+  repeats = 1 + ((8.0 * radius / F64(size)).to_int() else panic("not finite"))
+  var sum = 0.0
+  for repeat in -repeats..=repeats {
+    sum += (-F64((offset + repeat * size).pow(2)) / (2.0 * radius * radius)).exp()
+  }
+
+  sum
 }
 
 // The sum of the weights from one cell to the marked ones.

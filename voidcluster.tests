@@ -42,3 +42,7 @@ test "a generated mask scores far better than chance, and one in reading order f
   expect seeded(tile, 1.5, 1).clumping() < 0.15
   expect Mask.in_reading_order(tile).clumping() > 5.0
 }
+
+test "a radius that's wide for its tile doesn't gather the dots" {
+  expect seeded(Tile(16, 16), 4.0, each(1, 2, 3)).clumping() < 1.0
+}
