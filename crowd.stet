@@ -11,14 +11,13 @@ const membership = 1 << 60
 
 pub type Crowd { blur: Blur, peaks: Peaks }
 
-// Each cell starts with its jitter, which is far less than a near neighbor's weight. Without it,
-// ties would be settled in reading order, which draws stripes.
-pub fn Crowd.new(take blur: Blur, is_member: [Bool], jitter: [u8]) -> Crowd {
-  require jitter.size == is_member.size
+// `background` is the crowding that each cell would have if there were no members.
+pub fn Crowd.new(take blur: Blur, is_member: [Bool], background: [Int]) -> Crowd {
+  require background.size == is_member.size
 
   var crowding = blur.apply(is_member)
   for index in 0..crowding.size {
-    crowding[index] += Int(jitter[index]) + if is_member[index] { membership } else { 0 }
+    crowding[index] += background[index] + if is_member[index] { membership } else { 0 }
   }
 
   Crowd { blur, peaks: Peaks(crowding) }

@@ -10,7 +10,9 @@ import ./tile { Tile }
 // a fixed blur, and so be placed no better than at random.
 const radius_per_spacing = 0.4
 
-// What stays the same during one run of the method.
+// What stays the same during one run of the method. Each cell's jitter adds far less to its
+// crowding than a near neighbor does. Without it, ties would be settled in reading order, which
+// draws stripes.
 type Scatter { radius: F64, jitter: List<u8> }
 
 pub fn rank_cells(tile: Tile, radius: F64, edit rng: random.Rng) -> Mask {
@@ -39,7 +41,7 @@ fn Scatter.even_out(self, edit mask: Mask, level: Size) {
   claim mask.tile == old mask.tile
 
   if level == 0 { return }
-  var on = @crowd(mask, 0, level), off = @crowd(mask, level, mask.size())
+  var on = @crowd(mask, 0, level, leaving: 0), off = @crowd(mask, level, mask.size(), leaving: 0)
   loop {
     cluster = on.tightest()
     on.remove(cluster)
@@ -61,8 +63,9 @@ fn Scatter.remove_clusters(self, edit mask: Mask, level: Size) {
   while dots > 0 {
     decreases dots
 
-    var on = @crowd(mask, 0, dots)
-    for _ in 0..stage_length(mask, dots) {
+    leaving = stage_length(mask, dots)
+    var on = @crowd(mask, 0, dots, leaving)
+    for _ in 0..leaving {
       cluster = on.tightest()
       on.remove(cluster)
       dots -= 1
@@ -79,8 +82,9 @@ fn Scatter.fill_gaps(self, edit mask: Mask, level: Size) {
   while dots < mask.size() {
     decreases mask.size() - dots
 
-    var off = @crowd(mask, dots, mask.size())
-    for _ in 0..stage_length(mask, dots) {
+    leaving = stage_length(mask, dots)
+    var off = @crowd(mask, dots, mask.size(), leaving)
+    for _ in 0..leaving {
       gap = off.tightest()
       off.remove(gap)
       mask.place(gap, dots)
@@ -89,16 +93,32 @@ fn Scatter.fill_gaps(self, edit mask: Mask, level: Size) {
   }
 }
 
-// How many ranks are given out from this level, before the spacing has changed enough for the crowd
-// to be measured afresh.
-fn stage_length(mask: Mask, level: Size) -> Size { minority(mask, level).ceil_div(4) }
+// How many ranks are given out from this level before the crowd is measured afresh. The first limit
+// keeps the blur in step with the spacing, and the second keeps the background in step with the
+// coverage.
+fn stage_length(mask: Mask, level: Size) -> Size {
+  min(minority(mask, level).ceil_div(4), mask.size().ceil_div(32))
+}
 
 // The number of dots at this level, or of holes if they're fewer. It's at least 1.
 fn minority(mask: Mask, level: Size) -> Size { max(1, min(level, mask.size() - level)) }
 
-// The cells whose ranks are in from..to.
-fn Scatter.crowd(self, mask: Mask, from: Size, to: Size) -> Crowd {
+// The cells whose ranks are in from..to, measured for a stage in which `leaving` of them will go.
+fn Scatter.crowd(self, mask: Mask, from: Size, to: Size, leaving: Size) -> Crowd {
   spacing = mask.tile.spacing(mask.size(), minority(mask, to - from))
   radius = max(@radius, radius_per_spacing * spacing)
-  Crowd(Blur(mask.tile, radius), mask.band(from, to).on, @jitter)
+  blur = Blur(mask.tile, radius)
+  share_halfway = (F64(to - from) - F64(leaving) / 2.0) / F64(mask.size())
+  Crowd(blur, mask.band(from, to).on, @background(mask.tile, blur, share_halfway))
+}
+
+// A reserved cell counts as this share of a member, as an average cell does. If it counted as
+// nothing, the cells around it would seem to be in a gap, and dots would line its edge.
+fn Scatter.background(self, tile: Tile, blur: Blur, share: F64) -> List<Int> {
+  var background = blur.apply(tile.usable.map(is_usable => not is_usable))
+  for index, edit crowding in background {
+    crowding = ((F64(crowding) * share).to_int() else panic("crowding is finite")) + @jitter[index]
+  }
+
+  background
 }

@@ -1,12 +1,12 @@
 import ./plain { Layout, weight_to_all }
 
-// The size of a crowd when it was last measured. That's done each time that the dots, or the holes
-// if they're fewer, have changed by a quarter.
-fn size_when_measured(usable: Int, at_first: Int, now: Int) -> Int {
+// The sizes of a crowd when it was last measured, and when it next will be. That's done each time
+// that the dots, or the holes if they're fewer, have changed by a quarter, or by 1/32 of the tile.
+fn stage_around(usable: Int, at_first: Int, now: Int) -> (Int, Int) {
   var size = at_first
   loop {
-    next = size - max(1, (min(size, usable - size) + 3) / 4)
-    if next < now { return size }
+    next = size - max(1, min((min(size, usable - size) + 3) / 4, (usable + 31) / 32))
+    if next < now { return (size, next) }
     size = next
   }
 }
@@ -22,11 +22,17 @@ fn crowding(mask: Mask, given_radius: F64, jitter: [u8], given: Int) -> List<Int
   start = mask.size() / 10
   (from, to) = if given < start { (0, given + 1) } else { (given, mask.size()) }
   at_first = if given < start { start } else { mask.size() - start }
-  measured = size_when_measured(mask.size(), at_first, to - from)
+  (measured, next) = stage_around(mask.size(), at_first, to - from)
   radius = widened(mask, given_radius, measured)
   members = mask.ranks.map(entry => entry is some(rank) and from <= rank < to)
+  reserved = mask.ranks.map(entry => entry is none)
+  share = F64(measured + next) / F64(2 * mask.size())
   List.filled_by(members.size, i => {
-    if members[i] { weight_to_all(mask.tile, radius, i, members) + jitter[i] } else { -1 }
+    if not members[i] { return -1 }
+    from_reserved = share * F64(weight_to_all(mask.tile, radius, i, reserved))
+    weight_to_all(mask.tile, radius, i, members)
+      + (from_reserved.to_int() else panic("not finite"))
+      + jitter[i]
   })
 }
 

@@ -67,3 +67,28 @@ test "dots in a tile that's one cell wide are evenly spaced" {
     expect gaps.all(gap => 0.35 < F64(gap * count) / 400.0 < 2.0)
   }
 }
+
+test "the cells beside a reserved area get about their share of the dots" {
+  // A grid of reserved bars leaves squares that are 12 cells wide.
+  everywhere = List.filled_by(64 * 64, i => Cell { x: i % 64, y: i / 64 })
+  tile = Tile(64, 64, everywhere.filter(cell => cell.x % 16 < 4 or cell.y % 16 < 4))
+  rim = everywhere.filter(cell => {
+    not tile.is_reserved(cell.x, cell.y) and (cell.x % 16 is 4 | 15 or cell.y % 16 is 4 | 15)
+  })
+
+  mask = seeded(tile, each(1, 2, 3))
+  for tenths in 1..10 {
+    coverage = F64(tenths) / 10.0
+    dots = rim.count(cell => mask.is_on(cell.x, cell.y, coverage))
+    excess = F64(dots) / F64(rim.size) - coverage
+
+    // Sparse dots or holes keep about half their spacing from an edge, so the rim has fewer.
+    expect match tenths {
+      1 => -0.07 < excess < 0.0
+      9 => 0.0 < excess < 0.07
+      else => excess.abs() < 0.05
+    }
+  }
+
+  expect mask.clumping() < 0.2
+}
