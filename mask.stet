@@ -3,6 +3,8 @@
 // A mask starts in reading order, and can only be changed by exchanging two ranks. So its rules
 // hold whatever order the search for clusters and gaps chooses.
 
+part inks
+
 import ./coverage { nearest_count }
 import ./pattern { Pattern }
 import ./problem { Problem }

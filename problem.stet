@@ -7,6 +7,7 @@ pub type Problem =
   | bad_radius(F64)
   | bad_count(Int, Int)
   | bad_coverage(F64)
+  | too_much_ink(F64)
 
 pub Problem is Shown {
   fn text(self) -> Text {
@@ -18,6 +19,7 @@ pub Problem is Shown {
       :bad_count(count, available) =>
         "{count} cells were asked for, and there are {available} to give"
       :bad_coverage(coverage) => "a coverage must be from 0 to 1, and not {coverage}"
+      :too_much_ink(total) => "the inks' coverages add up to {total} or more, which is over 1"
     }
   }
 }

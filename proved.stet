@@ -21,3 +21,8 @@ pub proof fn darker_includes_lighter(mask: Mask, lighter: F64, darker: F64, x: I
 
   darker_has_no_fewer(lighter, darker, mask.size())
 }
+
+pub proof fn inks_never_meet(mask: Mask, coverages: [F64], a: Size, b: Size, x: Int, y: Int) {
+  require a < b < coverages.size
+  claim if mask.inks(coverages) returns inks { not (inks[a].is_on(x, y) and inks[b].is_on(x, y)) }
+}
