@@ -45,6 +45,9 @@ pub fn Pattern.count(self) -> Size { @on.count(is_on => is_on) }
 
 // Lists the cells that are on in one tile, in reading order.
 pub fn Pattern.cells(self) -> List<Cell> {
+  claim result.size == @count()
+  claim every cell in result { @is_on(cell.x, cell.y) }
+
   var cells = List<Cell>()
   for index, is_on in @on {
     if is_on { cells.push(@tile.cell_at(index)) }

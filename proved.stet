@@ -2,6 +2,19 @@
 
 import ./coverage { darker_has_no_fewer }
 import ./mask { Mask }
+import ./tile { Cell, Tile }
+
+pub proof fn just_the_given_cells_are_reserved(
+  width: Int,
+  height: Int,
+  reserved: [Cell],
+  cell: Cell,
+) {
+  require 0 <= cell.x < width, 0 <= cell.y < height
+  claim if Tile.new(width, height, reserved) returns tile {
+    tile.is_reserved(cell.x, cell.y) == reserved.has(cell)
+  }
+}
 
 pub proof fn no_rank_is_shared(mask: Mask, x: Int, y: Int, other_x: Int, other_y: Int) {
   require 0 <= x < mask.tile.width, 0 <= y < mask.tile.height
