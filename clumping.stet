@@ -13,13 +13,18 @@ pub fn score(tile: Tile, on: [Bool]) -> F64 {
   // Above half coverage, it's the holes that stand out.
   blur = Blur(tile, 0.5 * tile.spacing(usable, min(dots, usable - dots)))
   blurred_dots = blur.apply(on)
-  blurred_usable = blur.apply(tile.usable)
+
+  // Blurring the reserved cells is far quicker than blurring the usable ones, as most tiles have
+  // few.
+  blurred_reserved = blur.apply(tile.reserved())
+  whole_blur = blur.across.weights.sum() * blur.down.weights.sum()
   coverage = F64(dots) / F64(usable)
 
   var unevenness = 0.0, usable_squares = 0.0
-  for index, solid in blurred_usable {
-    unevenness += (F64(blurred_dots[index]) - coverage * F64(solid)).powi(2)
-    usable_squares += F64(solid).powi(2)
+  for index, reserved in blurred_reserved {
+    blurred_usable = F64(whole_blur - reserved)
+    unevenness += (F64(blurred_dots[index]) - coverage * blurred_usable).powi(2)
+    usable_squares += blurred_usable.powi(2)
   }
 
   // This is the variance of a weighted sum over a sample that's drawn without replacement.

@@ -115,7 +115,7 @@ fn Scatter.crowd(self, mask: Mask, from: Size, to: Size, leaving: Size) -> Crowd
 // A reserved cell counts as this share of a member, as an average cell does. If it counted as
 // nothing, the cells around it would seem to be in a gap, and dots would line its edge.
 fn Scatter.background(self, tile: Tile, blur: Blur, share: F64) -> List<Int> {
-  var background = blur.apply(tile.usable.map(is_usable => not is_usable))
+  var background = blur.apply(tile.reserved())
   for index, edit crowding in background {
     crowding = ((F64(crowding) * share).to_int() else panic("crowding is finite")) + @jitter[index]
   }

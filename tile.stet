@@ -48,6 +48,8 @@ pub fn Tile.new(width: Int, height: Int, reserved: [Cell] = []) -> Tile fails Pr
 // The tile repeats, so x and y may be any numbers, here and in every other lookup.
 pub fn Tile.is_reserved(self, x: Int, y: Int) -> Bool { not @usable[@index_of(x, y)] }
 
+internal fn Tile.reserved(self) -> List<Bool> { @usable.map(is_usable => not is_usable) }
+
 internal fn Tile.index_of(self, x: Int, y: Int) -> Size {
   claim result < @usable.size
 
