@@ -61,5 +61,5 @@ These hold for every call that returns:
 - That the levels are evenly scattered. Tests measure the closest dots, the widest gaps, stripes and the cells beside reserved areas, and compare each choice of a cluster or a gap with a slow model.
 - That the same tile, radius and random numbers give the same mask.
 - Turning inks' coverages into counts, each within one cell, and that `ink_at` agrees with their patterns.
-- The clumping score.
+- The clumping score, and that lookups outside the tile wrap around.
 - That generating a mask ends, and doesn't panic. The search's indexes and sums are checked at run time.

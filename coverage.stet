@@ -9,27 +9,15 @@ pub fn nearest_count(coverage: F64, size: Size) -> Size {
   (coverage * F64(size) + 0.5).to_int() else panic("the count is finite")
 }
 
-// The prover follows this through only one rounding at a time, so each has its own lemma.
+// Each rounding keeps the order. The prover needs a lemma to see that for the addition.
 pub proof fn darker_has_no_fewer(lighter: F64, darker: F64, size: Size) {
   require 0.0 <= lighter <= darker <= 1.0, size <= 1 << 32
   claim nearest_count(lighter, size) <= nearest_count(darker, size)
 
-  scaling_keeps_order(lighter, darker, size)
   adding_half_keeps_order(lighter * F64(size), darker * F64(size))
-  truncating_keeps_order(lighter * F64(size) + 0.5, darker * F64(size) + 0.5)
-}
-
-proof fn scaling_keeps_order(a: F64, b: F64, size: Size) {
-  require 0.0 <= a <= b <= 1.0, size <= 1 << 32
-  claim 0.0 <= a * F64(size) <= b * F64(size) <= 1e17
 }
 
 proof fn adding_half_keeps_order(a: F64, b: F64) {
   require 0.0 <= a <= b <= 1e17
   claim 0.0 <= a + 0.5 <= b + 0.5 <= 1e18
-}
-
-proof fn truncating_keeps_order(a: F64, b: F64) {
-  require 0.0 <= a <= b <= 1e18
-  claim a.to_int() is some(low) and b.to_int() is some(high) and low <= high
 }

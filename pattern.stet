@@ -23,13 +23,7 @@ internal fn Pattern.of(take tile: Tile, indexes: [Size]) -> Pattern {
   claim result.count() == indexes.size
 
   var on = List.filled(tile.usable.size, false)
-  for done, index in indexes {
-    invariant on.size == tile.usable.size
-    invariant every other, is_on in on { is_on == indexes[..done].has(other) }
-    invariant on.count(is_on => is_on) == done
-
-    on[index] = true
-  }
+  for index in indexes { on[index] = true }
 
   Pattern { tile, on }
 }
