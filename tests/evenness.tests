@@ -92,3 +92,7 @@ test "the cells beside a reserved area get about their share of the dots" {
 
   expect mask.clumping() < 0.2
 }
+
+test "a 64 by 64 mask scores under 0.135" {
+  expect seeded(Tile(64, 64), each(1, 2, 3)).clumping() < 0.135
+}
