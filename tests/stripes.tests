@@ -42,3 +42,50 @@ test "half of a 10 by 4 tile has no solid row" {
 test "half of a 16 by 2 tile has at most 8 solid columns" {
   expect solid_columns(seeded(16, 2, 2.0, 0).pattern_with_count(16)) <= 8
 }
+
+// How many cells would have to change to make every line solid, given the dots in each.
+fn strays(lines: [Int], length: Int) -> Int { lines.sum(dots => min(dots, length - dots)) }
+
+// Lists the levels that are whole rows or whole columns, or are close to that.
+fn striped_levels(mask: Mask) -> List<Int> {
+  var rows = List.filled(mask.tile.height, 0), columns = List.filled(mask.tile.width, 0)
+  var levels = List<Int>()
+  for level in 1..mask.size() {
+    cell = mask.cell_with_rank(level - 1) else panic("a rank is missing")
+    rows[cell.y] += 1
+    columns[cell.x] += 1
+    changes = min(strays(rows, columns.size), strays(columns, rows.size))
+
+    // At best, every dot would have to change, or every hole if they're fewer. Moving two dots
+    // changes 4 cells, and with only 6 dots, as in half of a 4 by 3 tile, that can't be bettered.
+    minority = min(level, mask.size() - level)
+    if 3 * changes < minority or (minority > 6 and changes <= 4) { levels.push(level) }
+  }
+
+  levels
+}
+
+type Side = Int where 2 <= it <= 40
+type Hundredths = Int where 100 <= it <= 200
+
+test "no level is close to stripes, on any tile and at any radius from 1 to 2" (
+  width: Side,
+  height: Side,
+  radius: Hundredths,
+  seed: u32,
+) {
+  expect striped_levels(seeded(width, height, F64(radius) / 100.0, seed)) == []
+}
+
+test "no level is close to stripes, on each tile up to 10 by 10" {
+  (width, height, radius) = (each(2..=10), each(2..=10), each(1.0, 1.25, 1.5, 2.0))
+  for seed in 0..4 {
+    expect striped_levels(seeded(width, height, radius, seed)) == []
+  }
+}
+
+test "no level is close to stripes, on a long and narrow tile" {
+  (long, narrow, radius) = (each(16, 32, 100), each(2, 3, 4), each(1.0, 1.5, 2.0))
+  (width, height) = each((long, narrow), (narrow, long))
+  expect striped_levels(seeded(width, height, radius, 0)) == []
+}
