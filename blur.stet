@@ -14,10 +14,13 @@ pub type Blur { pub readonly across: Axis, pub readonly down: Axis }
 // reach no cell twice.
 pub type Axis { pub readonly size: Size, before: Size, pub readonly weights: List<Int> }
 
-pub fn Blur.new(tile: Tile, radius: F64) -> Blur {
+// `strength` multiplies the weight between any two cells.
+pub fn Blur.new(tile: Tile, radius: F64, strength: Int = 1) -> Blur {
   require radius > 0.0
 
-  Blur { across: Axis(tile.width, radius), down: Axis(tile.height, radius) }
+  var down = Axis(tile.height, radius)
+  for edit weight in down.weights { weight *= strength }
+  Blur { across: Axis(tile.width, radius), down }
 }
 
 fn Axis.new(size: Size, radius: F64) -> Axis {
@@ -67,10 +70,17 @@ pub fn Axis.each_near(self, center: Size, visit: fn(Size, Int)) {
 
 // Returns, for each cell, the sum of its weights to the marked cells.
 pub fn Blur.apply(self, marked: [Bool]) -> List<Int> {
-  require marked.size == @across.size * @down.size
+  var sums = List.filled(marked.size, 0)
+  @add_to(edit sums, marked)
+  sums
+}
+
+// Adds, to each cell's sum, its weights to the marked cells.
+pub fn Blur.add_to(self, edit sums: [Int], marked: [Bool]) {
+  require marked.size == @across.size * @down.size, sums.size == marked.size
 
   width = @across.size
-  var sums = List.filled(marked.size, 0), row = List.filled(width, 0)
+  var row = List.filled(width, 0)
   for y in 0..@down.size {
     marks = marked[y * width..(y + 1) * width]
     if not marks.has(true) { continue }
@@ -85,8 +95,6 @@ pub fn Blur.apply(self, marked: [Bool]) -> List<Int> {
 
     @down.each_near(y, (near, weight) => add_scaled(edit sums[near * width..], row, weight))
   }
-
-  sums
 }
 
 // Adds a multiple of each amount to the sum at the same position.

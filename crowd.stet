@@ -9,18 +9,20 @@ import ./peaks { Peaks }
 // Added to each member's crowding. It's more than any crowding, so the peak is always a member.
 const membership = 1 << 60
 
-pub type Crowd { blur: Blur, peaks: Peaks }
+// Crowding is the sum of what the blurs measure.
+pub type Crowd { blurs: List<Blur>, peaks: Peaks }
 
 // `background` is the crowding that each cell would have if there were no members.
-pub fn Crowd.new(take blur: Blur, is_member: [Bool], background: [Int]) -> Crowd {
+pub fn Crowd.new(take blurs: List<Blur>, is_member: [Bool], background: [Int]) -> Crowd {
   require background.size == is_member.size
 
-  var crowding = blur.apply(is_member)
+  var crowding = List.filled(is_member.size, 0)
+  for blur in blurs { blur.add_to(edit crowding, is_member) }
   for index in 0..crowding.size {
     crowding[index] += background[index] + if is_member[index] { membership } else { 0 }
   }
 
-  Crowd { blur, peaks: Peaks(crowding) }
+  Crowd { blurs, peaks: Peaks(crowding) }
 }
 
 // The most crowded member. There has to be at least one.
@@ -39,12 +41,14 @@ pub fn Crowd.add(edit self, index: Size) { @change(index, 1) }
 pub fn Crowd.remove(edit self, member: Size) { @change(member, -1) }
 
 fn Crowd.change(edit self, index: Size, sign: Int) {
-  width = @blur.across.size
-  span = @blur.across.around(index % width)
-  @blur.down.each_near(index / width, (y, weight) => {
-    @peaks.add(y * width + span.start, span.head, sign * weight)
-    @peaks.add(y * width, span.tail, sign * weight)
-  })
+  for blur in @blurs {
+    width = blur.across.size
+    span = blur.across.around(index % width)
+    blur.down.each_near(index / width, (y, weight) => {
+      @peaks.add(y * width + span.start, span.head, sign * weight)
+      @peaks.add(y * width, span.tail, sign * weight)
+    })
+  }
 
   @peaks.add(index, [membership], sign)
 }

@@ -10,6 +10,14 @@ import ./tile { Tile }
 // a fixed blur, and so be placed no better than at random.
 const radius_per_spacing = 0.4
 
+// The usual blur turns both fine stripes and a checkerboard into a flat gray, so it can't prefer
+// either. On a large tile that only leaves short runs of dots, but on one with a side under
+// `large_side` they can reach all the way around. There a fine blur is added, which keeps dots from
+// touching. With less strength, some tiles that are 4 cells high are two dots away from stripes.
+const large_side = 32
+const fine_radius = 0.6
+const fine_strength = 3
+
 // What stays the same during one run of the method. Each cell's jitter adds far less to its
 // crowding than a near neighbor does. Without it, ties would be settled in reading order, which
 // draws stripes.
@@ -107,15 +115,27 @@ fn minority(mask: Mask, level: Size) -> Size { max(1, min(level, mask.size() - l
 fn Scatter.crowd(self, mask: Mask, from: Size, to: Size, leaving: Size) -> Crowd {
   spacing = mask.tile.spacing(mask.size(), minority(mask, to - from))
   radius = max(@radius, radius_per_spacing * spacing)
-  blur = Blur(mask.tile, radius)
+  blurs = blurs_for(mask.tile, radius)
   share_halfway = (F64(to - from) - F64(leaving) / 2.0) / F64(mask.size())
-  Crowd(blur, mask.band(from, to).on, @background(mask.tile, blur, share_halfway))
+  background = @background(mask.tile, blurs, share_halfway)
+  Crowd(blurs, mask.band(from, to).on, background)
+}
+
+// A tile that's one cell wide or high can't avoid lines, so a fine blur wouldn't help it.
+fn blurs_for(tile: Tile, radius: F64) -> List<Blur> {
+  var blurs: List<Blur> = [Blur(tile, radius)]
+  if 1 < min(tile.width, tile.height) < large_side {
+    blurs.push(Blur(tile, fine_radius, fine_strength))
+  }
+
+  blurs
 }
 
 // A reserved cell counts as this share of a member, as an average cell does. If it counted as
 // nothing, the cells around it would seem to be in a gap, and dots would line its edge.
-fn Scatter.background(self, tile: Tile, blur: Blur, share: F64) -> List<Int> {
-  var background = blur.apply(tile.reserved())
+fn Scatter.background(self, tile: Tile, blurs: [Blur], share: F64) -> List<Int> {
+  var background = List.filled(tile.usable.size, 0)
+  for blur in blurs { blur.add_to(edit background, tile.reserved()) }
   for index, edit crowding in background {
     crowding = ((F64(crowding) * share).to_int() else panic("crowding is finite")) + @jitter[index]
   }

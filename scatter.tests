@@ -17,6 +17,12 @@ fn widened(mask: Mask, radius: F64, members: Int) -> F64 {
   max(radius, 0.4 * if area.sqrt() > narrow_side { area / narrow_side } else { area.sqrt() })
 }
 
+// A tile whose shorter side is from 2 to 31 cells has a fine blur too, which counts three times.
+fn weight_in_all_blurs(tile: Tile, radius: F64, index: Int, marked: [Bool]) -> Int {
+  strength = if min(tile.width, tile.height) is 2..=31 { 3 } else { 0 }
+  weight_to_all(tile, radius, index, marked) + strength * weight_to_all(tile, 0.6, index, marked)
+}
+
 // How crowded each cell is when this rank is given out, or -1 if it isn't in the running.
 fn crowding(mask: Mask, given_radius: F64, jitter: [u8], given: Int) -> List<Int> {
   start = mask.size() / 10
@@ -29,8 +35,8 @@ fn crowding(mask: Mask, given_radius: F64, jitter: [u8], given: Int) -> List<Int
   share = F64(measured + next) / F64(2 * mask.size())
   List.filled_by(members.size, i => {
     if not members[i] { return -1 }
-    from_reserved = share * F64(weight_to_all(mask.tile, radius, i, reserved))
-    weight_to_all(mask.tile, radius, i, members)
+    from_reserved = share * F64(weight_in_all_blurs(mask.tile, radius, i, reserved))
+    weight_in_all_blurs(mask.tile, radius, i, members)
       + (from_reserved.to_int() else panic("not finite"))
       + jitter[i]
   })
@@ -52,4 +58,9 @@ test "evening out spreads a solid block of dots over the tile" {
   Scatter { radius: 1.5, jitter: List.filled(20, u8(0)) }.even_out(edit mask, 4)
   dots = mask.order[..4].sorted()
   expect List.filled_by(4, i => (dots[(i + 1) % 4] - dots[i]).floor_mod(20)).all(gap => gap >= 4)
+}
+
+test "tiles of 32 by 32 and larger, and those one cell wide, don't pay for a fine blur" {
+  (width, height, blurs) = each((32, 32, 1), (500, 32, 1), (1, 9, 1), (500, 31, 2), (2, 500, 2))
+  expect blurs_for(Tile(width, height), 1.5).size == blurs
 }
