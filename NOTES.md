@@ -1,27 +1,30 @@
 # Notes
 
 ## Open questions about the spec
-- **What is a reserved cell?** It's taken to be a cell that stays off: it has no rank, no pattern or
-  ink takes it, and a coverage is a share of the other cells. The other reading, a dot that's always
-  on, isn't offered.
-- **What is the blur radius?** It's taken to be the standard deviation of a Gaussian blur, in cells,
-  as in Ulichney's paper on the method.
-- **In what form do the random numbers come?** The caller passes a `random.Rng`.
+None.
 
 ## Rules that must always hold
 1. Every usable cell gets a different rank, no rank is skipped, and a reserved cell gets none.
 2. If I ask for a number of cells, exactly that many are on, and none of them is reserved.
 3. A larger request keeps every cell of a smaller one.
 4. Inks that share a tile never take the same cell, and each gets the amount that I asked for.
-5. Every fill level is evenly scattered, without clumps or stripes, and also where tiles meet.
+5. At any radius from 1 to 2, every fill level is evenly scattered, without clumps or stripes, and
+   also where tiles meet. A tile that's one cell wide or high can't avoid lines, and nor can some
+   layouts of reserved cells.
 6. The same tile, radius and random numbers give me the same mask.
+7. On a tile of at least 2 by 2 with no reserved cells, at any radius from 1 to 2, no level between
+   empty and full is just whole rows or just whole columns.
+8. Whatever is done for small tiles, those of 32 by 32 and larger stay as even and as quick to make.
+   At radius 1.5, a 64 by 64 mask scores under 0.135.
 
 ## Other rules
 - A tile has from 1 to 2^32 cells, since the blur's sums have to fit in an Int. All of them may be
   reserved, which gives a mask of size 0.
 - A reserved cell has to be given inside the tile, though lookups wrap. It may be given twice.
-- Any finite radius above 0 is accepted. The blur is never narrower than 0.4 of the distance between
-  dots, or between holes if they're fewer, so all radii below about 0.55 act alike.
+- Any finite radius above 0 is accepted. The main blur is never narrower than 0.4 of the distance
+  between dots, or between holes if they're fewer, so all radii below about 0.55 act alike.
+- A small tile's level may be a regular lattice, such as a checkerboard, whose dots touch at their
+  corners in diagonal lines. That doesn't count as stripes.
 - Reserved cells count as average ones in the blur. Sparse dots keep about half their spacing from
   the edge of a reserved area.
 - A coverage that falls halfway between two counts takes the larger.

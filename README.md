@@ -1,5 +1,5 @@
 # voidcluster
-A Stet package that makes evenly scattered threshold masks, for halftones, dissolves and sparse sampling. It ranks the cells of a repeating tile by the void-and-cluster method. Switching cells on in that order leaves no clumps, stripes or seams, and several inks can share one tile.
+A Stet package that makes evenly scattered threshold masks, for halftones, dissolves and sparse sampling. It ranks the cells of a repeating tile by the void-and-cluster method. At a radius from 1 to 2, switching cells on in that order leaves no clumps, stripes or seams, and several inks can share one tile.
 
 Add it to your project with `stet add PATH/TO/THIS/FOLDER local/voidcluster`, and then:
 
@@ -30,7 +30,7 @@ demo/main.stet draws a gray ramp and three inks in the terminal. Build it with `
 | Call | What it gives |
 |-|-|
 | `Tile(width, height, reserved)` | A tile. Reserved cells are optional. They get no rank, and are never on. |
-| `generate(tile, radius, edit rng)` | A mask. |
+| `generate(tile, radius, edit rng)` | A mask. `rng` is a `random.Rng`. |
 | `mask.size()` | The number of usable cells. Ranks start at 0. |
 | `mask.rank_at(x, y)`, `mask.cell_with_rank(rank)` | A cell's rank or a rank's cell, or none. |
 | `mask.pattern_with_count(count)` | A pattern with exactly that many cells on. |
@@ -43,7 +43,9 @@ demo/main.stet draws a gray ramp and three inks in the terminal. Build it with `
 
 A bad size, reserved cell, radius, count or coverage fails with a `Problem` that says why, and so do inks that need more than the tile has.
 
-**The radius** is the blur's standard deviation, in cells. 1.5 is usual, and 1 to 2 works well. A larger one makes the middle tones grainier, and by about 8 they're no better than random. Where dots or holes are sparse, the blur widens by itself to reach their neighbors.
+**The radius** is the blur's standard deviation, in cells. 1.5 is usual, and even scatter is promised from 1 to 2. Others are accepted, but a larger one makes a large tile's middle tones grainier, and by about 8 they're no better than random. Where dots or holes are sparse, the blur widens by itself to reach their neighbors.
+
+**Small tiles,** whose shorter side is from 2 to 31 cells, also get a fine blur that keeps dots from touching, so that they don't join up into solid rows or columns. The radius makes less difference there, and on the smallest tiles it may make none. A tile that's one cell wide or high can't avoid lines, and nor can some layouts of reserved cells.
 
 **Inks** take consecutive runs of ranks, so together they make the pattern for their total. The first ink alone is as even as any pattern, and the later ones are somewhat less so. Put the most visible ink first.
 
@@ -59,6 +61,7 @@ These hold for every call that returns:
 
 ## What's only tested
 - That the levels are evenly scattered. Tests measure the closest dots, the widest gaps, stripes and the cells beside reserved areas, and compare each choice of a cluster or a gap with a slow model.
+- That no level is whole rows or whole columns, or close to that, on a tile of at least 2 by 2 with no reserved cells, at a radius from 1 to 2. Tests draw tiles up to 40 by 40, radii and seeds, and try some longer, narrow tiles.
 - That the same tile, radius and random numbers give the same mask.
 - Turning inks' coverages into counts, each within one cell, and that `ink_at` agrees with their patterns.
 - The clumping score, and that lookups outside the tile wrap around.
