@@ -1,0 +1,59 @@
+// Pins the masks that some seeds give. A user may store a seed in place of its mask, so a change
+// that fails here changes their pictures. If that's meant, say so in the commit and in README.md.
+
+import crc
+import random
+import voidcluster { Cell, Mask, Tile }
+
+fn seeded(tile: Tile, radius: F64, seed: Int) -> Mask {
+  var rng = random.new(seed)
+  voidcluster.generate(tile, radius, edit rng)
+}
+
+// Each cell's rank in reading order, with -1 for a reserved cell.
+fn ranks(mask: Mask) -> List<Int> {
+  width = mask.tile.width
+  List.filled_by(width * mask.tile.height, i => mask.rank_at(i % width, i / width) else -1)
+}
+
+fn checksum(mask: Mask) -> u32 { crc.crc32(0, "{ranks(mask)}") }
+
+fn open_checksum(width: Int, height: Int, radius: F64, seed: Int) -> u32 {
+  checksum(seeded(Tile(width, height), radius, seed))
+}
+
+test "a small mask keeps its ranks" {
+  mask = seeded(Tile(6, 4, [Cell { x: 1, y: 0 }, Cell { x: 4, y: 2 }]), 1.5, 42)
+  expect ranks(mask).chunks(6).map(row => "{row}") == [
+    "[7, -1, 15, 9, 5, 16]",
+    "[20, 13, 0, 19, 11, 2]",
+    "[8, 4, 17, 6, -1, 14]",
+    "[18, 10, 3, 21, 12, 1]",
+  ]
+}
+
+// These are on both sides of each limit for the fine blur, and have radii outside 1 to 2 as well.
+test open_checksum {
+  3, 3, 1.5, 0    => 1868981680
+  16, 16, 1.5, 1  => 3702097424
+  50, 1, 1.5, 2   => 1300380168
+  2, 50, 1.5, 3   => 3753424159
+  40, 31, 1.5, 4  => 569812074
+  32, 32, 1.0, 5  => 137619506
+  32, 32, 2.0, 5  => 134321351
+  33, 47, 0.3, 6  => 4258636632
+  36, 32, 8.0, 7  => 2415657173
+  64, 64, 1.5, 42 => 3183891032
+}
+
+test "a large mask with a reserved area keeps its ranks" {
+  block = List.filled_by(120, i => Cell { x: (42 + i % 12) % 48, y: 5 + i / 12 })
+  expect checksum(seeded(Tile(48, 40, block), 1.5, 7)) == 1629223407
+}
+
+// Otherwise a second mask from the same generator would change, though the first stayed the same.
+test "making a mask leaves the generator where it did before" {
+  var rng = random.new(42)
+  _ = voidcluster.generate(Tile(12, 10), 1.5, edit rng)
+  expect rng.below(1_000_000_000) == 789121925
+}
