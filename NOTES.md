@@ -1,7 +1,12 @@
 # Notes
 
 ## Open questions about the spec
-None.
+- Do two touching dots count as a clump? On tiles of 32 by 32 and larger, at an eighth coverage,
+  about 7% of the dots touch another at radius 2, and a pair now and then at 1.5. By chance, 41%
+  would. That comes from the plain Gaussian blur, and I've counted it as even scatter. Giving large
+  tiles the small ones' fine blur (raise `large_side` in scatter.stet) all but ended it in a trial,
+  and took under a tenth longer. But it changes every large mask that a seed gives, and draws
+  longer diagonals, so it's left for the owner to decide.
 
 ## Rules that must always hold
 1. Every usable cell gets a different rank, no rank is skipped, and a reserved cell gets none.

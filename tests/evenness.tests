@@ -1,32 +1,18 @@
 // Measures generated masks with a ruler, which shares nothing with the blur that made them.
 
-import random
 import voidcluster { Cell, Mask, Tile }
+import ./ruler { Hundredths, Side, cells_in_order, distance, seeded }
 
-fn seeded(tile: Tile, seed: Int) -> Mask {
-  var rng = random.new(seed)
-  voidcluster.generate(tile, 1.5, edit rng)
-}
+// One light level, or one dark level's holes. Both distances are shares of the spacing, which is
+// how far apart that many dots would be in a square grid.
+data Level { coverage: F64, closest_pair: F64, widest_gap: F64 }
 
-fn distance(tile: Tile, a: Cell, b: Cell) -> F64 {
-  across = min((a.x - b.x).abs(), tile.width - (a.x - b.x).abs())
-  down = min((a.y - b.y).abs(), tile.height - (a.y - b.y).abs())
-  F64(across * across + down * down).sqrt()
-}
-
-fn cells_in_order(mask: Mask) -> List<Cell> {
-  List.filled_by(mask.size(), rank => mask.cell_with_rank(rank) else panic("a rank is missing"))
-}
-
-test "no two dots are close and no gap is wide, at any light or dark level" {
-  (width, height) = each((48, 48), (61, 29))
-  tile = Tile(width, height)
-  cells = cells_in_order(seeded(tile, each(1, 2, 3)))
-  dots = each(cells, cells.reversed())
-
+// Measures each level as `dots` are switched on in order, until an eighth of them are.
+fn sparse_levels(tile: Tile, dots: [Cell]) -> List<Level> {
   // The distance from each cell to its nearest dot.
-  var nearest = List.filled(cells.size, F64.infinity()), closest_pair = F64.infinity()
-  for rank, dot in dots[..cells.size / 8] {
+  var nearest = List.filled(dots.size, F64.infinity()), closest_pair = F64.infinity()
+  var levels = List<Level>()
+  for rank, dot in dots[..dots.size / 8] {
     closest_pair = min(closest_pair, nearest[rank])
     var widest_gap = 0.0
     for i, cell in dots {
@@ -34,14 +20,83 @@ test "no two dots are close and no gap is wide, at any light or dark level" {
       widest_gap = max(widest_gap, nearest[i])
     }
 
-    spacing = (F64(cells.size) / F64(rank + 1)).sqrt()
-    expect closest_pair > 0.4 * spacing and widest_gap < 1.2 * spacing
+    coverage = F64(rank + 1) / F64(dots.size)
+    spacing = 1.0 / coverage.sqrt()
+    levels.push(Level {
+      coverage,
+      closest_pair: closest_pair / spacing,
+      widest_gap: widest_gap / spacing,
+    })
   }
+
+  levels
+}
+
+fn light_and_dark_levels(mask: Mask) -> List<Level> {
+  cells = cells_in_order(mask)
+  sparse_levels(mask.tile, cells) + sparse_levels(mask.tile, cells.reversed())
+}
+
+test "no two dots are close and no gap is wide, at any light or dark level" {
+  (width, height) = each((48, 48), (61, 29))
+  for level in light_and_dark_levels(seeded(Tile(width, height), 150, each(1, 2, 3))) {
+    expect level.closest_pair > 0.4 and level.widest_gap < 1.2
+  }
+}
+
+test "at any radius from 1 to 2, no gap is wide and the sparsest dots are far apart" (
+  width: Side,
+  height: Side,
+  radius: Hundredths,
+  seed: u32,
+) {
+  for level in light_and_dark_levels(seeded(Tile(width, height), radius, seed)) {
+    expect level.widest_gap < 1.25
+    if level.coverage <= 0.04 { expect level.closest_pair > 0.5 }
+  }
+}
+
+// Once the radius is over 0.4 of the spacing, the blur is nearly flat around a dot, and so a gap
+// may be filled right beside one. A tile with a fine blur seldom has such pairs. Among random dots,
+// about 0.4 would have a close neighbor.
+table most_in_pairs(radius: Hundredths) -> F64 {
+  100..=125 => 0.0
+  126..=150 => 0.04
+  151..=175 => 0.12
+  else      => 0.25
+}
+
+// A neighbor is close if it's within 0.4 of the spacing.
+fn expect_few_pairs_and_no_clumps(mask: Mask, radius: Hundredths) {
+  cells = cells_in_order(mask)
+  for one_in in [16, 12, 10, 8] {
+    count = cells.size / one_in
+    close = 0.4 * (F64(cells.size) / F64(count)).sqrt()
+    for dots in [cells.first_items(count), cells.last_items(count)] {
+      neighbors = dots.map(a => dots.count(b => a != b and distance(mask.tile, a, b) <= close))
+      expect neighbors.all(found => found <= 1)
+      expect F64(neighbors.sum()) / F64(count) <= most_in_pairs(radius)
+    }
+  }
+}
+
+test "at any radius from 1 to 2, few dots are in close pairs, and none is in a clump of three" (
+  width: Side,
+  height: Side,
+  radius: Hundredths,
+  seed: u32,
+) {
+  expect_few_pairs_and_no_clumps(seeded(Tile(width, height), radius, seed), radius)
+}
+
+test "the masks that had the closest dots in 500 seeds have few pairs and no clumps" {
+  (radius, seed) = each((150, 149), (175, 248), (200, 452))
+  expect_few_pairs_and_no_clumps(seeded(Tile(48, 48), radius, seed), radius)
 }
 
 test "rows, columns and diagonals form no stripes, at any level" {
   side = 48
-  cells = cells_in_order(seeded(Tile(side, side), each(1, 2, 3)))
+  cells = cells_in_order(seeded(Tile(side, side), each(100, 150, 200), each(1, 2, 3)))
   (across, down) = each((1, 0), (0, 1), (1, 1), (1, -1))
   var lines = List.filled(side, 0)
   for rank, cell in cells {
@@ -60,7 +115,7 @@ test "rows, columns and diagonals form no stripes, at any level" {
 
 test "dots in a tile that's one cell wide are evenly spaced" {
   (width, height) = each((400, 1), (1, 400))
-  mask = seeded(Tile(width, height), each(1, 2, 3))
+  mask = seeded(Tile(width, height), each(100, 150, 200), each(1, 2, 3))
   for count in 2..=80 {
     dots = mask.pattern_with_count(count).cells().map(cell => cell.x + cell.y)
     gaps = List.filled_by(count, i => (dots[(i + 1) % count] - dots[i]).floor_mod(400))
@@ -68,19 +123,22 @@ test "dots in a tile that's one cell wide are evenly spaced" {
   }
 }
 
-test "the cells beside a reserved area get about their share of the dots" {
-  // A grid of reserved bars leaves squares that are 12 cells wide.
+// A grid of reserved bars, which leaves squares that are 12 cells wide.
+fn barred_tile() -> Tile {
   everywhere = List.filled_by(64 * 64, i => Cell { x: i % 64, y: i / 64 })
-  tile = Tile(64, 64, everywhere.filter(cell => cell.x % 16 < 4 or cell.y % 16 < 4))
-  rim = everywhere.filter(cell => {
-    not tile.is_reserved(cell.x, cell.y) and (cell.x % 16 is 4 | 15 or cell.y % 16 is 4 | 15)
-  })
+  Tile(64, 64, everywhere.filter(cell => cell.x % 16 < 4 or cell.y % 16 < 4))
+}
 
-  mask = seeded(tile, each(1, 2, 3))
+// How much darker than the coverage the rims of the barred tile's squares are.
+fn excess_on_rim(mask: Mask, coverage: F64) -> F64 {
+  rim = cells_in_order(mask).filter(cell => cell.x % 16 is 4 | 15 or cell.y % 16 is 4 | 15)
+  F64(rim.count(cell => mask.is_on(cell.x, cell.y, coverage))) / F64(rim.size) - coverage
+}
+
+test "the cells beside a reserved area get about their share of the dots" {
+  mask = seeded(barred_tile(), 150, each(1, 2, 3))
   for tenths in 1..10 {
-    coverage = F64(tenths) / 10.0
-    dots = rim.count(cell => mask.is_on(cell.x, cell.y, coverage))
-    excess = F64(dots) / F64(rim.size) - coverage
+    excess = excess_on_rim(mask, F64(tenths) / 10.0)
 
     // Sparse dots or holes keep about half their spacing from an edge, so the rim has fewer.
     expect match tenths {
@@ -93,6 +151,44 @@ test "the cells beside a reserved area get about their share of the dots" {
   expect mask.clumping() < 0.2
 }
 
+test "at any radius from 1 to 2, neither dots nor holes line a reserved area" (
+  radius: Hundredths,
+  seed: u32,
+) {
+  mask = seeded(barred_tile(), radius, seed)
+  for tenths in 1..10 {
+    excess = excess_on_rim(mask, F64(tenths) / 10.0)
+
+    // At radius 1 the sparsest holes keep off the rim almost wholly.
+    expect match tenths {
+      1 => -0.075 < excess < 0.02
+      9 => -0.01 < excess < 0.1
+      else => excess.abs() < 0.075
+    }
+  }
+}
+
+type BlockSide = Int where 1 <= it <= 12
+
+// A reserved rectangle, which wraps around the tile's edges if it reaches them.
+data Block { x: u8, y: u8, width: BlockSide, height: BlockSide }
+
+test "at any radius from 1 to 2, a reserved area leaves no wide gap or close dots beside it" (
+  block: Block,
+  radius: Hundredths,
+  seed: u32,
+) {
+  reserved = List.filled_by(block.width * block.height, i => {
+    Cell { x: (i % block.width + block.x) % 36, y: (i / block.width + block.y) % 32 }
+  })
+
+  for level in light_and_dark_levels(seeded(Tile(36, 32, reserved), radius, seed)) {
+    // A cell on the rim only has dots on one side, so its nearest may be farther than usual.
+    expect level.widest_gap < 1.5
+    if level.coverage <= 0.04 { expect level.closest_pair > 0.5 }
+  }
+}
+
 test "a 64 by 64 mask scores under 0.135" {
-  expect seeded(Tile(64, 64), each(1, 2, 3)).clumping() < 0.135
+  expect seeded(Tile(64, 64), 150, each(1, 2, 3)).clumping() < 0.135
 }

@@ -1,0 +1,26 @@
+// Generated masks, and ways to measure them that share nothing with the blur that made them.
+
+import random
+import voidcluster { Cell, Mask, Tile }
+
+// A radius at which even scatter is promised, in hundredths of a cell.
+pub type Hundredths = Int where 100 <= it <= 200
+
+// Large enough to have light levels, and on both sides of the limit for the fine blur.
+pub type Side = Int where 16 <= it <= 48
+
+pub fn seeded(tile: Tile, radius: Hundredths, seed: Int) -> Mask {
+  var rng = random.new(seed)
+  voidcluster.generate(tile, F64(radius) / 100.0, edit rng)
+}
+
+// The shortest way between two cells, which may cross the tile's edges.
+pub fn distance(tile: Tile, a: Cell, b: Cell) -> F64 {
+  across = min((a.x - b.x).abs(), tile.width - (a.x - b.x).abs())
+  down = min((a.y - b.y).abs(), tile.height - (a.y - b.y).abs())
+  F64(across * across + down * down).sqrt()
+}
+
+pub fn cells_in_order(mask: Mask) -> List<Cell> {
+  List.filled_by(mask.size(), rank => mask.cell_with_rank(rank) else panic("a rank is missing"))
+}
