@@ -1,7 +1,9 @@
-// Looks for solid rows and columns, which become unbroken lines once the tile repeats.
+// Looks for solid rows and columns, which become unbroken lines once the tile repeats, and for
+// shorter runs of dots.
 
 import random
 import voidcluster { Mask, Pattern, Tile }
+import ./ruler { Hundredths }
 
 fn seeded(width: Int, height: Int, radius: F64, seed: Int) -> Mask {
   var rng = random.new(seed)
@@ -66,7 +68,6 @@ fn striped_levels(mask: Mask) -> List<Int> {
 }
 
 type Side = Int where 2 <= it <= 40
-type Hundredths = Int where 100 <= it <= 200
 
 test "no level is close to stripes, on any tile and at any radius from 1 to 2" (
   width: Side,
@@ -88,4 +89,64 @@ test "no level is close to stripes, on a long and narrow tile" {
   (long, narrow, radius) = (each(16, 32, 100), each(2, 3, 4), each(1.0, 1.5, 2.0))
   (width, height) = each((long, narrow), (narrow, long))
   expect striped_levels(seeded(width, height, radius, 0)) == []
+}
+
+// For each dot at this coverage, or each hole if they're fewer, the length of the run that starts
+// there. A run may cross a seam, and stops counting once it has gone around the tile.
+fn runs(mask: Mask, coverage: F64, across: Int, down: Int) -> List<Int> {
+  pattern = mask.pattern(coverage)
+  whole_line = across * mask.tile.width + down * mask.tile.height
+  var lengths = List<Int>()
+  for y in 0..mask.tile.height {
+    for x in 0..mask.tile.width {
+      var length = 0
+      while length < whole_line
+          and pattern.is_on(x + length * across, y + length * down) == (coverage <= 0.5) {
+        length += 1
+      }
+
+      if length > 0 { lengths.push(length) }
+    }
+  }
+
+  lengths
+}
+
+// Random dots make runs of every length. Stripes would make more of them.
+test "a large tile has fewer short stripes than random dots do" (radius: Hundredths, seed: u32) {
+  mask = seeded(64, 64, F64(radius) / 100.0, seed)
+  for coverage in [0.25, 0.375, 0.5, 0.625, 0.75] {
+    in_rows = runs(mask, coverage, 1, 0)
+    in_columns = runs(mask, coverage, 0, 1)
+    minority = min(coverage, 1.0 - coverage)
+    for (length, share) in [(2, 0.95), (4, 0.8), (6, 0.8)] {
+      by_chance = F64(mask.size()) * minority.powi(length)
+      if by_chance < 10.0 { continue }
+      found = (in_rows + in_columns).count(run => run >= length)
+      expect F64(found) < share * 2.0 * by_chance
+    }
+
+    // Nor do the runs give the tile a grain, by lying more one way than the other.
+    grain = in_rows.count(run => run >= 2) - in_columns.count(run => run >= 2)
+    expect F64(grain.abs()) < 0.05 * F64(mask.size())
+  }
+}
+
+type ShortSide = Int where 2 <= it <= 31
+
+test "a small tile has no stripe over 6 cells long" (
+  short: ShortSide,
+  other: Side,
+  is_tall: Bool,
+  radius: Hundredths,
+  seed: u32,
+) {
+  (width, height) = if is_tall { (short, other) } else { (other, short) }
+  mask = seeded(width, height, F64(radius) / 100.0, seed)
+
+  // Runs of dots only grow as the level rises to half, and runs of holes as it falls. So the dots
+  // at half, and the holes just above it, have the longest runs of any level.
+  for coverage in [0.5, 0.500001] {
+    expect (runs(mask, coverage, 1, 0) + runs(mask, coverage, 0, 1)).all(run => run <= 6)
+  }
 }
