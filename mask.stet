@@ -5,7 +5,7 @@
 
 part inks
 
-import ./coverage { nearest_count }
+import ./coverage { darker_has_no_fewer, nearest_count }
 import ./pattern { Pattern }
 import ./problem { Problem }
 import ./tile { Cell, Tile }
@@ -87,6 +87,7 @@ pub fn Mask.pattern_with_count(self, count: Int) -> Pattern fails Problem {
 // Switches on a share of the usable cells, from 0.0 for none to 1.0 for all.
 pub fn Mask.pattern(self, coverage: F64) -> Pattern fails Problem {
   claim succeeds == (0.0 <= coverage <= 1.0)
+  claim if succeeds { result.count() == @count_for(coverage) }
   claim if succeeds { @is_band(result, 0, @count_for(coverage)) }
 
   @band(0, @count_for(coverage))

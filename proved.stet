@@ -1,7 +1,7 @@
 // The package's promises about several calls, in terms of what a user can see.
 
-import ./coverage { darker_has_no_fewer }
-import ./mask { Mask }
+import ./coverage { darker_has_no_fewer, nearly_all_is_all }
+import ./mask { Mask, can_share, running_total }
 import ./tile { Cell, Tile }
 
 pub proof fn just_the_given_cells_are_reserved(
@@ -38,4 +38,31 @@ pub proof fn darker_includes_lighter(mask: Mask, lighter: F64, darker: F64, x: I
 pub proof fn inks_never_meet(mask: Mask, coverages: [F64], a: Size, b: Size, x: Int, y: Int) {
   require a < b < coverages.size
   claim if mask.inks(coverages) returns inks { not (inks[a].is_on(x, y) and inks[b].is_on(x, y)) }
+}
+
+// The inks' cells together are the pattern for their total, so they're as evenly scattered.
+pub proof fn inks_make_the_pattern_for_their_total(mask: Mask, coverages: [F64], x: Int, y: Int) {
+  spec total = running_total(coverages, coverages.size)
+
+  require can_share(coverages), 0.0 <= total <= 1.0
+
+  claim (mask.ink_at(x, y, coverages) is not none) == mask.is_on(x, y, total)
+}
+
+// The total may fall a little short of 1, as ten coverages of 0.1 do in floating point.
+pub proof fn full_inks_leave_no_blank(mask: Mask, coverages: [F64], x: Int, y: Int) {
+  require can_share(coverages), running_total(coverages, coverages.size) >= 1.0 - 1e-11
+  claim (mask.ink_at(x, y, coverages) is none) == mask.tile.is_reserved(x, y)
+
+  nearly_all_is_all(min(running_total(coverages, coverages.size), 1.0), mask.size())
+}
+
+// A pixel that's a whole number of tiles from a cell is that cell. Every lookup uses `index_of`.
+pub proof fn the_tile_repeats(tile: Tile, cell: Cell, across: Int, down: Int, pixel: Cell) {
+  require 0 <= cell.x < tile.width, 0 <= cell.y < tile.height
+  require pixel.x == cell.x + across * tile.width, pixel.y == cell.y + down * tile.height
+  claim tile.index_of(pixel.x, pixel.y) == cell.y * tile.width + cell.x
+
+  prove pixel.x.floor_mod(tile.width) == cell.x
+  prove pixel.y.floor_mod(tile.height) == cell.y
 }
