@@ -100,6 +100,9 @@ pub fn Blur.add_to(self, edit sums: [Int], marked: [Bool]) {
 // Adds a multiple of each amount to the sum at the same position.
 pub fn add_scaled(edit sums: [Int], amounts: [Int], factor: Int) {
   require amounts.size <= sums.size
+  claim every i, sum in old sums {
+    sums[i] == sum + if i < amounts.size { amounts[i] * factor } else { 0 }
+  }
 
   for i, amount in amounts { sums[i] += amount * factor }
 }
