@@ -25,3 +25,19 @@ test "a blur that's wide for its tile adds up over the tile's repeats" {
   // A dot is 2 cells from the first cell in both directions, so its weight is about twice 554.
   expect Axis(4, 1.0).weights == [2528, 4096, 2528, 1108]
 }
+
+// `weight_at` checks this at run time, since it can't be proved.
+test "every weight is from 0 to the peak, for any radius and any size of tile" (
+  size: u32,
+  pick: u32,
+  bits: u64,
+  thousandths: u16,
+) {
+  // Rounding matters most where the radius is near the size, and the blur is almost flat.
+  cells = Int(size) + 1
+  for radius in [F64.from_bits(bits).abs(), F64(cells * (thousandths % 1100)) / 1000.0] {
+    if not (radius > 0.0) { continue }
+    expect weight_at(0, cells, radius) == 4096
+    expect 0 <= weight_at(pick % (cells / 2 + 1), cells, radius) <= 4096
+  }
+}

@@ -44,10 +44,11 @@ fn Crowd.change(edit self, index: Size, sign: Int) {
   for blur in @blurs {
     width = blur.across.size
     span = blur.across.around(index % width)
-    blur.down.each_near(index / width, (y, weight) => {
+    for offset, weight in blur.down.weights {
+      y = blur.down.position(index / width, offset)
       @peaks.add(y * width + span.start, span.head, sign * weight)
       @peaks.add(y * width, span.tail, sign * weight)
-    })
+    }
   }
 
   @peaks.add(index, [membership], sign)
