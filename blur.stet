@@ -191,12 +191,16 @@ pub fn add_scaled(edit sums: [Int], amounts: [Int], factor: Int) {
 
 // The weight between two cells.
 pub spec fn Blur.weight(self, from: Int, to: Int) -> Int {
+  claim 0 <= result <= 3 << 24
+
   width = @across.size
   @across.weight(from % width, to % width) * @down.weight(from / width, to / width)
 }
 
 // The sum of a cell's weights to those of the first `count` cells that are marked.
 pub spec fn Blur.sum_at(self, cell: Int, marked: [Bool], count: Int) -> Int {
+  claim 0 <= result <= max(0, count) * (3 << 24)
+
   if count <= 0 { return 0 }
   last = count - 1
   @sum_at(cell, marked, last) + if marked.get(last) == true { @weight(last, cell) } else { 0 }

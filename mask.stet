@@ -45,6 +45,10 @@ internal fn Mask.place(edit self, index: Size, rank: Size) {
   require index < @ranks.size, rank < @order.size
   claim @order[rank] == index
   claim @tile == old @tile and @order.size == old @order.size
+  claim every cell, entry in old @ranks {
+    @ranks[cell]
+      == if cell == index { rank } else if entry == rank { (old @ranks)[index] } else { entry }
+  }
 
   old_rank = @ranks[index] else panic("a reserved cell was chosen for a rank")
   displaced = @order[rank]
@@ -135,7 +139,10 @@ internal fn Mask.band(self, from: Size, to: Size) -> Pattern {
 
 // Whether the cells that are on are just those whose ranks are in from..to.
 pub spec fn Mask.is_band(self, pattern: Pattern, from: Int, to: Int) -> Bool {
-  pattern.tile == @tile and every index, entry in @ranks {
-    pattern.on[index] == (entry is some(rank) and from <= rank < to)
-  }
+  pattern.tile == @tile and @marks_band(pattern.on, from, to)
+}
+
+internal spec fn Mask.marks_band(self, marks: [Bool], from: Int, to: Int) -> Bool {
+  marks.size == @ranks.size
+    and every index, entry in @ranks { marks[index] == (entry is some(rank) and from <= rank < to) }
 }

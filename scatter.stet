@@ -2,7 +2,7 @@
 
 import random
 import ./blur { Blur }
-import ./crowd { Crowd }
+import ./crowd { Crowd, are_for, blur_all, is_background, max_sum }
 import ./mask { Mask }
 import ./tile { Tile }
 
@@ -26,6 +26,7 @@ type Scatter { radius: F64, jitter: List<u8> }
 pub fn rank_cells(tile: Tile, radius: F64, edit rng: random.Rng) -> Mask {
   require radius > 0.0
   claim result.tile == tile
+  claim terminates
 
   var mask = Mask.in_reading_order(tile)
   scatter = Scatter { radius, jitter: rng.bytes(tile.usable.size) }
@@ -44,13 +45,19 @@ pub fn rank_cells(tile: Tile, radius: F64, edit rng: random.Rng) -> Mask {
 }
 
 // Moves the dot in the tightest cluster to the largest gap, until it leaves no smaller a gap
-// behind. This ends, since each move lowers the total crowding of the cells that are off.
+// behind. This ends, since each move lowers the energy of the cells that are off.
 fn Scatter.even_out(self, edit mask: Mask, level: Size) {
-  claim mask.tile == old mask.tile
+  proved require level <= mask.size()
+  claim mask.tile == old mask.tile and mask.size() == (old mask).size()
 
   if level == 0 { return }
   var on = @crowd(mask, 0, level, leaving: 0), off = @crowd(mask, level, mask.size(), leaving: 0)
   loop {
+    invariant mask.tile == old mask.tile and mask.size() == (old mask).size()
+    invariant mask.marks_band(on.members, 0, level)
+    invariant mask.marks_band(off.members, level, mask.size())
+    decreases off.energy()
+
     cluster = on.tightest()
     on.remove(cluster)
     off.add(cluster)
@@ -65,15 +72,21 @@ fn Scatter.even_out(self, edit mask: Mask, level: Size) {
 
 // Ranks the cells that are on at this level, from the highest rank down.
 fn Scatter.remove_clusters(self, edit mask: Mask, level: Size) {
-  claim mask.tile == old mask.tile
+  proved require level <= mask.size()
+  claim mask.tile == old mask.tile and mask.size() == (old mask).size()
 
   var dots = level
   while dots > 0 {
+    invariant mask.tile == old mask.tile and mask.size() == (old mask).size() and dots <= level
     decreases dots
 
     leaving = stage_length(mask, dots)
     var on = @crowd(mask, 0, dots, leaving)
-    for _ in 0..leaving {
+    spec at_first = dots
+    for done in 0..leaving {
+      invariant mask.tile == old mask.tile and mask.size() == (old mask).size()
+      invariant dots == at_first - done and mask.marks_band(on.members, 0, dots)
+
       cluster = on.tightest()
       on.remove(cluster)
       dots -= 1
@@ -88,11 +101,16 @@ fn Scatter.fill_gaps(self, edit mask: Mask, level: Size) {
 
   var dots = level
   while dots < mask.size() {
+    invariant mask.tile == old mask.tile and mask.size() == (old mask).size()
     decreases mask.size() - dots
 
     leaving = stage_length(mask, dots)
     var off = @crowd(mask, dots, mask.size(), leaving)
-    for _ in 0..leaving {
+    spec at_first = dots
+    for done in 0..leaving {
+      invariant mask.tile == old mask.tile and mask.size() == (old mask).size()
+      invariant dots == at_first + done and mask.marks_band(off.members, dots, mask.size())
+
       gap = off.tightest()
       off.remove(gap)
       mask.place(gap, dots)
@@ -113,16 +131,28 @@ fn minority(mask: Mask, level: Size) -> Size { max(1, min(level, mask.size() - l
 
 // The cells whose ranks are in from..to, measured for a stage in which `leaving` of them will go.
 fn Scatter.crowd(self, mask: Mask, from: Size, to: Size, leaving: Size) -> Crowd {
+  proved require from + leaving <= to <= mask.size() and mask.size() >= 1
+  claim mask.marks_band(result.members, from, to)
+
   spacing = mask.tile.spacing(mask.size(), minority(mask, to - from))
   radius = max(@radius, radius_per_spacing * spacing)
   blurs = blurs_for(mask.tile, radius)
-  share_halfway = (F64(to - from) - F64(leaving) / 2.0) / F64(mask.size())
-  background = @background(mask.tile, blurs, share_halfway)
+  background = @background(mask.tile, blurs, share_halfway(to - from, leaving, mask.size()))
   Crowd(blurs, mask.band(from, to).on, background)
+}
+
+// The share of the usable cells that are members, once half of those that are leaving have gone.
+fn share_halfway(members: Size, leaving: Size, usable: Size) -> F64 {
+  require leaving <= members <= usable, 1 <= usable <= 1 << 32
+  claim 0.0 <= result <= 1.001
+
+  (F64(members) - F64(leaving) / 2.0) / F64(usable)
 }
 
 // A tile that's one cell wide or high can't avoid lines, so a fine blur wouldn't help it.
 fn blurs_for(tile: Tile, radius: F64) -> List<Blur> {
+  claim are_for(result, tile.usable.size)
+
   var blurs: List<Blur> = [Blur(tile, radius)]
   if 1 < min(tile.width, tile.height) < large_side {
     blurs.push(Blur(tile, fine_radius, fine_strength))
@@ -134,11 +164,17 @@ fn blurs_for(tile: Tile, radius: F64) -> List<Blur> {
 // A reserved cell counts as this share of a member, as an average cell does. If it counted as
 // nothing, the cells around it would seem to be in a gap, and dots would line its edge.
 fn Scatter.background(self, tile: Tile, blurs: [Blur], share: F64) -> List<Int> {
-  var background = List.filled(tile.usable.size, 0)
-  for blur in blurs { blur.add_to(edit background, tile.reserved()) }
-  for index, edit crowding in background {
-    crowding = ((F64(crowding) * share).to_int() else panic("crowding is finite")) + @jitter[index]
-  }
+  proved require are_for(blurs, tile.usable.size) and 0.0 <= share <= 1.001
+  claim is_background(result, tile.usable.size)
 
+  var background = blur_all(blurs, tile.reserved())
+  for index, edit crowding in background { crowding = share_of(crowding, share) + @jitter[index] }
   background
+}
+
+fn share_of(crowding: Int, share: F64) -> Int {
+  proved require 0 <= crowding <= max_sum and 0.0 <= share <= 1.001
+  claim 0 <= result <= 13 << 55
+
+  (F64(crowding) * share).to_int() else panic("crowding is finite")
 }

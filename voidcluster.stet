@@ -21,6 +21,7 @@ pub type Problem = problem.Problem
 pub fn generate(tile: Tile, radius: F64, edit rng: random.Rng) -> Mask fails Problem {
   claim succeeds == (radius.is_finite() and radius > 0.0)
   claim if succeeds { result.tile == tile }
+  claim terminates
 
   if not (radius.is_finite() and radius > 0.0) { fail :bad_radius(radius) }
   scatter.rank_cells(tile, radius, edit rng)
