@@ -47,7 +47,7 @@ fn Axis.new(size: Size, radius: F64, strength: Strength = 1) -> Axis {
 }
 
 // The prover can't follow `exp`, so it's only tested that a share is from 0 to 1.
-fn weight_at(distance: Size, size: Size, radius: F64) -> Int {
+internal fn weight_at(distance: Size, size: Size, radius: F64) -> Int {
   claim 0 <= result <= peak
 
   share = wrapped_gaussian(distance, size, radius) / wrapped_gaussian(0, size, radius)
@@ -115,6 +115,8 @@ pub fn Blur.apply(self, marked: [Bool]) -> List<Int> {
 // Adds, to each cell's sum, its weights to the marked cells.
 pub fn Blur.add_to(self, edit sums: [Int], marked: [Bool]) {
   require marked.size == @across.size * @down.size, sums.size == marked.size
+  proved require every sum in sums { 0 <= sum <= 1 << 60 }
+  claim never panics
   claim every cell, sum in old sums { sums[cell] == sum + @sum_at(cell, marked, marked.size) }
 
   width = @across.size
@@ -142,6 +144,8 @@ pub fn Blur.add_to(self, edit sums: [Int], marked: [Bool]) {
 // Sets each of a row's sums to its weights to the marked positions.
 fn Axis.blur_row(self, edit row: [Int], marks: [Bool]) {
   require row.size == @size, marks.size == @size
+  proved require @size <= 1 << 32
+  claim never panics
   claim every position, sum in row { sum == @sum_at(position, marks, @size) }
 
   row.fill(0)
@@ -158,6 +162,9 @@ fn Axis.blur_row(self, edit row: [Int], marks: [Bool]) {
 // Spreads the sums of the row at `y` over the rows in its reach.
 fn Blur.add_row(self, edit sums: [Int], row: [Int], y: Size) {
   require sums.size == @across.size * @down.size, row.size == @across.size, y < @down.size
+  proved require (every sum in sums { 0 <= sum <= 1 << 61 })
+    and every sum in row { 0 <= sum <= 1 << 46 }
+  claim never panics
   claim every cell, sum in old sums {
     sums[cell] == sum + row[cell % row.size] * @down.weight(y, cell / row.size)
   }
@@ -182,11 +189,20 @@ fn Blur.add_row(self, edit sums: [Int], row: [Int], y: Size) {
 // Adds a multiple of each amount to the sum at the same position.
 pub fn add_scaled(edit sums: [Int], amounts: [Int], factor: Int) {
   require amounts.size <= sums.size
+  proved require can_add_scaled(sums, amounts, factor)
+  claim never panics
   claim every i, sum in old sums {
     sums[i] == sum + if i < amounts.size { amounts[i] * factor } else { 0 }
   }
 
   for i, amount in amounts { sums[i] += amount * factor }
+}
+
+// Whether each product and each new sum is well within an Int.
+pub spec fn can_add_scaled(sums: [Int], amounts: [Int], factor: Int) -> Bool {
+  amounts.size <= sums.size and every i, amount in amounts {
+    (amount * factor).abs() < 1 << 62 and (sums[i] + amount * factor).abs() < 1 << 62
+  }
 }
 
 // The weight between two cells.

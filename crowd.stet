@@ -32,6 +32,7 @@ pub type Crowd {
 // `background` is the crowding that each cell would have if there were no members.
 pub fn Crowd.new(take blurs: List<Blur>, is_member: [Bool], background: [Int]) -> Crowd {
   proved require are_for(blurs, is_member.size) and is_background(background, is_member.size)
+  claim never panics
   claim result.members == is_member
 
   var crowding = blur_all(blurs, is_member)
@@ -62,6 +63,7 @@ pub fn Crowd.new(take blurs: List<Blur>, is_member: [Bool], background: [Int]) -
 // Returns, for each cell, the sum of its weights to the marked cells in all of the blurs.
 pub fn blur_all(blurs: [Blur], marked: [Bool]) -> List<Int> {
   proved require are_for(blurs, marked.size)
+  claim never panics
   claim result.size == marked.size
   claim every cell, sum in result { sum == sum_in(blurs, cell, marked) and 0 <= sum <= max_sum }
 
@@ -82,13 +84,18 @@ pub fn blur_all(blurs: [Blur], marked: [Bool]) -> List<Int> {
 
 // The most crowded member. There has to be at least one.
 pub fn Crowd.tightest(self) -> Size {
+  proved require @members.has(true)
+  claim never panics
   claim @has(result)
   claim every cell in 0..@members.size {
     if @has(cell) { @crowding(cell) <= @crowding(result) }
   }
 
   index = @peaks.highest()
-  proof sums_are_limited(@blurs, index, @members)
+  prove every cell in 0..@members.size { 0 <= sum_in(@blurs, cell, @members) <= max_sum } by {
+    sums_are_limited(@blurs, cell, @members)
+  }
+
   if @peaks.value(index) < membership { panic("the crowd is empty") }
   index
 }
@@ -122,12 +129,18 @@ pub fn Crowd.remove(edit self, member: Size) {
 
 fn Crowd.change(edit self, index: Size, sign: Int) {
   proved require index < @members.size and sign == if @has(index) { -1 } else { 1 }
+  claim never panics
   claim @members == (old @members).with_item_at(index, sign == 1)
   claim @blurs == old @blurs and @background == old @background
 
   spec before = @peaks.values()
+  prove every cell in 0..before.size { 0 <= before[cell] <= 1 << 61 } by {
+    sums_are_limited(@blurs, cell, @members)
+  }
+
   for done, blur in @blurs {
     invariant @peaks.values().size == before.size
+    invariant every value in @peaks.values() { value.abs() <= (1 << 61) + done * (3 << 24) }
     invariant every cell, value in before {
       @peaks.values()[cell] == value + sign * weight_in(@blurs[..done], index, cell)
     }
@@ -150,6 +163,8 @@ fn add_weights(edit peaks: Peaks, blur: Blur, index: Size, sign: Int) {
   spec before = (old peaks).values()
   proved require blur.across.size * blur.down.size == before.size and index < before.size
   proved require sign is 1 | -1
+  proved require every value in before { value.abs() <= 3 << 60 }
+  claim never panics
   claim peaks.values().size == (old peaks).values().size
   claim every cell, value in (old peaks).values() {
     peaks.values()[cell] == value + sign * blur.weight(index, cell)

@@ -43,6 +43,8 @@ internal fn Mask.in_reading_order(take tile: Tile) -> Mask {
 // Gives a usable cell this rank. The cell that had the rank gets the other's old one.
 internal fn Mask.place(edit self, index: Size, rank: Size) {
   require index < @ranks.size, rank < @order.size
+  proved require @tile.usable[index]
+  claim never panics
   claim @order[rank] == index
   claim @tile == old @tile and @order.size == old @order.size
   claim every cell, entry in old @ranks {

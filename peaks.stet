@@ -2,7 +2,7 @@
 
 part proofs/peaks
 
-import ./blur { add_scaled }
+import ./blur { add_scaled, can_add_scaled }
 
 const group_size = 16
 
@@ -42,7 +42,9 @@ pub fn Peaks.new(take values: List<Int>) -> Peaks {
 }
 
 pub fn Peaks.value(self, index: Size) -> Int {
-  claim index < @values().size and result == @values()[index]
+  proved require index < @values().size
+  claim never panics
+  claim result == @values()[index]
 
   @levels[0][index]
 }
@@ -69,6 +71,8 @@ pub fn Peaks.highest(self) -> Size {
 
 // Adds a multiple of each amount to the numbers from `start` on.
 pub fn Peaks.add(edit self, start: Size, amounts: [Int], factor: Int) {
+  proved require start <= @values().size and can_add_scaled(@values()[start..], amounts, factor)
+  claim never panics
   claim @values().size == (old self).values().size
   claim every i, value in (old self).values() {
     @values()[i]

@@ -1,7 +1,7 @@
 // Ulichney's void-and-cluster method, which chooses the order of a mask's ranks.
 
 import random
-import ./blur { Blur }
+import ./blur { Blur, weight_at }
 import ./crowd { Crowd, are_for, blur_all, is_background, max_sum }
 import ./mask { Mask }
 import ./tile { Tile }
@@ -22,9 +22,11 @@ const fine_strength = 3
 // crowding than a near neighbor does. Without it, ties would be settled in reading order, which
 // draws stripes.
 type Scatter { radius: F64, jitter: List<u8> }
+  claim @radius > 0.0
 
 pub fn rank_cells(tile: Tile, radius: F64, edit rng: random.Rng) -> Mask {
   require radius > 0.0
+  claim never panics except [weight_at]
   claim result.tile == tile
   claim terminates
 
@@ -48,6 +50,8 @@ pub fn rank_cells(tile: Tile, radius: F64, edit rng: random.Rng) -> Mask {
 // behind. This ends, since each move lowers the energy of the cells that are off.
 fn Scatter.even_out(self, edit mask: Mask, level: Size) {
   proved require level <= mask.size()
+  proved require @jitter.size == mask.tile.usable.size
+  claim never panics except [weight_at]
   claim mask.tile == old mask.tile and mask.size() == (old mask).size()
 
   if level == 0 { return }
@@ -58,6 +62,7 @@ fn Scatter.even_out(self, edit mask: Mask, level: Size) {
     invariant mask.marks_band(off.members, level, mask.size())
     decreases off.energy()
 
+    prove on.has(mask.order[0])
     cluster = on.tightest()
     on.remove(cluster)
     off.add(cluster)
@@ -73,6 +78,8 @@ fn Scatter.even_out(self, edit mask: Mask, level: Size) {
 // Ranks the cells that are on at this level, from the highest rank down.
 fn Scatter.remove_clusters(self, edit mask: Mask, level: Size) {
   proved require level <= mask.size()
+  proved require @jitter.size == mask.tile.usable.size
+  claim never panics except [weight_at]
   claim mask.tile == old mask.tile and mask.size() == (old mask).size()
 
   var dots = level
@@ -87,6 +94,7 @@ fn Scatter.remove_clusters(self, edit mask: Mask, level: Size) {
       invariant mask.tile == old mask.tile and mask.size() == (old mask).size()
       invariant dots == at_first - done and mask.marks_band(on.members, 0, dots)
 
+      prove on.has(mask.order[0])
       cluster = on.tightest()
       on.remove(cluster)
       dots -= 1
@@ -97,6 +105,8 @@ fn Scatter.remove_clusters(self, edit mask: Mask, level: Size) {
 
 // Ranks the cells that are off at this level, from the lowest rank up.
 fn Scatter.fill_gaps(self, edit mask: Mask, level: Size) {
+  proved require @jitter.size == mask.tile.usable.size
+  claim never panics except [weight_at]
   claim mask.tile == old mask.tile
 
   var dots = level
@@ -111,6 +121,7 @@ fn Scatter.fill_gaps(self, edit mask: Mask, level: Size) {
       invariant mask.tile == old mask.tile and mask.size() == (old mask).size()
       invariant dots == at_first + done and mask.marks_band(off.members, dots, mask.size())
 
+      prove off.has(mask.order[dots])
       gap = off.tightest()
       off.remove(gap)
       mask.place(gap, dots)
@@ -132,6 +143,8 @@ fn minority(mask: Mask, level: Size) -> Size { max(1, min(level, mask.size() - l
 // The cells whose ranks are in from..to, measured for a stage in which `leaving` of them will go.
 fn Scatter.crowd(self, mask: Mask, from: Size, to: Size, leaving: Size) -> Crowd {
   proved require from + leaving <= to <= mask.size() and mask.size() >= 1
+  proved require @jitter.size == mask.tile.usable.size
+  claim never panics except [weight_at]
   claim mask.marks_band(result.members, from, to)
 
   spacing = mask.tile.spacing(mask.size(), minority(mask, to - from))
@@ -151,6 +164,8 @@ fn share_halfway(members: Size, leaving: Size, usable: Size) -> F64 {
 
 // A tile that's one cell wide or high can't avoid lines, so a fine blur wouldn't help it.
 fn blurs_for(tile: Tile, radius: F64) -> List<Blur> {
+  require radius > 0.0
+  claim never panics except [weight_at]
   claim are_for(result, tile.usable.size)
 
   var blurs: List<Blur> = [Blur(tile, radius)]
@@ -165,6 +180,8 @@ fn blurs_for(tile: Tile, radius: F64) -> List<Blur> {
 // nothing, the cells around it would seem to be in a gap, and dots would line its edge.
 fn Scatter.background(self, tile: Tile, blurs: [Blur], share: F64) -> List<Int> {
   proved require are_for(blurs, tile.usable.size) and 0.0 <= share <= 1.001
+  proved require @jitter.size == tile.usable.size
+  claim never panics
   claim is_background(result, tile.usable.size)
 
   var background = blur_all(blurs, tile.reserved())
@@ -174,6 +191,7 @@ fn Scatter.background(self, tile: Tile, blurs: [Blur], share: F64) -> List<Int> 
 
 fn share_of(crowding: Int, share: F64) -> Int {
   proved require 0 <= crowding <= max_sum and 0.0 <= share <= 1.001
+  claim never panics
   claim 0 <= result <= 13 << 55
 
   (F64(crowding) * share).to_int() else panic("crowding is finite")

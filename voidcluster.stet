@@ -3,6 +3,7 @@
 pub module
 
 import random
+import ./blur { weight_at }
 import ./mask
 import ./pattern
 import ./problem
@@ -22,6 +23,7 @@ pub fn generate(tile: Tile, radius: F64, edit rng: random.Rng) -> Mask fails Pro
   claim succeeds == (radius.is_finite() and radius > 0.0)
   claim if succeeds { result.tile == tile }
   claim terminates
+  claim never panics except [weight_at]
 
   if not (radius.is_finite() and radius > 0.0) { fail :bad_radius(radius) }
   scatter.rank_cells(tile, radius, edit rng)
