@@ -69,6 +69,31 @@ fn wrapped_gaussian(distance: Size, size: Size, radius: F64) -> F64 {
   sum
 }
 
+// The sum of one cell's weights to every cell.
+pub fn Blur.total_weight(self) -> Int {
+  claim 0 <= result <= 3 << 56
+
+  proof sum_bounds(@across.weights, weight => weight, 0, peak)
+  proof sum_bounds(@down.weights, weight => weight, 0, 3 * peak)
+  across = @across.weights.sum()
+  down = @down.weights.sum()
+  proof product_is_limited(across, down, @across.size * peak, @down.size * 3 * peak)
+  across * down
+}
+
+pub fn Axis.sum_of_squares(self) -> Int {
+  proved require @size <= 1 << 32
+
+  var sum = 0
+  for done, weight in @weights {
+    invariant 0 <= sum <= done * 9 * peak * peak
+
+    sum += weight * weight
+  }
+
+  sum
+}
+
 // Where the weights around `center` fall: `head` begins at `start`, and `tail` is the part that
 // passes the edge and begins again at 0.
 pub data Span { start: Size, head: [Int], tail: [Int] }
@@ -104,6 +129,7 @@ pub fn Axis.position(self, center: Size, offset: Size) -> Size {
 
 // Returns, for each cell, the sum of its weights to the marked cells.
 pub fn Blur.apply(self, marked: [Bool]) -> List<Int> {
+  require marked.size == @across.size * @down.size
   claim result.size == marked.size
   claim every cell, sum in result { sum == @sum_at(cell, marked, marked.size) }
 

@@ -1,11 +1,14 @@
 // Scores how clumped a set of dots is.
 
-import ./blur { Axis, Blur }
+import ./blur { Blur }
 import ./tile { Tile }
 
 // Blurs the dots by half of their spacing, and adds up the squares of how far each cell is from an
 // even gray. The score is that sum, over its mean for all the ways to place as many dots.
 pub fn score(tile: Tile, on: [Bool]) -> F64 {
+  proved require on.size == tile.usable.size
+    and every index, is_on in on { tile.usable[index] or not is_on }
+
   usable = tile.usable.count(is_usable => is_usable)
   dots = on.count(is_on => is_on)
   if dots == 0 or dots == usable { return 0.0 }
@@ -17,7 +20,7 @@ pub fn score(tile: Tile, on: [Bool]) -> F64 {
   // Blurring the reserved cells is far quicker than blurring the usable ones, as most tiles have
   // few.
   blurred_reserved = blur.apply(tile.reserved())
-  whole_blur = blur.across.weights.sum() * blur.down.weights.sum()
+  whole_blur = blur.total_weight()
   coverage = F64(dots) / F64(usable)
 
   var unevenness = 0.0, usable_squares = 0.0
@@ -29,9 +32,7 @@ pub fn score(tile: Tile, on: [Bool]) -> F64 {
 
   // This is the variance of a weighted sum over a sample that's drawn without replacement.
   n = F64(usable)
-  weight_squares = n * sum_of_squares(blur.across) * sum_of_squares(blur.down)
+  weight_squares = n * F64(blur.across.sum_of_squares()) * F64(blur.down.sum_of_squares())
   by_chance = coverage * (1.0 - coverage) * n / (n - 1.0) * (weight_squares - usable_squares / n)
   unevenness / by_chance
 }
-
-fn sum_of_squares(axis: Axis) -> F64 { F64(axis.weights.sum(weight => weight * weight)) }

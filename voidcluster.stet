@@ -2,6 +2,9 @@
 
 pub module
 
+// Every index, sum and contract in the package has to be proved, in code that's added later too.
+must only panic explicitly
+
 import random
 import ./blur { weight_at }
 import ./mask

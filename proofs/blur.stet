@@ -55,3 +55,8 @@ proof fn axis_is_symmetric(axis: Axis, a: Int, b: Int) {
   require 0 <= a < axis.size, 0 <= b < axis.size
   claim axis.weight(a, b) == axis.weight(b, a)
 }
+
+proof fn product_is_limited(a: Int, b: Int, most_a: Int, most_b: Int) {
+  require 0 <= a <= most_a, 0 <= b <= most_b
+  claim 0 <= a * b <= most_a * most_b
+}
