@@ -148,7 +148,6 @@ pub fn Blur.add_to(self, edit sums: [Int], marked: [Bool]) {
   width = @across.size
   var row = List.filled(width, 0)
   for y in 0..@down.size {
-    invariant row.size == width
     invariant every cell, sum in old sums { sums[cell] == sum + @sum_at(cell, marked, y * width) }
 
     marks = marked[y * width..(y + 1) * width]
@@ -207,7 +206,6 @@ fn Blur.add_row(self, edit sums: [Int], row: [Int], y: Size) {
     }
 
     near = @down.position(y, offset)
-    proof cells_of_row(row.size, @down.size, near)
     add_scaled(edit sums[near * row.size..], row, weight)
   }
 }

@@ -25,7 +25,4 @@ proof fn adding_half_keeps_order(a: F64, b: F64) {
 pub proof fn nearly_all_is_all(coverage: F64, size: Size) {
   require 1.0 - 1e-11 <= coverage <= 1.0, size <= 1 << 32
   claim nearest_count(coverage, size) == size
-
-  prove coverage * F64(size) >= F64(size) - 0.1
-  prove F64(nearest_count(coverage, size)) >= F64(size) - 0.7
 }

@@ -69,7 +69,6 @@ pub fn blur_all(blurs: [Blur], marked: [Bool]) -> List<Int> {
 
   var sums = List.filled(marked.size, 0)
   for done, blur in blurs {
-    invariant sums.size == marked.size
     invariant every cell, sum in sums { sum == sum_in(blurs[..done], cell, marked) }
 
     blur.add_to(edit sums, marked)

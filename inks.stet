@@ -92,12 +92,6 @@ fn Mask.counts_for(self, coverages: [F64]) -> List<Int> fails Problem {
       0.0 <= coverages[i] <= 1.0 and running_total(coverages, i + 1) <= 1.0 + 1e-9
     }
 
-    invariant every i, count in counts {
-      count >= 0 and is_near_share(count, coverages[i], @size())
-    }
-
-    invariant every inks in 0..=ink { counts[..inks].sum() == cells_for(coverages, inks, @size()) }
-
     if not (0.0 <= coverage <= 1.0) { fail :bad_coverage(coverage) }
     spec before = total
     total += coverage

@@ -22,15 +22,6 @@ pub fn Peaks.new(take values: List<Int>) -> Peaks {
   var levels = List<List<Int>>(), level = values
   while level.size > 1 {
     invariant level.size >= 1 and levels.size + level.size <= (old values).size
-    invariant (levels + [level])[0] == old values
-    invariant every depth in 1..levels.size {
-      is_above(levels[depth - 1], levels[depth]) and is_fresh(levels[depth - 1], levels[depth])
-    }
-
-    invariant if levels.size > 0 {
-      is_above(levels[levels.size - 1], level) and is_fresh(levels[levels.size - 1], level)
-    }
-
     decreases level.size
 
     above = List.filled_by(level.size.ceil_div(group_size), group => highest_in(level, group))
@@ -58,11 +49,9 @@ pub fn Peaks.highest(self) -> Size {
   var index = 0
   for depth in reverse 0..@levels.size - 1 {
     invariant 0 <= index < @levels[depth].size and @levels[depth][index] == top
-    invariant every value in @levels[depth] { value <= top }
 
     start = index * group_size
     proof nothing_is_above_the_peaks(@levels[depth], @levels[depth + 1], top)
-    prove is_peak(@levels[depth], index, top)
     index = start + (@levels[depth][start..].find(top) else panic("a peak comes from its group"))
   }
 
@@ -90,7 +79,6 @@ pub fn Peaks.add(edit self, start: Size, amounts: [Int], factor: Int) {
   }
 
   for group in start / group_size..end {
-    invariant is_stacked(@levels) and @levels[0] == changed and is_fresh_from(@levels, 2)
     invariant @levels.size == 1 or is_fresh_except(@levels[0], @levels[1], group, end)
 
     refresh(edit @levels, group)
@@ -110,8 +98,6 @@ fn refresh(edit levels: [List<Int>], changed_group: Size) {
   var group = changed_group
   for depth in 1..levels.size {
     invariant is_stacked(levels) and levels[0] == (old levels)[0]
-    invariant depth == 1 or depth < levels.size
-    invariant group * group_size < levels[depth - 1].size
     invariant every other in 2..levels.size {
       other == depth or is_fresh(levels[other - 1], levels[other])
     }
@@ -130,6 +116,7 @@ fn refresh(edit levels: [List<Int>], changed_group: Size) {
     prove if peak == previous { levels[depth] == before }
     if peak == previous or depth == levels.size - 1 { return }
 
+    // This is why it's safe to stop below.
     proof one_value_changes(before, levels[depth], levels[depth + 1], group)
     group /= group_size
     if max(peak, previous) < levels[depth + 1][group] { return }

@@ -84,14 +84,12 @@ fn Scatter.remove_clusters(self, edit mask: Mask, level: Size) {
 
   var dots = level
   while dots > 0 {
-    invariant mask.tile == old mask.tile and mask.size() == (old mask).size() and dots <= level
     decreases dots
 
     leaving = stage_length(mask, dots)
     var on = @crowd(mask, 0, dots, leaving)
     spec at_first = dots
     for done in 0..leaving {
-      invariant mask.tile == old mask.tile and mask.size() == (old mask).size()
       invariant dots == at_first - done and mask.marks_band(on.members, 0, dots)
 
       prove on.has(mask.order[0])
@@ -111,14 +109,12 @@ fn Scatter.fill_gaps(self, edit mask: Mask, level: Size) {
 
   var dots = level
   while dots < mask.size() {
-    invariant mask.tile == old mask.tile and mask.size() == (old mask).size()
     decreases mask.size() - dots
 
     leaving = stage_length(mask, dots)
     var off = @crowd(mask, dots, mask.size(), leaving)
     spec at_first = dots
     for done in 0..leaving {
-      invariant mask.tile == old mask.tile and mask.size() == (old mask).size()
       invariant dots == at_first + done and mask.marks_band(off.members, dots, mask.size())
 
       prove off.has(mask.order[dots])

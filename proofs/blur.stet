@@ -34,10 +34,7 @@ proof fn sum_along_row(blur: Blur, cell: Int, marked: [Bool], y: Int, count: Int
     == blur.sum_at(cell, marked, y * width)
       + blur.across.sum_at(cell % width, marks, count) * blur.down.weight(y, cell / width)
 
-  if count > 0 {
-    sum_along_row(blur, cell, marked, y, count - 1)
-    prove (y * width + count - 1) / width == y and (y * width + count - 1) % width == count - 1
-  }
+  if count > 0 { sum_along_row(blur, cell, marked, y, count - 1) }
 }
 
 pub proof fn weights_are_symmetric(blur: Blur, a: Int, b: Int) {
@@ -46,14 +43,6 @@ pub proof fn weights_are_symmetric(blur: Blur, a: Int, b: Int) {
   require 0 <= a < width * blur.down.size, 0 <= b < width * blur.down.size
 
   claim blur.weight(a, b) == blur.weight(b, a)
-
-  axis_is_symmetric(blur.across, a % width, b % width)
-  axis_is_symmetric(blur.down, a / width, b / width)
-}
-
-proof fn axis_is_symmetric(axis: Axis, a: Int, b: Int) {
-  require 0 <= a < axis.size, 0 <= b < axis.size
-  claim axis.weight(a, b) == axis.weight(b, a)
 }
 
 proof fn product_is_limited(a: Int, b: Int, most_a: Int, most_b: Int) {

@@ -33,8 +33,6 @@ spec fn pairs_in(blur: Blur, members: [Bool], count: Int) -> Int {
 proof fn sums_are_limited(blurs: [Blur], cell: Int, marked: [Bool]) {
   require are_for(blurs, marked.size)
   claim 0 <= sum_in(blurs, cell, marked) <= max_sum
-
-  sum_bounds(blurs, blur => blur.sum_at(cell, marked, marked.size), 0, 3 << 56)
 }
 
 proof fn one_mark_changes(blurs: [Blur], cell: Int, marked: [Bool], index: Int, sign: Int) {
