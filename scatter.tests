@@ -45,10 +45,11 @@ fn crowding(mask: Mask, given_radius: F64, jitter: [u8], given: Int) -> List<Int
 test "each rank goes to the tightest cluster or the largest gap" (layout: Layout, seed: u8) {
   tile = layout.tile()
   var rng = random.new(seed), same_rng = random.new(seed)
-  mask = rank_cells(tile, 1.5, edit rng)
+  radius = each(1.0, 1.5, 2.0)
+  mask = rank_cells(tile, radius, edit rng)
   jitter = same_rng.bytes(tile.usable.size)
   for rank, index in mask.order {
-    measured = crowding(mask, 1.5, jitter, rank)
+    measured = crowding(mask, radius, jitter, rank)
     expect measured[index] == measured.max()
   }
 }

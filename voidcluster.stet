@@ -22,7 +22,7 @@ pub type Problem = problem.Problem
 // Ranks a tile's usable cells. The radius is the blur's standard deviation in cells, and 1.5 suits
 // most uses. Even scatter is promised for radii from 1 to 2. The same tile, radius and random
 // numbers give the same mask.
-pub fn generate(tile: Tile, radius: F64, edit rng: random.Rng) -> Mask fails Problem {
+pub fn generate(tile: Tile, radius: F64, edit rng: random.Rng) -> Mask fails Problem uses nothing {
   claim succeeds == (radius.is_finite() and radius > 0.0)
   claim if succeeds { result.tile == tile }
   claim terminates
