@@ -1,7 +1,7 @@
 // The package's promises about several calls, in terms of what a user can see.
 
 import ./coverage { darker_has_no_fewer, nearly_all_is_all }
-import ./mask { Mask, can_share, running_total }
+import ./mask { Mask, can_share, cells_for, running_total }
 import ./tile { Cell, Tile }
 
 pub proof fn just_the_given_cells_are_reserved(
@@ -55,6 +55,15 @@ pub proof fn full_inks_leave_no_blank(mask: Mask, coverages: [F64], x: Int, y: I
   claim (mask.ink_at(x, y, coverages) is none) == mask.tile.is_reserved(x, y)
 
   nearly_all_is_all(min(running_total(coverages, coverages.size), 1.0), mask.size())
+}
+
+// Being within one cell of its share would still let an unused ink speckle the picture.
+pub proof fn an_unused_ink_takes_no_pixel(mask: Mask, coverages: [F64], ink: Size, x: Int, y: Int) {
+  require can_share(coverages), ink < coverages.size, coverages[ink] == 0.0
+  claim not mask.inks(coverages)[ink].is_on(x, y)
+  claim mask.ink_at(x, y, coverages) != ink
+
+  prove cells_for(coverages, ink + 1, mask.size()) == cells_for(coverages, ink, mask.size())
 }
 
 // A pixel that's a whole number of tiles from a cell is that cell. Every lookup uses `index_of`.
