@@ -52,17 +52,40 @@ A bad size, reserved cell, radius, count or coverage fails with a `Problem` that
 **Time,** at radius 1.5, was 0.02 s for 64 by 64, 0.25 s for 256 by 256, 7 s for 1024 by 1024 and 40 s for 2048 by 2048, with about 50 bytes of memory for each cell. A larger radius takes longer. Many reserved cells add time that grows with the number of cells times the longer side: with 44% reserved, 256 by 256 took 0.5 s, and 1024 by 1024 took 26 s.
 
 ## What's proved
-These hold for every call that returns:
 - Every usable cell has a different rank, and no rank is skipped. Just the cells that you reserved have none.
 - A request for a count from 0 to the mask's size succeeds, and turns on exactly that many cells, none of them reserved.
 - A coverage turns on the nearest whole number of cells, to within floating-point rounding. `mask.is_on` agrees with that pattern.
 - A larger count or coverage includes every cell of a smaller one.
 - Inks' patterns never share a cell. Counts are accepted whenever none is negative and they fit, and each ink gets exactly its count.
+- Inks' coverages are accepted whenever each is from 0 to 1 and their running total is never more than 1e-9 over 1. Each ink gets its share to within 1.0001 cells plus a billionth of the tile, and one whose coverage is 0 gets nothing.
+- `mask.ink_at` names just the ink whose pattern has that pixel. Together the inks make the pattern for their total, and if that's 1, they leave no usable cell blank.
+- A pixel that's a whole number of tiles away from a cell is looked up as that cell.
+- Making a mask always ends, and doesn't panic, apart from the one check below. The proof doesn't say how long it takes, and assumes that there's enough memory.
+- No index is out of range and no sum overflows, in any call.
+- Each search finds the most crowded cell, by the weights that its blurs have. That those weights are a Gaussian of the right radius is only tested.
+
+The compiler also checks that making a mask can't read the clock, the system's random numbers or anything else but its arguments.
+
+## What's checked at run time
+Each of a blur's weights has to be from 0 to the weight at its center, or making a mask or a score panics. That's true of any Gaussian, but the prover can't follow `exp`. A test tries it on drawn sizes and radii of every magnitude.
 
 ## What's only tested
-- That the levels are evenly scattered. Tests measure the closest dots, the widest gaps, stripes and the cells beside reserved areas, and compare each choice of a cluster or a gap with a slow model.
-- That no level is whole rows or whole columns, or close to that, on a tile of at least 2 by 2 with no reserved cells, at a radius from 1 to 2. Tests draw tiles up to 40 by 40, radii and seeds, and try some longer, narrow tiles.
-- That the same tile, radius and random numbers give the same mask.
-- Turning inks' coverages into counts, each within one cell, and that `ink_at` agrees with their patterns.
-- The clumping score, and that lookups outside the tile wrap around.
-- That generating a mask ends, and doesn't panic. The search's indexes and sums are checked at run time.
+**Even scatter** is measured, and not proved. These tests draw the seed and a radius from 1 to 2. "Dots" means holes too, and "spacing" is how far apart a level's dots would be in a square grid.
+
+| What's measured | On | The limit |
+|-|-|-|
+| Gaps, up to 1/8 coverage | Sides from 16 to 48 | Every cell is within 1.25 spacings of a dot |
+| The closest dots, up to 1/25 coverage | The same | They're over half a spacing apart |
+| Close pairs, at four levels from 1/16 to 1/8 | The same | No dot has two others within 0.4 spacings. The share that have one is 0 up to radius 1.25, at most 4% up to 1.5, and at most 25% up to 2 |
+| Clumps, at 15 levels | The same | Each 6 by 6 window is within 7.5 dots of its share, across the seams too |
+| Seams | 32 by 33 and 21 by 24 | Windows on a seam are 0.7 to 1.35 times as uneven as those in the middle |
+| Whole rows or columns, at every level | Sides from 2 to 40 | No level is that, or close to it |
+| Shorter stripes, at five levels from 1/4 to 3/4 | 64 by 64 | Runs of 2, 4 and 6 dots are rarer than by chance, and about as common in rows as in columns. A run may still be long: in 500 seeds, the longest was 18 |
+| Shorter stripes, at half | Sides from 2 to 40, one of them under 32 | No run is over 6 dots |
+| Beside reserved areas | A grid of bars, and drawn blocks | Neither dots nor holes line the rim, and every usable cell is within 1.5 spacings of a dot |
+
+With a few fixed seeds, tests also measure diagonal stripes, tiles that are one cell wide, some long and narrow ones, and each ink's evenness. On tiles up to 9 by 9, they compare each choice of a cluster or a gap with a slow model. No test measures a tile of over 4,096 cells.
+
+**The mask that a seed gives** is pinned for twelve tiles in tests/pinned.tests, so a change to the method, or to Stet's random numbers, is noticed.
+
+**The clumping score** is checked on known patterns, and to be 1 on average over every way to place dots on a small tile.
