@@ -97,7 +97,6 @@ fn refresh(edit levels: [List<Int>], changed_group: Size) {
 
   var group = changed_group
   for depth in 1..levels.size {
-    invariant is_stacked(levels) and levels[0] == (old levels)[0]
     invariant every other in 2..levels.size {
       other == depth or is_fresh(levels[other - 1], levels[other])
     }

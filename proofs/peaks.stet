@@ -61,6 +61,4 @@ proof fn one_value_changes(before: [Int], after: [Int], above: [Int], at: Int) {
   require after == before.with_item_at(at, after.get(at) else 0)
   claim is_fresh_except(after, above, at / group_size, at / group_size + 1)
   claim if max(before[at], after[at]) < above[at / group_size] { is_fresh(after, above) }
-
-  other_groups_stay_fresh(before, after, above, at, at + 1)
 }
