@@ -62,7 +62,7 @@ A bad size, reserved cell, radius, count or coverage fails with a `Problem` that
 - A pixel that's a whole number of tiles away from a cell is looked up as that cell.
 - Making a mask always ends, and doesn't panic, apart from the one check below. The proof doesn't say how long it takes, and assumes that there's enough memory.
 - No index is out of range and no sum overflows, in any call.
-- Each search finds the most crowded cell, by the weights that its blurs have. That those weights are a Gaussian of the right radius is only tested.
+- The search for a cluster or a gap finds the cell that a fresh count of its weights would. That those weights are a Gaussian of the right radius, and that the cell then gets the right rank, are only tested.
 
 The compiler also checks that making a mask can't read the clock, the system's random numbers or anything else but its arguments.
 
@@ -86,6 +86,6 @@ Each of a blur's weights has to be from 0 to the weight at its center, or making
 
 With a few fixed seeds, tests also measure diagonal stripes, tiles that are one cell wide, some long and narrow ones, and each ink's evenness. On tiles up to 9 by 9, they compare each choice of a cluster or a gap with a slow model. No test measures a tile of over 4,096 cells.
 
-**The mask that a seed gives** is pinned for twelve tiles in tests/pinned.tests, so a change to the method, or to Stet's random numbers, is noticed.
+**The mask that a seed gives** is pinned for twelve cases in tests/pinned.tests, so a change to the method, or to Stet's random numbers, is noticed.
 
 **The clumping score** is checked on known patterns, and to be 1 on average over every way to place dots on a small tile.
