@@ -1,5 +1,5 @@
-// Checks that reserved cells don't make a mask much slower than the open tile's. It compares two
-// times, so it doesn't depend on the machine's speed.
+// Checks that no layout of reserved cells makes a mask or its scores much slower than the open
+// tile's. It compares two times, so it doesn't depend on the machine's speed.
 
 import random
 import voidcluster { Cell, Tile }
@@ -7,18 +7,55 @@ import voidcluster { Cell, Tile }
 // They take up to about twice as long. Time that grew faster than the tile would be far over this.
 const most_slowdown = 8.0
 
+type Layout = nights | edge | few_at_random | most_at_random | all_but_a_line
+
+// `along` is a cell's position on the tile's longer side, and `aside` on its shorter one.
+fn is_reserved(layout: Layout, along: Int, aside: Int, edit rng: random.Rng) -> Bool {
+  match layout {
+    :nights => along % 1440 < 720
+    :edge => aside == 0 and along > 0
+    :few_at_random => rng.chance(0.1)
+    :most_at_random => rng.chance(0.99)
+    :all_but_a_line => aside > 0
+  }
+}
+
+fn laid_out(width: Int, height: Int, layout: Layout) -> Tile {
+  var rng = random.new(1), reserved = List<Cell>()
+  for y in 0..height {
+    for x in 0..width {
+      (along, aside) = if width >= height { (x, y) } else { (y, x) }
+      if is_reserved(layout, along, aside, edit rng) { reserved.push(Cell { x, y }) }
+    }
+  }
+
+  Tile(width, height, reserved)
+}
+
+// The sparsest patterns have the widest blurs, so they're the slowest to score.
 fn seconds_for(tile: Tile) -> F64 {
   start = Clock.monotonic()
   var rng = random.new(1)
-  _ = voidcluster.generate(tile, 1.5, edit rng)
+  mask = voidcluster.generate(tile, 1.5, edit rng)
+  for count in 1..=min(4, mask.size()) {
+    if not mask.pattern_with_count(count).clumping().is_finite() { panic("a score isn't finite") }
+  }
+
   (Clock.monotonic() - start).float_seconds()
 }
 
 fn main() -> u8 {
-  // Two months of minutes, whose nights are reserved.
-  minutes = List.filled_by(60 * 1440, x => Cell { x, y: 0 })
-  nights = minutes.filter(minute => minute.x % 1440 < 720)
-  slowdown = seconds_for(Tile(minutes.size, 1, nights)) / seconds_for(Tile(minutes.size, 1))
-  Console.print("nights: {slowdown.to_fixed(1)} times as long")
-  if slowdown <= most_slowdown { 0 } else { 1 }
+  var code: u8 = 0
+  for (width, height) in [(60 * 1440, 1), (1, 50_000), (4, 25_000), (25_000, 4), (400, 400)] {
+    open = seconds_for(Tile(width, height))
+    for layout in Layout.all {
+      slowdown = seconds_for(laid_out(width, height, layout)) / open
+      if slowdown > most_slowdown {
+        Console.print("{width} by {height}, {layout.name}: {slowdown.to_fixed(1)} times as long")
+        code = 1
+      }
+    }
+  }
+
+  code
 }
