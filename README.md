@@ -49,7 +49,7 @@ A bad size, reserved cell, radius, count or coverage fails with a `Problem` that
 
 **Inks** take consecutive runs of ranks, so together they make the pattern for their total. The first ink alone is as even as any pattern, and the later ones are somewhat less so. Put the most visible ink first.
 
-**Time,** at radius 1.5, was 0.02 s for 64 by 64, 0.25 s for 256 by 256, 7 s for 1024 by 1024 and 40 s for 2048 by 2048, with about 50 bytes of memory for each cell. A larger radius takes longer. Many reserved cells add time that grows with the number of cells times the longer side: with 44% reserved, 256 by 256 took 0.5 s, and 1024 by 1024 took 26 s.
+**Time,** at radius 1.5, was 0.02 s for 64 by 64, 0.25 s for 256 by 256, 7 s for 1024 by 1024 and 40 s for 2048 by 2048, with about 50 bytes of memory for each cell. A larger radius takes longer. Reserved cells can make it up to about three times as long.
 
 ## What's proved
 - Every usable cell has a different rank, and no rank is skipped. Just the cells that you reserved have none.
@@ -84,7 +84,9 @@ Each of a blur's weights has to be from 0 to the weight at its center, or making
 | Shorter stripes, at half | Sides from 2 to 40, one of them under 32 | No run is over 6 dots |
 | Beside reserved areas | A grid of bars, and drawn blocks | Neither dots nor holes line the rim, and every usable cell is within 1.5 spacings of a dot |
 
-With a few fixed seeds, tests also measure diagonal stripes, tiles that are one cell wide, some long and narrow ones, and each ink's evenness. On tiles up to 9 by 9, they compare each choice of a cluster or a gap with a slow model. No test measures a tile of over 4,096 cells.
+With a few fixed seeds, tests also measure diagonal stripes, tiles that are one cell wide, some long and narrow ones, and each ink's evenness. On tiles up to 9 by 9, they compare each choice of a cluster or a gap with a slow model. No test measures the evenness of a tile of over 4,096 cells.
+
+**Time** with reserved cells is at most 8 times the open tile's, for five shapes and five layouts in test/speed.stet. To keep it so, a very wide blur takes reserved cells in blocks, and is tested to be within 1% of the exact one.
 
 **The mask that a seed gives** is pinned for twelve cases in tests/pinned.tests, so a change to the method, or to Stet's random numbers, is noticed.
 

@@ -3,7 +3,7 @@
 // Its weights are whole numbers, so that taking a dot away undoes adding it exactly, however many
 // changes came between. The weight between two cells is a weight across times a weight down.
 
-part proofs/blur
+part reserved, proofs/blur
 
 import ./tile { Tile }
 

@@ -17,9 +17,7 @@ pub fn score(tile: Tile, on: [Bool]) -> F64 {
   blur = Blur(tile, 0.5 * tile.spacing(usable, min(dots, usable - dots)))
   blurred_dots = blur.apply(on)
 
-  // Blurring the reserved cells is far quicker than blurring the usable ones, as most tiles have
-  // few.
-  blurred_reserved = blur.apply(tile.reserved())
+  blurred_reserved = blur.of_reserved(tile)
   whole_blur = blur.total_weight()
   coverage = F64(dots) / F64(usable)
 

@@ -61,7 +61,7 @@ pub fn Crowd.new(take blurs: List<Blur>, is_member: [Bool], background: [Int]) -
 }
 
 // Returns, for each cell, the sum of its weights to the marked cells in all of the blurs.
-pub fn blur_all(blurs: [Blur], marked: [Bool]) -> List<Int> {
+fn blur_all(blurs: [Blur], marked: [Bool]) -> List<Int> {
   proved require are_for(blurs, marked.size)
   claim never panics
   claim result.size == marked.size

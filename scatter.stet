@@ -1,8 +1,8 @@
 // Ulichney's void-and-cluster method, which chooses the order of a mask's ranks.
 
 import random
-import ./blur { Blur, weight_at }
-import ./crowd { Crowd, are_for, blur_all, is_background, max_sum }
+import ./blur { Blur, add_scaled, weight_at }
+import ./crowd { Crowd, are_for, is_background, max_sum }
 import ./mask { Mask }
 import ./tile { Tile }
 
@@ -180,7 +180,13 @@ fn Scatter.background(self, tile: Tile, blurs: [Blur], share: F64) -> List<Int> 
   claim never panics
   claim is_background(result, tile.usable.size)
 
-  var background = blur_all(blurs, tile.reserved())
+  var background = List.filled(tile.usable.size, 0)
+  for done, blur in blurs {
+    invariant every crowding in background { 0 <= crowding <= done * (3 << 56) }
+
+    add_scaled(edit background, blur.of_reserved(tile), 1)
+  }
+
   for index, edit crowding in background { crowding = share_of(crowding, share) + @jitter[index] }
   background
 }

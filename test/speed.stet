@@ -4,7 +4,7 @@
 import random
 import voidcluster { Cell, Tile }
 
-// They take up to about twice as long. Time that grew faster than the tile would be far over this.
+// They take up to 3 times as long. Time that grew faster than the tile would be far over this.
 const most_slowdown = 8.0
 
 type Layout = nights | edge | few_at_random | most_at_random | all_but_a_line
