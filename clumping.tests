@@ -45,3 +45,12 @@ test "holes score as dots in their places would" (layout: Layout, picks: List<u8
   holes = score(tile, List.filled_by(tile.usable.size, i => tile.usable[i] and not picked.has(i)))
   expect dots.is_finite() and dots >= 0.0 and (dots - holes).abs() < 1e-6
 }
+
+test "on every eighth cell of every eighth row, a grid scores near 0 and a block far above 1" {
+  cells = List.filled_by(64 * 64, i => Cell { x: i % 64, y: i / 64 })
+  tile = Tile(64, 64, cells.filter(cell => cell.x % 8 != 0 or cell.y % 8 != 0))
+  grid = cells.map(cell => cell.x % 16 == 0 and cell.y % 16 == 0)
+  block = cells.map(cell => not tile.is_reserved(cell.x, cell.y) and cell.x < 32 and cell.y < 32)
+  expect score(tile, grid) < 0.1
+  expect score(tile, block) > 3.0
+}
