@@ -54,3 +54,22 @@ test "on every eighth cell of every eighth row, a grid scores near 0 and a block
   expect score(tile, grid) < 0.1
   expect score(tile, block) > 3.0
 }
+
+type Pitch = Int where 1 <= it <= 8
+
+test "on a grid of any pitch, a pattern's score says whether it's even or a clump" (
+  across: Pitch,
+  down: Pitch,
+) {
+  width = 12 * across
+  cells = List.filled_by(width * 12 * down, i => Cell { x: i % width, y: i / width })
+  tile = Tile(width, 12 * down, cells.filter(cell => cell.x % across != 0 or cell.y % down != 0))
+  usable = cells.filter(cell => not tile.is_reserved(cell.x, cell.y))
+
+  // Each row has one dot, five columns on from the last, so it's even however the grid is
+  // stretched.
+  even = usable.filter(cell => (cell.x / across + 5 * (cell.y / down)) % 12 == 0)
+  from_corner = usable.sorted_by(cell => max(cell.x, cell.y))
+  expect score(tile, cells.map(cell => even.has(cell))) < 0.4
+  expect score(tile, cells.map(cell => from_corner[..12].has(cell))) > 3.0
+}

@@ -1,8 +1,9 @@
 // Tiles whose usable cells are spread thinly, so that dots are much farther apart than their number
 // alone would say.
 
+import random
 import voidcluster { Cell, Tile }
-import ./ruler { distance, seeded }
+import ./ruler { Hundredths, cells_in_order, distance, seeded }
 
 fn usable_where(width: Int, height: Int, is_usable: fn(Int, Int) -> Bool) -> Tile {
   everywhere = List.filled_by(width * height, i => Cell { x: i % width, y: i / width })
@@ -23,4 +24,59 @@ test "8 dots on a tile's one usable row are evenly spaced" {
   dots = mask.pattern_with_count(8).cells().map(cell => cell.x)
   gaps = List.filled_by(8, i => (dots[(i + 1) % 8] - dots[i]).floor_mod(400))
   expect gaps.all(gap => 17 < gap < 100)
+}
+
+type Pitch = Int where 1 <= it <= 8
+type OneIn = Int where 2 <= it <= 24
+
+// Each leaves about 144 cells usable. A grid's rows may each be shifted from the one above.
+type Spread = grid(Pitch, Pitch, u8) | by_chance(OneIn, u32) | row | column | diagonal
+
+fn Spread.tile(self) -> Tile {
+  match self {
+    :grid(across, down, shift) => usable_where(12 * across, 12 * down, (x, y) => {
+      y % down == 0 and (x + shift * (y / down)) % across == 0
+    })
+    :by_chance(one_in, seed) => {
+      side = (144 * one_in).isqrt()
+      var rng = random.new(seed), picks = List.filled_by(side * side, i => i < 144)
+      rng.shuffle(edit picks)
+      usable_where(side, side, (x, y) => picks[y * side + x])
+    }
+    :row => usable_where(144, 33, (_, y) => y == 5)
+    :column => usable_where(20, 144, (x, _) => x == 5)
+    :diagonal => usable_where(144, 72, (x, y) => x / 2 == y)
+  }
+}
+
+// For each dot, the number of usable cells that are no farther than the next dot, over its share of
+// them. That's about 1 for random dots, and 2 or more for even ones in a row or a plane.
+fn rooms(tile: Tile, cells: [Cell], dots: [Cell]) -> List<F64> {
+  dots.map(dot => {
+    others = dots.filter(other => other != dot)
+    next = others.map(other => distance(tile, dot, other)).min() else panic("there's one dot")
+    F64(cells.count(cell => distance(tile, dot, cell) <= next) * dots.size) / F64(cells.size)
+  })
+}
+
+test "however the usable cells are spread, each sparse dot or hole has room around it" (
+  spread: Spread,
+  radius: Hundredths,
+  seed: u32,
+) {
+  tile = spread.tile()
+  cells = cells_in_order(seeded(tile, radius, seed))
+  for count in [3, 5, 8] {
+    for dots in [cells.first_items(count), cells.last_items(count)] {
+      expect rooms(tile, cells, dots).all(room => room > 0.5)
+    }
+  }
+}
+
+test "however the usable cells are spread, a mask scores far better than chance" (
+  spread: Spread,
+  radius: Hundredths,
+  seed: u32,
+) {
+  expect seeded(spread.tile(), radius, seed).clumping() < 0.4
 }
