@@ -30,6 +30,8 @@
   between dots, or between holes if they're fewer, so all radii below about 0.55 act alike.
 - A small tile's level may be a regular lattice, such as a checkerboard, whose dots touch at their
   corners in diagonal lines. That doesn't count as stripes.
+- The distance between dots allows for reserved cells that lie between the usable ones, in both the
+  mask and the score. That changes nothing if up to a quarter of the tile is reserved.
 - Reserved cells count as average ones in the blur. Sparse dots keep about half their spacing from
   the edge of a reserved area.
 - A coverage that falls halfway between two counts takes the larger.

@@ -43,7 +43,7 @@ demo/main.stet draws a gray ramp and three inks in the terminal. Build it with `
 
 A bad size, reserved cell, radius, count or coverage fails with a `Problem` that says why, and so do inks that need more than the tile has.
 
-**The radius** is the blur's standard deviation, in cells. 1.5 is usual, and even scatter is promised from 1 to 2. Others are accepted, but a larger one makes a large tile's middle tones grainier, and by about 8 they're no better than random. Where dots or holes are sparse, the blur widens by itself to reach their neighbors.
+**The radius** is the blur's standard deviation, in cells. 1.5 is usual, and even scatter is promised from 1 to 2. Others are accepted, but a larger one makes a large tile's middle tones grainier, and by about 8 they're no better than random. Where dots or holes are sparse, the blur widens by itself to reach their neighbors, across any reserved cells that lie between them.
 
 **Small tiles,** whose shorter side is from 2 to 31 cells, also get a fine blur that keeps dots from touching, so that they don't join up into solid rows or columns. The radius makes less difference there, and on the smallest tiles it may make none. A tile that's one cell wide or high can't avoid lines, and nor can some layouts of reserved cells.
 
@@ -83,11 +83,12 @@ Each of a blur's weights has to be from 0 to the weight at its center, or making
 | Shorter stripes, at five levels from 1/4 to 3/4 | 64 by 64 | Runs of 2, 4 and 6 dots are rarer than by chance, and about as common in rows as in columns. A run may still be long: in 500 seeds, the longest was 18 |
 | Shorter stripes, at half | Sides from 2 to 40, one of them under 32 | No run is over 6 dots |
 | Beside reserved areas | A grid of bars, and drawn blocks | Neither dots nor holes line the rim, and every usable cell is within 1.5 spacings of a dot |
+| Thinly spread usable cells, at 3, 5 and 8 dots | 144 cells in a grid, in a line or at random | Over half of a dot's share of the cells are as near to it as the next dot is. The mask scores under 0.4 |
 
 With a few fixed seeds, tests also measure diagonal stripes, tiles that are one cell wide, some long and narrow ones, and each ink's evenness. On tiles up to 9 by 9, they compare each choice of a cluster or a gap with a slow model. No test measures the evenness of a tile of over 4,096 cells.
 
 **Time** with reserved cells is at most 8 times the open tile's, for five shapes and five layouts in test/speed.stet. To keep it so, a very wide blur takes reserved cells in blocks, and is tested to be within 1% of the exact one.
 
-**The mask that a seed gives** is pinned for twelve cases in tests/pinned.tests, so a change to the method, or to Stet's random numbers, is noticed.
+**The mask that a seed gives** is pinned for thirteen cases in tests/pinned.tests, so a change to the method, or to Stet's random numbers, is noticed.
 
-**The clumping score** is checked on known patterns, and to be 1 on average over every way to place dots on a small tile.
+**The clumping score** is checked on known patterns, also where the usable cells are a thin grid, and to be 1 on average over every way to place dots on a small tile.

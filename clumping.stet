@@ -1,6 +1,7 @@
 // Scores how clumped a set of dots is.
 
 import ./blur { Blur }
+import ./spacing { Spacing }
 import ./tile { Tile }
 
 // Blurs the dots by half of their spacing, and adds up the squares of how far each cell is from an
@@ -14,7 +15,7 @@ pub fn score(tile: Tile, on: [Bool]) -> F64 {
   if dots == 0 or dots == usable { return 0.0 }
 
   // Above half coverage, it's the holes that stand out.
-  blur = Blur(tile, 0.5 * tile.spacing(usable, min(dots, usable - dots)))
+  blur = Blur(tile, 0.5 * Spacing(tile).of(min(dots, usable - dots)))
   blurred_dots = blur.apply(on)
 
   blurred_reserved = blur.of_reserved(tile)

@@ -4,6 +4,7 @@ import random
 import ./blur { Blur, add_scaled, weight_at }
 import ./crowd { Crowd, are_for, is_background, max_sum }
 import ./mask { Mask }
+import ./spacing { Spacing }
 import ./tile { Tile }
 
 // The narrowest blur, as a share of the distance between dots. Sparse dots would be out of reach of
@@ -21,7 +22,7 @@ const fine_strength = 3
 // What stays the same during one run of the method. Each cell's jitter adds far less to its
 // crowding than a near neighbor does. Without it, ties would be settled in reading order, which
 // draws stripes.
-type Scatter { radius: F64, jitter: List<u8> }
+type Scatter { radius: F64, spacing: Spacing, jitter: List<u8> }
   claim @radius > 0.0
 
 pub fn rank_cells(tile: Tile, radius: F64, edit rng: random.Rng) -> Mask {
@@ -31,7 +32,7 @@ pub fn rank_cells(tile: Tile, radius: F64, edit rng: random.Rng) -> Mask {
   claim terminates
 
   var mask = Mask.in_reading_order(tile)
-  scatter = Scatter { radius, jitter: rng.bytes(tile.usable.size) }
+  scatter = Scatter { radius, spacing: Spacing(tile), jitter: rng.bytes(tile.usable.size) }
 
   // A tenth of the cells are switched on at random, and then evened out. The ranks below that level
   // come from taking dots away, and those above it from adding more.
@@ -143,8 +144,7 @@ fn Scatter.crowd(self, mask: Mask, from: Size, to: Size, leaving: Size) -> Crowd
   claim never panics except [weight_at]
   claim mask.marks_band(result.members, from, to)
 
-  spacing = mask.tile.spacing(mask.size(), minority(mask, to - from))
-  radius = max(@radius, radius_per_spacing * spacing)
+  radius = max(@radius, radius_per_spacing * @spacing.of(minority(mask, to - from)))
   blurs = blurs_for(mask.tile, radius)
   background = @background(mask.tile, blurs, share_halfway(to - from, leaving, mask.size()))
   Crowd(blurs, mask.band(from, to).on, background)

@@ -63,12 +63,3 @@ internal fn Tile.cell_at(self, index: Size) -> Cell {
 
   Cell { x: index % @width, y: index / @width }
 }
-
-// The distance between neighbors, if some dots are spread evenly over `area` cells of the tile.
-internal fn Tile.spacing(self, area: Size, dots: Size) -> F64 {
-  require dots > 0
-
-  // In a narrow tile, dots that are farther apart than its width fall in single file.
-  area_each = F64(area) / F64(dots)
-  max(area_each.sqrt(), area_each / F64(min(@width, @height)))
-}

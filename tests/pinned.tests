@@ -51,6 +51,12 @@ test "a large mask with a reserved area keeps its ranks" {
   expect checksum(seeded(Tile(48, 40, block), 1.5, 7)) == 1629223407
 }
 
+test "a mask whose usable cells are thinly spread keeps its ranks" {
+  cells = List.filled_by(48 * 40, i => Cell { x: i % 48, y: i / 48 })
+  tile = Tile(48, 40, cells.filter(cell => cell.x % 4 != 0 or cell.y % 2 != 0))
+  expect checksum(seeded(tile, 1.5, 7)) == 1024335765
+}
+
 // Otherwise a second mask from the same generator would change, though the first stayed the same.
 test "making a mask leaves the generator where it did before" {
   var rng = random.new(42)
