@@ -55,6 +55,7 @@ A bad size, reserved cell, radius, count or coverage fails with a `Problem` that
 - Every usable cell has a different rank, and no rank is skipped. Just the cells that you reserved have none.
 - A request for a count from 0 to the mask's size succeeds, and turns on exactly that many cells, none of them reserved.
 - A coverage turns on the nearest whole number of cells, to within floating-point rounding. `mask.is_on` agrees with that pattern.
+- `pattern.cells()` lists each cell that's on just once, in reading order.
 - A larger count or coverage includes every cell of a smaller one.
 - Inks' patterns never share a cell. Counts are accepted whenever none is negative and they fit, and each ink gets exactly its count.
 - Inks' coverages are accepted whenever each is from 0 to 1 and their running total is never more than 1e-9 over 1. Each ink gets its share to within 1.0001 cells plus a billionth of the tile, and one whose coverage is 0 gets nothing.

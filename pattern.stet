@@ -41,9 +41,17 @@ pub fn Pattern.count(self) -> Size { @on.count(is_on => is_on) }
 pub fn Pattern.cells(self) -> List<Cell> {
   claim result.size == @count()
   claim every cell in result { @is_on(cell.x, cell.y) }
+  claim every cell in result { 0 <= cell.x < @tile.width and 0 <= cell.y < @tile.height }
+
+  // So no cell is listed twice, and none is left out.
+  claim every i in 1..result.size {
+    @tile.index_of(result[i - 1].x, result[i - 1].y) < @tile.index_of(result[i].x, result[i].y)
+  }
 
   var cells = List<Cell>()
   for index, is_on in @on {
+    invariant every cell in cells { @tile.index_of(cell.x, cell.y) < index }
+
     if is_on { cells.push(@tile.cell_at(index)) }
   }
 

@@ -2,6 +2,7 @@
 
 import ./coverage { darker_has_no_fewer, nearly_all_is_all }
 import ./mask { Mask, can_share, cells_for, running_total }
+import ./pattern { Pattern }
 import ./tile { Cell, Tile }
 
 pub proof fn just_the_given_cells_are_reserved(
@@ -66,7 +67,7 @@ pub proof fn an_unused_ink_takes_no_pixel(mask: Mask, coverages: [F64], ink: Siz
   prove cells_for(coverages, ink + 1, mask.size()) == cells_for(coverages, ink, mask.size())
 }
 
-// A pixel that's a whole number of tiles from a cell is that cell. Every lookup uses `index_of`.
+// A pixel that's a whole number of tiles from a cell is that cell.
 pub proof fn the_tile_repeats(tile: Tile, cell: Cell, across: Int, down: Int, pixel: Cell) {
   require 0 <= cell.x < tile.width, 0 <= cell.y < tile.height
   require pixel.x == cell.x + across * tile.width, pixel.y == cell.y + down * tile.height
@@ -74,4 +75,23 @@ pub proof fn the_tile_repeats(tile: Tile, cell: Cell, across: Int, down: Int, pi
 
   prove pixel.x.floor_mod(tile.width) == cell.x
   prove pixel.y.floor_mod(tile.height) == cell.y
+}
+
+// The same, of the lookups that a user calls.
+pub proof fn the_mask_repeats(
+  mask: Mask,
+  pattern: Pattern,
+  cell: Cell,
+  across: Int,
+  down: Int,
+  pixel: Cell,
+) {
+  require 0 <= cell.x < mask.tile.width, 0 <= cell.y < mask.tile.height, pattern.tile == mask.tile
+  require pixel.x == cell.x + across * mask.tile.width, pixel.y == cell.y + down * mask.tile.height
+  claim mask.tile.is_reserved(pixel.x, pixel.y) == mask.tile.is_reserved(cell.x, cell.y)
+  claim mask.rank_at(pixel.x, pixel.y) == mask.rank_at(cell.x, cell.y)
+  claim pattern.is_on(pixel.x, pixel.y) == pattern.is_on(cell.x, cell.y)
+
+  the_tile_repeats(mask.tile, cell, across, down, pixel)
+  the_tile_repeats(mask.tile, cell, 0, 0, cell)
 }
