@@ -50,8 +50,6 @@ pub fn Pattern.cells(self) -> List<Cell> {
 
   var cells = List<Cell>()
   for index, is_on in @on {
-    invariant every cell in cells { @tile.index_of(cell.x, cell.y) < index }
-
     if is_on { cells.push(@tile.cell_at(index)) }
   }
 

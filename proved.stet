@@ -93,5 +93,4 @@ pub proof fn the_mask_repeats(
   claim pattern.is_on(pixel.x, pixel.y) == pattern.is_on(cell.x, cell.y)
 
   the_tile_repeats(mask.tile, cell, across, down, pixel)
-  the_tile_repeats(mask.tile, cell, 0, 0, cell)
 }

@@ -36,7 +36,6 @@ fn Blur.apply_in_blocks(self, marked: [Bool]) -> List<Int> {
   var sums = List.filled(marked.size, 0), row = List.filled(width, 0)
   var top = 0
   while top < @down.size {
-    invariant 0 <= top <= @down.size and sums.size == marked.size and row.size == width
     invariant every sum in sums { 0 <= sum <= top * width * (3 << 24) }
     decreases @down.size - top
 

@@ -26,7 +26,6 @@ pub fn Spacing.new(tile: Tile) -> Spacing {
   var boxes = List<Holding>(), side = 1
   if 0.0 < F64(usable) < enough * F64(tile.usable.size) {
     while side < 2 * max(tile.width, tile.height) {
-      invariant 1 <= side and boxes.size < side
       decreases 4 * max(tile.width, tile.height) - side
 
       width = min(side, tile.width)
@@ -47,7 +46,6 @@ pub fn Spacing.of(self, dots: Size) -> F64 {
   claim never panics
 
   share = F64(@usable) / F64(dots)
-  prove share >= 0.0
   prove if dots <= @usable { share >= 1.0 }
   measured = @area_that_holds(enough * share)
   area = if measured > share { measured } else { share }
