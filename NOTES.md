@@ -7,6 +7,14 @@
   tiles the small ones' fine blur (raise `large_side` in scatter.stet) all but ended it in a trial,
   and took under a tenth longer. But it changes every large mask that a seed gives, and draws
   longer diagonals, so it's left for the owner to decide.
+- Does each ink have to be even by itself? Today only the first ink and the inks' total are. After a
+  30% ink, one of 0.5% scores 0.9, where chance scores 1, and beside a reserved area such an ink
+  may have ten times its share on the rim. Evening out each ink would need a search for each set of
+  amounts, so `ink_at` could no longer answer from one rank.
+- Does rule 5 cover a tile that has both a solid usable area and a very thin one? The blur's width
+  suits the typical usable cell. With a third of the tile solid, and every eighth cell of every
+  eighth row usable in the rest, the dots in that rest are little better than random. With every
+  second cell, they're even. Mending it would need a blur whose width varies across the tile.
 
 ## Rules that must always hold
 1. Every usable cell gets a different rank, no rank is skipped, and a reserved cell gets none.
@@ -38,4 +46,6 @@
 - Inks' coverages may add up to 1e-9 over 1, to allow for floating point. Their running total is
   what's rounded, so coverages that add up to 1 leave no usable cell blank.
 - Changing one ink's amount moves the cells of the inks after it.
+- On a tile that has reserved cells and a side of over 256, the scores of very sparse patterns are
+  approximate. With just two usable cells, one was off by about a tenth.
 - An empty or a full pattern has a clumping score of 0.

@@ -47,7 +47,9 @@ A bad size, reserved cell, radius, count or coverage fails with a `Problem` that
 
 **Small tiles,** whose shorter side is from 2 to 31 cells, also get a fine blur that keeps dots from touching, so that they don't join up into solid rows or columns. The radius makes less difference there, and on the smallest tiles it may make none. A tile that's one cell wide or high can't avoid lines, and nor can some layouts of reserved cells.
 
-**Inks** take consecutive runs of ranks, so together they make the pattern for their total. The first ink alone is as even as any pattern, and the later ones are somewhat less so. Put the most visible ink first.
+**Reserved cells** may be solid areas, or may leave just a thin grid, a line or a scatter of usable cells. But one blur serves the whole tile. So if most usable cells are in a solid area, and the rest are 8 or more apart, the dots among those are little better than random.
+
+**Inks** take consecutive runs of ranks, so together they make the pattern for their total. The first ink alone is as even as any pattern, and the later ones are less so. A light ink that follows a much heavier one is little better than random: after a 30% ink, one of 5% scored 0.2, and one of 0.5% scored 0.9. So put the most visible ink first, or else the lightest.
 
 **Time,** at radius 1.5, was 0.02 s for 64 by 64, 0.25 s for 256 by 256, 7 s for 1024 by 1024 and 40 s for 2048 by 2048, with about 50 bytes of memory for each cell. A larger radius takes longer. Reserved cells can make it up to about three times as long.
 
@@ -63,7 +65,7 @@ A bad size, reserved cell, radius, count or coverage fails with a `Problem` that
 - A pixel that's a whole number of tiles away from a cell is looked up as that cell.
 - Making a mask always ends, and doesn't panic, apart from the one check below. The proof doesn't say how long it takes, and assumes that there's enough memory.
 - No index is out of range and no sum overflows, in any call.
-- The search for a cluster or a gap finds the cell that a fresh count of its weights would. That those weights are a Gaussian of the right radius, and that the cell then gets the right rank, are only tested.
+- The search for a cluster or a gap finds the cell that a fresh count of its weights would. That those weights are a Gaussian of the right radius, how reserved cells count, and that the cell then gets the right rank, are only tested.
 
 The compiler also checks that making a mask can't read the clock, the system's random numbers or anything else but its arguments.
 
