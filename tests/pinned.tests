@@ -46,6 +46,11 @@ test open_checksum {
   64, 64, 1.5, 42 => 3183891032
 }
 
+test "an open tile keeps its first and last ranks" {
+  mask = seeded(Tile(64, 64), 1.5, 1)
+  expect [mask.rank_at(15, 42), mask.rank_at(36, 62), mask.rank_at(42, 37)] == [0, 1, 4095]
+}
+
 test "a large mask with a reserved area keeps its ranks" {
   block = List.filled_by(120, i => Cell { x: (42 + i % 12) % 48, y: 5 + i / 12 })
   expect checksum(seeded(Tile(48, 40, block), 1.5, 7)) == 1629223407

@@ -9,6 +9,11 @@ pub type Hundredths = Int where 100 <= it <= 200
 // Large enough to have light levels, and on both sides of the limit for the fine blur.
 pub type Side = Int where 16 <= it <= 48
 
+pub fn usable_where(width: Int, height: Int, is_usable: fn(Int, Int) -> Bool) -> Tile {
+  everywhere = List.filled_by(width * height, i => Cell { x: i % width, y: i / width })
+  Tile(width, height, everywhere.filter(cell => not is_usable(cell.x, cell.y)))
+}
+
 pub fn seeded(tile: Tile, radius: Hundredths, seed: Int) -> Mask {
   var rng = random.new(seed)
   voidcluster.generate(tile, F64(radius) / 100.0, edit rng)

@@ -3,12 +3,7 @@
 
 import random
 import voidcluster { Cell, Tile }
-import ./ruler { Hundredths, cells_in_order, distance, seeded }
-
-fn usable_where(width: Int, height: Int, is_usable: fn(Int, Int) -> Bool) -> Tile {
-  everywhere = List.filled_by(width * height, i => Cell { x: i % width, y: i / width })
-  Tile(width, height, everywhere.filter(cell => not is_usable(cell.x, cell.y)))
-}
+import ./ruler { Hundredths, cells_in_order, distance, seeded, usable_where }
 
 fn every_eighth() -> Tile { usable_where(96, 96, (x, y) => x % 8 == 0 and y % 8 == 0) }
 
