@@ -1,7 +1,8 @@
 // Tiles that have both a solid usable part and a thin one.
 
+import random
 import voidcluster { Cell, Tile }
-import ./ruler { Hundredths, cells_in_order, seeded, usable_where }
+import ./ruler { Hundredths, Side, cells_in_order, seeded, usable_where }
 
 // The first 21 columns are solid, and the thin part is in the rest.
 fn beside_solid(is_thin: fn(Int, Int) -> Bool) -> Tile {
@@ -41,4 +42,107 @@ test "every sixteenth row of a large tile gets its share of dots" {
   set_time_limit(120s)
   tile = usable_where(320, 320, (x, y) => x < 105 or y % 16 == 0)
   expect 57.4 <= mean_from(105, tile, 150, 0.02, 3) <= 129.0
+}
+
+type Thickness = Int where 1 <= it <= 8
+type Gap = Int where 1 <= it <= 16
+type Pitch = Int where 1 <= it <= 4
+type OneIn = Int where 2 <= it <= 16
+
+type Texture =
+  | rows(Thickness, Gap)
+  | columns(Thickness, Gap)
+  | diagonals(Thickness, Gap)
+  | grid(Pitch, Pitch)
+  | by_chance(OneIn)
+
+fn Texture.has(self, x: Int, y: Int) -> Bool {
+  match self {
+    :rows(thickness, gap) => y % (thickness + gap) < thickness
+    :columns(thickness, gap) => x % (thickness + gap) < thickness
+    :diagonals(thickness, gap) => (x + y) % (thickness + gap) < thickness
+    :grid(across, down) => x % across == 0 and y % down == 0
+    :by_chance(one_in) => {
+      var rng = random.new(1000 * y + x)
+      rng.below(one_in) == 0
+    }
+  }
+}
+
+// Whole columns that touched the solid part would be its rim, and not a thin part.
+fn Texture.margin(self) -> Int {
+  if self is :columns(_, _) | :grid(_, 1) { 1 } else { 0 }
+}
+
+// The first `solid` columns are part 0. The rest has a band of rows for each texture, and those are
+// the parts from 1 on.
+data Shape { width: Int, height: Int, solid: Int, textures: List<Texture> }
+
+fn Shape.part_at(self, x: Int, y: Int) -> Int? {
+  if x < @solid { return 0 }
+  band = y * @textures.size / @height
+  margin = @textures[band].margin()
+  if @solid + margin <= x < @width - margin and @textures[band].has(x, y) { band + 1 } else { none }
+}
+
+fn Shape.tile(self) -> Tile {
+  usable_where(@width, @height, (x, y) => @part_at(x, y) is not none)
+}
+
+// Checks the dots of each level up to half, and the holes of each level from there on.
+fn expect_fair_shares(shape: Shape, radius: Hundredths, seeds: [Int]) {
+  tile = shape.tile()
+  masks = seeds.map(seed => {
+    cells_in_order(seeded(tile, radius, seed)).map(cell => shape.part_at(cell.x, cell.y))
+  })
+
+  usable = masks[0].size
+  for part in 0..=shape.textures.size {
+    cells = masks[0].count(found => found == part)
+    for ranked in [masks, masks.map(parts => parts.reversed())] {
+      var total = 0
+      for level in 1..=usable / 2 {
+        total += ranked.count(parts => parts[level - 1] == part)
+        share = F64(level * cells) / F64(usable)
+        if share >= 5.0 {
+          expect 2.0 / 3.0 <= F64(total) / F64(seeds.size) / share <= 1.5
+        }
+      }
+    }
+  }
+}
+
+type Sixteenths = Int where 2 <= it <= 12
+
+test "a solid part and a thin one each get their share, at every level" (
+  width: Side,
+  height: Side,
+  solid: Sixteenths,
+  texture: Texture,
+  radius: Hundredths,
+  seed: u32,
+) {
+  set_time_limit(120s)
+  shape = Shape { width, height, solid: width * solid / 16, textures: [texture] }
+  expect_fair_shares(shape, radius, List.filled_by(4, later => seed + later))
+}
+
+const awkward_shapes: List<Shape> = [
+  // Thin parts of several kinds, which mustn't starve each other.
+  Shape { width: 64, height: 64, solid: 16, textures: [:grid(2, 2), :grid(4, 4), :rows(1, 15)] },
+  Shape { width: 60, height: 24, solid: 15, textures: [:grid(3, 3), :rows(2, 5)] },
+  Shape { width: 64, height: 64, solid: 0, textures: [:by_chance(2), :diagonals(1, 15)] },
+
+  // A hairline one cell from the solid part, and thick lines that are only thin in light tones.
+  Shape { width: 19, height: 160, solid: 16, textures: [:columns(1, 16)] },
+  Shape { width: 64, height: 64, solid: 21, textures: [:rows(8, 16)] },
+
+  // A small solid part beside lines that are nearly solid.
+  Shape { width: 74, height: 48, solid: 5, textures: [:columns(2, 1)] },
+  Shape { width: 900, height: 1, solid: 300, textures: [:grid(4, 1)] },
+]
+
+test "each part of an awkward shape gets its share, at every level" {
+  set_time_limit(120s)
+  expect_fair_shares(each(awkward_shapes), each(100, 200), List.filled_by(10, seed => seed))
 }
