@@ -47,3 +47,16 @@ pub fn weight_to_all(tile: Tile, radius: F64, index: Int, marked: [Bool]) -> Int
 
   sum
 }
+
+// The cells of the box that has this one in its middle. It stops short of meeting itself.
+pub fn box_around(tile: Tile, index: Int, side: Int) -> List<Size> {
+  (width, height) = (min(side, tile.width), min(side, tile.height))
+  cell = tile.cell_at(index)
+  List.filled_by(width * height, i => {
+    tile.index_of(cell.x - width / 2 + i % width, cell.y - height / 2 + i / width)
+  })
+}
+
+pub fn usable_around(tile: Tile, index: Int, side: Int) -> Int {
+  box_around(tile, index, side).count(other => tile.usable[other])
+}

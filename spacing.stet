@@ -3,6 +3,7 @@
 // Each dot has a share of those cells, and the spacing is the side of a box that holds that share.
 // Where reserved cells lie between the usable ones, that box is larger than the share.
 
+import ./boxes { box_area, count_around }
 import ./tile { Tile }
 
 // A box only has to hold this much of a share. So the rim of a large reserved area seldom makes a
@@ -28,10 +29,7 @@ pub fn Spacing.new(tile: Tile) -> Spacing {
     while side < 2 * max(tile.width, tile.height) {
       decreases 4 * max(tile.width, tile.height) - side
 
-      width = min(side, tile.width)
-      height = min(side, tile.height)
-      area = F64(width) * F64(height)
-      boxes.push(Holding { area, usable: sum_of_squares(tile, width, height) / area / F64(usable) })
+      boxes.push(holding(tile, side, usable))
       side *= 2
     }
   }
@@ -77,34 +75,13 @@ fn Spacing.area_that_holds(self, usable: F64) -> F64 {
   usable
 }
 
-// Slides a box over every position, and adds up the squares of its counts of usable cells. That's
-// the sum, over each usable cell and each box around it, of that box's count.
-fn sum_of_squares(tile: Tile, width: Size, height: Size) -> F64 {
-  proved require 1 <= width <= tile.width and 1 <= height <= tile.height
+// The squares of the boxes' counts add up to the sum, over each usable cell and each box around it,
+// of that box's count.
+fn holding(tile: Tile, side: Size, usable: Size) -> Holding {
+  proved require side >= 1
   claim never panics
 
-  // Each column's count, in the rows from `top` that the box covers.
-  var columns = List.filled(tile.width, 0.0), squares = 0.0
-  for y in 0..height { add_row(edit columns, tile, y, 1.0) }
-  for top in 0..tile.height {
-    var count = columns[..width].sum()
-    for left, column in columns {
-      squares += count * count
-      count += columns[(left + width) % columns.size] - column
-    }
-
-    add_row(edit columns, tile, top, -1.0)
-    add_row(edit columns, tile, (top + height) % tile.height, 1.0)
-  }
-
-  squares
-}
-
-fn add_row(edit columns: [F64], tile: Tile, y: Size, amount: F64) {
-  proved require columns.size == tile.width and y < tile.height
-  claim never panics
-
-  for x, is_usable in tile.usable[y * tile.width..(y + 1) * tile.width] {
-    if is_usable { columns[x] += amount }
-  }
+  area = box_area(tile, side)
+  squares = count_around(tile, tile.usable, side).sum(count => count * count)
+  Holding { area, usable: squares / area / F64(usable) }
 }
