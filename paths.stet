@@ -1,0 +1,121 @@
+// Measures crowding along paths that wind through all of a tile's usable cells.
+//
+// A step along a path skips any reserved cells. So a blur along it reaches as many usable cells on
+// a hairline as in a solid area, and favors neither. Cells that are close on a path are close on
+// the tile, but those on either side of a fold aren't close on the path. So several paths are added
+// up, which fold in different places.
+
+import random
+import ./blur { Axis }
+import ./tile { Tile }
+
+// With 4, a thin part's clumping score is up to a third higher.
+const path_count = 8
+
+// The blur's radius, as a share of the number of steps between dots.
+const radius_per_share = 0.5
+
+// Each path is a loop. It's stored as each cell's position on it, which is 0 for a reserved cell.
+pub type Paths { pub readonly cells: Size, length: Size, positions: List<[u32; path_count]> }
+  claim 1 <= @length <= 1 << 32 and @positions.size == @cells
+  claim every cell in @positions {
+    every position in cell { position < @length }
+  }
+
+// Each path is a Hilbert curve, which starts at a random cell and wraps around the tile's edges.
+pub fn Paths.new(tile: Tile, usable: [Size], edit rng: random.Rng) -> Paths {
+  proved require 1 <= usable.size <= tile.usable.size
+  proved require every index in usable { index < tile.usable.size }
+  claim never panics
+  claim result.cells == tile.usable.size
+
+  levels = (max(tile.width, tile.height) - 1).bit_width()
+  var positions = List.filled(tile.usable.size, [u32(0); path_count])
+  for path in 0..path_count {
+    (right, down) = (rng.below(tile.width), rng.below(tile.height))
+    var stops = usable.map(index => {
+      cell = tile.cell_at(index)
+      (x, y) = ((cell.x + right) % tile.width, (cell.y + down) % tile.height)
+
+      // Every other curve is turned on its side.
+      (if path % 2 == 0 { along_curve(x, y, levels) } else { along_curve(y, x, levels) }, index)
+    })
+
+    // A distance that wraps only moves the place where the loop starts.
+    stops.sort_by_int(((distance, _)) => Int.wrap(distance))
+    for position, (_, index) in stops { positions[index][path] = u32(position) }
+  }
+
+  Paths { cells: tile.usable.size, length: usable.size, positions }
+}
+
+// How far along the Hilbert curve a cell is, in a square whose side is 2 to the power of `levels`.
+fn along_curve(column: Size, row: Size, levels: Int) -> u64 {
+  proved require 0 <= levels <= 32
+  claim never panics
+
+  var x = u64(column), y = u64(row), distance: u64 = 0
+  for level in reverse 0..levels {
+    (is_right, is_low) = (((x >> level) & 1) == 1, ((y >> level) & 1) == 1)
+    distance = (distance <<% 2) | quarter(is_right, is_low)
+
+    // The curve's first and last quarters are reflected, so that all four join up.
+    if not is_low {
+      swap(edit x, edit y)
+      if is_right {
+        x = ~x
+        y = ~y
+      }
+    }
+  }
+
+  distance
+}
+
+table quarter(is_right: Bool, is_low: Bool) -> u64 {
+  false | false => 0
+  false | true  => 1
+  true  | true  => 2
+  true  | false => 3
+}
+
+// A set of usable cells, marked on each path.
+pub type PathCrowd { pub readonly paths: read Paths, blur: Axis, marks: List<List<Bool>> }
+  claim @blur.size == @paths.length and @marks.size == path_count
+  claim every along_path in @marks { along_path.size == @paths.length }
+
+// `dots` is the number of members, or of other usable cells if they're fewer.
+pub fn PathCrowd.new(paths: Paths, members: [Size], dots: Size) -> PathCrowd {
+  proved require 1 <= dots <= 1 << 32 and every index in members { index < paths.cells }
+  claim result.paths.cells == paths.cells
+
+  blur = Axis(paths.length, radius_per_share * F64(paths.length) / F64(dots))
+  marks = List.filled(path_count, List.filled(paths.length, false))
+  var crowd = PathCrowd { paths, blur, marks }
+  for index in members { crowd.mark(index, true) }
+  crowd
+}
+
+pub fn PathCrowd.mark(edit self, index: Size, is_member: Bool) {
+  proved require index < @paths.cells
+  claim never panics
+  claim @paths.cells == old @paths.cells
+
+  for path, position in @paths.positions[index] { @marks[path][position] = is_member }
+}
+
+// The sum of a cell's weights to the members, along all of the paths.
+pub fn PathCrowd.crowding(self, index: Size) -> Int {
+  proved require index < @paths.cells
+  claim never panics
+  claim 0 <= result <= 3 << 48
+
+  var sum = 0
+  for path, position in @paths.positions[index] {
+    invariant 0 <= sum <= path * (3 << 45)
+
+    sum += @blur.sum_around(position, @marks[path])
+  }
+
+  sum
+}
