@@ -16,7 +16,7 @@ const path_count = 8
 const radius_per_share = 0.5
 
 // Each path is a loop. It's stored as each cell's position on it, which is 0 for a reserved cell.
-pub type Paths { pub readonly cells: Size, length: Size, positions: List<[u32; path_count]> }
+pub type Paths { pub readonly cells: Size, pub readonly length: Size, positions: List<[u32; path_count]> }
   claim 1 <= @length <= 1 << 32 and @positions.size == @cells
   claim every cell in @positions {
     every position in cell { position < @length }

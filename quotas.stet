@@ -1,0 +1,108 @@
+// Keeps each group of thin cells to its share of a crowd, as the crowd's members are taken away.
+
+import ./paths { PathCrowd }
+import ./peaks { Peaks }
+import ./thin { Group, are_in }
+
+pub type Quotas {
+  pub readonly members: List<Bool>,
+  crowd: PathCrowd,
+  jitter: [u8],
+  quotas: List<Quota>,
+}
+  claim @crowd.paths.cells == @members.size and @jitter.size == @members.size
+  claim every quota in @quotas {
+    every cell in quota.cells { cell < @members.size }
+  }
+
+// One group's quota. `part` is its part of the usable cells, and `surplus` is how many more members
+// it has than that part of them all. `crowding` has each cell's when it was last measured.
+type Quota { cells: [Size], part: F64, surplus: F64, crowding: Peaks }
+  claim @crowding.values().size == @cells.size
+  claim every value in @crowding.values() { 0 <= value <= 1 << 59 }
+
+// `is_member` marks the members of `crowd`.
+pub fn Quotas.new(
+  groups: [Group],
+  take crowd: PathCrowd,
+  take is_member: List<Bool>,
+  jitter: [u8],
+) -> Quotas {
+  proved require crowd.paths.cells == is_member.size and jitter.size == is_member.size
+  proved require are_in(groups, is_member.size)
+  claim never panics
+  claim result.members == old is_member
+
+  members = F64(is_member.count(is_in => is_in))
+  var quotas = List<Quota>()
+  for group in groups {
+    part = F64(group.cells.size) / F64(crowd.paths.length)
+    surplus = F64(group.cells.count(cell => is_member[cell])) - part * members
+    crowding = Peaks(group.cells.map(cell => crowding_of(cell, crowd, is_member, jitter)))
+    quotas.push(Quota { cells: group.cells, part, surplus, crowding })
+  }
+
+  Quotas { members: is_member, crowd, jitter, quotas }
+}
+
+// Chooses where the next member to leave comes from, which is wherever the surplus would otherwise
+// be largest. Returns that group's tightest member, or none for the cells that aren't thin.
+pub fn Quotas.take_turn(edit self) -> Size? {
+  claim never panics
+  claim @members == old @members
+  claim if result is some(cell) { @members.get(cell) == true }
+
+  // With one member fewer in all, the surpluses add up to 1.
+  var of_the_rest = 1.0
+  for edit quota in @quotas {
+    quota.surplus += quota.part
+    of_the_rest -= quota.surplus
+  }
+
+  edit quota = @quotas[try @quotas.find_max_by(other => other.surplus)]
+  if quota.surplus <= of_the_rest { return none }
+  quota.surplus -= 1.0
+  quota.tightest(@crowd, @members, @jitter)
+}
+
+pub fn Quotas.remove(edit self, member: Size) {
+  proved require member < @members.size
+  claim never panics
+  claim @members == (old @members).with_item_at(member, false)
+
+  @members[member] = false
+  @crowd.mark(member, false)
+}
+
+// Crowding only falls as members leave. So a cell needn't be measured again until it seems to be
+// the tightest, and if it hasn't fallen by then, it is.
+fn Quota.tightest(edit self, crowd: PathCrowd, is_member: [Bool], jitter: [u8]) -> Size? {
+  proved require crowd.paths.cells == is_member.size and jitter.size == is_member.size
+  proved require every cell in @cells { cell < is_member.size }
+  claim never panics
+  claim @cells == old @cells
+  claim if result is some(cell) { is_member.get(cell) == true }
+
+  loop {
+    decreases @crowding.values().sum()
+
+    at = @crowding.highest()
+    now = crowding_of(@cells[at], crowd, is_member, jitter)
+    fall = @crowding.value(at) - now
+    if fall <= 0 {
+      return if now > 0 { @cells[at] } else { none }
+    }
+
+    @crowding.add(at, [fall], -1)
+  }
+}
+
+// It's 0 for a cell that isn't a member. The jitter only settles ties.
+fn crowding_of(cell: Size, crowd: PathCrowd, is_member: [Bool], jitter: [u8]) -> Int {
+  proved require crowd.paths.cells == is_member.size and jitter.size == is_member.size
+  proved require cell < is_member.size
+  claim never panics
+  claim 0 <= result <= 1 << 59 and (is_member[cell] or result == 0)
+
+  if is_member[cell] { 256 * crowd.crowding(cell) + jitter[cell] } else { 0 }
+}
