@@ -34,7 +34,7 @@ pub fn Blur.new(tile: Tile, radius: F64, strength: Strength = 1) -> Blur {
   Blur { across: Axis(tile.width, radius), down: Axis(tile.height, radius, strength) }
 }
 
-pub fn Axis.new(size: Size, radius: F64, strength: Strength = 1) -> Axis {
+fn Axis.new(size: Size, radius: F64, strength: Strength = 1) -> Axis {
   require size >= 1
   claim result.size == size and every weight in result.weights { weight <= strength * peak }
 
@@ -125,32 +125,6 @@ pub fn Axis.position(self, center: Size, offset: Size) -> Size {
   } else {
     position
   }
-}
-
-// The sum of one position's weights to the marked positions.
-pub fn Axis.sum_around(self, center: Size, marks: [Bool]) -> Int {
-  proved require center < @size and marks.size == @size and @size <= 1 << 32
-  claim never panics
-  claim 0 <= result <= 3 << 45
-
-  span = @around(center)
-  sum_marked(span.head, marks[span.start..]) + sum_marked(span.tail, marks)
-}
-
-fn sum_marked(weights: [Int], marks: [Bool]) -> Int {
-  proved require weights.size <= marks.size <= 1 << 32
-  proved require every weight in weights { 0 <= weight <= 3 * peak }
-  claim never panics
-  claim 0 <= result <= 3 << 44
-
-  var sum = 0
-  for i, weight in weights {
-    invariant 0 <= sum <= i * 3 * peak
-
-    sum += if marks[i] { weight } else { 0 }
-  }
-
-  sum
 }
 
 // Returns, for each cell, the sum of its weights to the marked cells.

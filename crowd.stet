@@ -9,7 +9,7 @@ import ./blur { Blur, cells_of_row, weights_are_symmetric }
 import ./peaks { Peaks }
 
 // Added to each member's crowding. It's more than any crowding, so the peak is always a member.
-const membership = 1 << 60
+const membership = 20 << 56
 
 // Crowding is the sum of what the blurs measure, and a background.
 pub type Crowd {
@@ -133,13 +133,13 @@ fn Crowd.change(edit self, index: Size, sign: Int) {
   claim @blurs == old @blurs and @background == old @background
 
   spec before = @peaks.values()
-  prove every cell in 0..before.size { 0 <= before[cell] <= 1 << 61 } by {
+  prove every cell in 0..before.size { 0 <= before[cell] <= 2 * membership } by {
     sums_are_limited(@blurs, cell, @members)
   }
 
   for done, blur in @blurs {
     invariant @peaks.values().size == before.size
-    invariant every value in @peaks.values() { value.abs() <= (1 << 61) + done * (3 << 24) }
+    invariant every value in @peaks.values() { value.abs() <= 2 * membership + done * (3 << 24) }
     invariant every cell, value in before {
       @peaks.values()[cell] == value + sign * weight_in(@blurs[..done], index, cell)
     }
@@ -224,5 +224,5 @@ pub spec fn are_for(blurs: [Blur], cells: Int) -> Bool {
 }
 
 pub spec fn is_background(background: [Int], cells: Int) -> Bool {
-  background.size == cells and every amount in background { 0 <= amount <= 7 << 56 }
+  background.size == cells and every amount in background { 0 <= amount <= 13 << 56 }
 }

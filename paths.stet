@@ -1,4 +1,4 @@
-// Measures crowding along paths that wind through all of a tile's usable cells.
+// Paths that wind through all of a tile's usable cells.
 //
 // A step along a path skips any reserved cells. So a blur along it reaches as many usable cells on
 // a hairline as in a solid area, and favors neither. Cells that are close on a path are close on
@@ -6,17 +6,17 @@
 // up, which fold in different places.
 
 import random
-import ./blur { Axis }
 import ./tile { Tile }
 
 // With 4, a thin part's clumping score is up to a third higher.
-const path_count = 8
-
-// The blur's radius, as a share of the number of steps between dots.
-const radius_per_share = 0.5
+pub const path_count = 8
 
 // Each path is a loop. It's stored as each cell's position on it, which is 0 for a reserved cell.
-pub type Paths { pub readonly cells: Size, pub readonly length: Size, positions: List<[u32; path_count]> }
+pub type Paths {
+  pub readonly cells: Size,
+  pub readonly length: Size,
+  pub readonly positions: List<[u32; path_count]>,
+}
   claim 1 <= @length <= 1 << 32 and @positions.size == @cells
   claim every cell in @positions {
     every position in cell { position < @length }
@@ -77,45 +77,4 @@ table quarter(is_right: Bool, is_low: Bool) -> u64 {
   false | true  => 1
   true  | true  => 2
   true  | false => 3
-}
-
-// A set of usable cells, marked on each path.
-pub type PathCrowd { pub readonly paths: read Paths, blur: Axis, marks: List<List<Bool>> }
-  claim @blur.size == @paths.length and @marks.size == path_count
-  claim every along_path in @marks { along_path.size == @paths.length }
-
-// `dots` is the number of members, or of other usable cells if they're fewer.
-pub fn PathCrowd.new(paths: Paths, members: [Size], dots: Size) -> PathCrowd {
-  proved require 1 <= dots <= 1 << 32 and every index in members { index < paths.cells }
-  claim result.paths.cells == paths.cells
-
-  blur = Axis(paths.length, radius_per_share * F64(paths.length) / F64(dots))
-  marks = List.filled(path_count, List.filled(paths.length, false))
-  var crowd = PathCrowd { paths, blur, marks }
-  for index in members { crowd.mark(index, true) }
-  crowd
-}
-
-pub fn PathCrowd.mark(edit self, index: Size, is_member: Bool) {
-  proved require index < @paths.cells
-  claim never panics
-  claim @paths.cells == old @paths.cells
-
-  for path, position in @paths.positions[index] { @marks[path][position] = is_member }
-}
-
-// The sum of a cell's weights to the members, along all of the paths.
-pub fn PathCrowd.crowding(self, index: Size) -> Int {
-  proved require index < @paths.cells
-  claim never panics
-  claim 0 <= result <= 3 << 48
-
-  var sum = 0
-  for path, position in @paths.positions[index] {
-    invariant 0 <= sum <= path * (3 << 45)
-
-    sum += @blur.sum_around(position, @marks[path])
-  }
-
-  sum
 }

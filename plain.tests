@@ -15,6 +15,15 @@ pub fn Layout.tile(self) -> Tile {
   Tile(@width, @height, @cells(@picks)) catch e { panic("{e}") }
 }
 
+// The same, with 5 wholly usable columns to its right.
+pub fn Layout.beside_solid(self) -> Tile {
+  Tile(@width + 5, @height, @cells(@picks)) catch e { panic("{e}") }
+}
+
+pub fn usable_cells(tile: Tile) -> List<Size> {
+  List.filled_by(tile.usable.size, i => Size(i)).filter(i => tile.usable[i])
+}
+
 // The blur's weight between the cells that have two indexes.
 fn weight_between(tile: Tile, radius: F64, a: Int, b: Int) -> Int {
   across = axis_weight(a % tile.width - b % tile.width, tile.width, radius)

@@ -1,6 +1,6 @@
 // Keeps each group of thin cells to its share of a crowd, as the crowd's members are taken away.
 
-import ./paths { PathCrowd }
+import ./path_crowd { PathCrowd }
 import ./peaks { Peaks }
 import ./thin { Group, are_in }
 

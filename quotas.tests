@@ -1,24 +1,24 @@
 import random
 import ./paths { Paths }
-import ./plain { Layout }
+import ./plain { Layout, usable_cells }
 import ./thin { find_groups }
 
 test "groups keep to their share, and each gives up its tightest member" (
   layout: Layout,
   seed: u8,
 ) {
-  tile = layout.tile()
+  tile = layout.beside_solid()
   groups = find_groups(tile)
   if groups.is_empty() { return }
 
   var rng = random.new(seed)
-  usable = List.filled_by(tile.usable.size, i => Size(i)).filter(i => tile.usable[i])
+  usable = usable_cells(tile)
   paths = Paths(tile, usable, edit rng)
   jitter = rng.bytes(tile.usable.size)
-  var quotas = Quotas(groups, PathCrowd(paths, usable, 5), tile.usable, jitter)
+  var quotas = Quotas(groups, PathCrowd(tile, paths, usable, 5, 2.0), tile.usable, jitter)
   var members = copy usable
   while not members.is_empty() {
-    afresh = PathCrowd(paths, members, 5)
+    afresh = PathCrowd(tile, paths, members, 5, 2.0)
     chosen = quotas.take_turn()
     if chosen is some(thin) {
       group = groups.first_where(found => found.cells.has(thin)) else panic("it isn't thin")

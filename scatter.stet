@@ -4,7 +4,12 @@ import random
 import ./blur { Blur, add_scaled, weight_at }
 import ./crowd { Crowd, are_for, is_background, max_sum }
 import ./mask { Mask }
+import ./path_crowd { PathCrowd }
+import ./paths { Paths }
+import ./quotas { Quotas }
 import ./spacing { Spacing }
+import ./stage { Stage }
+import ./thin { Group, are_in, find_groups, thin_at }
 import ./tile { Tile }
 
 // The narrowest blur, as a share of the distance between dots. Sparse dots would be out of reach of
@@ -19,11 +24,15 @@ const large_side = 32
 const fine_radius = 0.6
 const fine_strength = 3
 
+// How often half of the first dots are taken away and put back, where some cells are thin.
+const rework_rounds = 2
+
 // What stays the same during one run of the method. Each cell's jitter adds far less to its
 // crowding than a near neighbor does. Without it, ties would be settled in reading order, which
-// draws stripes.
-type Scatter { radius: F64, spacing: Spacing, jitter: List<u8> }
-  claim @radius > 0.0
+// draws stripes. There are only paths if some cells are thin.
+type Scatter { radius: F64, spacing: Spacing, jitter: List<u8>, groups: List<Group>, paths: Paths? }
+  claim @radius > 0.0 and are_in(@groups, @jitter.size)
+  claim if @paths is some(paths) { paths.cells == @jitter.size }
 
 pub fn rank_cells(tile: Tile, radius: F64, edit rng: random.Rng) -> Mask {
   require radius > 0.0
@@ -32,7 +41,7 @@ pub fn rank_cells(tile: Tile, radius: F64, edit rng: random.Rng) -> Mask {
   claim terminates
 
   var mask = Mask.in_reading_order(tile)
-  scatter = Scatter { radius, spacing: Spacing(tile), jitter: rng.bytes(tile.usable.size) }
+  scatter = Scatter(mask, radius, edit rng)
 
   // A tenth of the cells are switched on at random, and then evened out. The ranks below that level
   // come from taking dots away, and those above it from adding more.
@@ -41,10 +50,34 @@ pub fn rank_cells(tile: Tile, radius: F64, edit rng: random.Rng) -> Mask {
     mask.place(mask.order[rng.between(rank, mask.size() - 1)], rank)
   }
 
-  scatter.even_out(edit mask, start)
-  scatter.remove_clusters(edit mask, start)
-  scatter.fill_gaps(edit mask, start)
+  if scatter.thin_among(minority(mask, start)).is_empty() {
+    scatter.even_out(edit mask, start)
+  } else {
+    scatter.rework(edit mask, start)
+  }
+
+  scatter.remove_clusters(edit mask, start, down_to: 0)
+  scatter.fill_gaps(edit mask, start, up_to: mask.size())
   mask
+}
+
+fn Scatter.new(mask: Mask, radius: F64, edit rng: random.Rng) -> Scatter {
+  require radius > 0.0
+  claim never panics
+  claim result.jitter.size == mask.tile.usable.size
+
+  jitter = rng.bytes(mask.tile.usable.size)
+  groups = find_groups(mask.tile)
+  paths = if groups.is_empty() { none } else { some(Paths(mask.tile, mask.order, edit rng)) }
+  Scatter { radius, spacing: Spacing(mask.tile), jitter, groups, paths }
+}
+
+// The groups that are thin where there are this many dots, or holes if they're fewer.
+fn Scatter.thin_among(self, dots: Size) -> [Group] {
+  require dots > 0
+  claim are_in(result, @jitter.size)
+
+  thin_at(@groups, @spacing.of(dots))
 }
 
 // Moves the dot in the tightest cluster to the largest gap, until it leaves no smaller a gap
@@ -76,52 +109,63 @@ fn Scatter.even_out(self, edit mask: Mask, level: Size) {
   }
 }
 
+// Evens out a level that has thin cells. `even_out` would move all of their dots to the solid
+// parts.
+fn Scatter.rework(self, edit mask: Mask, level: Size) {
+  proved require level <= mask.size()
+  proved require @jitter.size == mask.tile.usable.size
+  claim never panics except [weight_at]
+  claim mask.tile == old mask.tile and mask.size() == (old mask).size()
+
+  for _ in 0..rework_rounds {
+    @remove_clusters(edit mask, level, down_to: level / 2)
+    @fill_gaps(edit mask, level / 2, up_to: level)
+  }
+}
+
 // Ranks the cells that are on at this level, from the highest rank down.
-fn Scatter.remove_clusters(self, edit mask: Mask, level: Size) {
+fn Scatter.remove_clusters(self, edit mask: Mask, level: Size, down_to: Size) {
   proved require level <= mask.size()
   proved require @jitter.size == mask.tile.usable.size
   claim never panics except [weight_at]
   claim mask.tile == old mask.tile and mask.size() == (old mask).size()
 
   var dots = level
-  while dots > 0 {
+  while dots > down_to {
     decreases dots
 
-    leaving = stage_length(mask, dots)
-    var on = @crowd(mask, 0, dots, leaving)
+    leaving = min(stage_length(mask, dots), dots - down_to)
+    var on = @stage(mask, 0, dots, leaving)
     spec at_first = dots
     for done in 0..leaving {
-      invariant dots == at_first - done and mask.marks_band(on.members, 0, dots)
+      invariant dots == at_first - done and mask.marks_band(on.crowd.members, 0, dots)
 
-      prove on.has(mask.order[0])
-      cluster = on.tightest()
-      on.remove(cluster)
+      prove on.crowd.has(mask.order[0])
       dots -= 1
-      mask.place(cluster, dots)
+      mask.place(on.remove_next(), dots)
     }
   }
 }
 
 // Ranks the cells that are off at this level, from the lowest rank up.
-fn Scatter.fill_gaps(self, edit mask: Mask, level: Size) {
+fn Scatter.fill_gaps(self, edit mask: Mask, level: Size, up_to: Size) {
+  proved require up_to <= mask.size()
   proved require @jitter.size == mask.tile.usable.size
   claim never panics except [weight_at]
-  claim mask.tile == old mask.tile
+  claim mask.tile == old mask.tile and mask.size() == (old mask).size()
 
   var dots = level
-  while dots < mask.size() {
-    decreases mask.size() - dots
+  while dots < up_to {
+    decreases up_to - dots
 
-    leaving = stage_length(mask, dots)
-    var off = @crowd(mask, dots, mask.size(), leaving)
+    leaving = min(stage_length(mask, dots), up_to - dots)
+    var off = @stage(mask, dots, mask.size(), leaving)
     spec at_first = dots
     for done in 0..leaving {
-      invariant dots == at_first + done and mask.marks_band(off.members, dots, mask.size())
+      invariant dots == at_first + done and mask.marks_band(off.crowd.members, dots, mask.size())
 
-      prove off.has(mask.order[dots])
-      gap = off.tightest()
-      off.remove(gap)
-      mask.place(gap, dots)
+      prove off.crowd.has(mask.order[dots])
+      mask.place(off.remove_next(), dots)
       dots += 1
     }
   }
@@ -137,6 +181,25 @@ fn stage_length(mask: Mask, level: Size) -> Size {
 // The number of dots at this level, or of holes if they're fewer. It's at least 1.
 fn minority(mask: Mask, level: Size) -> Size { max(1, min(level, mask.size() - level)) }
 
+// A stage in which `leaving` of the cells whose ranks are in from..to will go.
+fn Scatter.stage(self, mask: Mask, from: Size, to: Size, leaving: Size) -> Stage {
+  from self
+  proved require from + leaving <= to <= mask.size() and leaving >= 1
+  proved require @jitter.size == mask.tile.usable.size
+  claim never panics except [weight_at]
+  claim mask.marks_band(result.crowd.members, from, to)
+
+  crowd = @crowd(mask, from, to, leaving)
+  dots = minority(mask, to - from)
+  thin = @thin_among(dots)
+  if @paths is some(paths) and not thin.is_empty() {
+    along_paths = PathCrowd(mask.tile, paths, mask.order[from..to], dots, @spacing.of(to - from))
+    return Stage(crowd, Quotas(thin, along_paths, mask.band(from, to).on, @jitter))
+  }
+
+  Stage(crowd, none)
+}
+
 // The cells whose ranks are in from..to, measured for a stage in which `leaving` of them will go.
 fn Scatter.crowd(self, mask: Mask, from: Size, to: Size, leaving: Size) -> Crowd {
   proved require from + leaving <= to <= mask.size() and mask.size() >= 1
@@ -144,9 +207,10 @@ fn Scatter.crowd(self, mask: Mask, from: Size, to: Size, leaving: Size) -> Crowd
   claim never panics except [weight_at]
   claim mask.marks_band(result.members, from, to)
 
-  radius = max(@radius, radius_per_spacing * @spacing.of(minority(mask, to - from)))
-  blurs = blurs_for(mask.tile, radius)
-  background = @background(mask.tile, blurs, share_halfway(to - from, leaving, mask.size()))
+  dots = minority(mask, to - from)
+  blurs = blurs_for(mask.tile, max(@radius, radius_per_spacing * @spacing.of(dots)))
+  var background = @background(mask.tile, blurs, share_halfway(to - from, leaving, mask.size()))
+  put_last(edit background, @thin_among(dots))
   Crowd(blurs, mask.band(from, to).on, background)
 }
 
@@ -178,7 +242,7 @@ fn Scatter.background(self, tile: Tile, blurs: [Blur], share: F64) -> List<Int> 
   proved require are_for(blurs, tile.usable.size) and 0.0 <= share <= 1.001
   proved require @jitter.size == tile.usable.size
   claim never panics
-  claim is_background(result, tile.usable.size)
+  claim result.size == tile.usable.size and every amount in result { 0 <= amount < 7 << 56 }
 
   var background = List.filled(tile.usable.size, 0)
   for done, blur in blurs {
@@ -197,4 +261,19 @@ fn share_of(crowding: Int, share: F64) -> Int {
   claim 0 <= result <= 13 << 55
 
   (F64(crowding) * share).to_int() else panic("crowding is finite")
+}
+
+// Thin members still crowd their neighbors, but they're chosen by their quotas. So every other cell
+// is made more crowded than any of them can be.
+fn put_last(edit background: [Int], thin: [Group]) {
+  proved require are_in(thin, background.size)
+  proved require every amount in background { 0 <= amount < 7 << 56 }
+  claim never panics
+  claim is_background(background, (old background).size)
+
+  if thin.is_empty() { return }
+  for edit amount in background { amount += max_sum + 1 }
+  for group in thin {
+    for cell in group.cells { background[cell] = 0 }
+  }
 }

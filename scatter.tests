@@ -39,10 +39,10 @@ fn area_each(share: F64, windows: [Window]) -> F64 {
   max(share, low.area + (wanted - low.held) / (high.held - low.held) * (high.area - low.area))
 }
 
-fn widened(mask: Mask, windows: [Window], radius: F64, members: Int) -> F64 {
-  area = area_each(F64(mask.size()) / F64(max(1, min(members, mask.size() - members))), windows)
+fn spacing_of(mask: Mask, windows: [Window], dots: Int) -> F64 {
+  area = area_each(F64(mask.size()) / F64(dots), windows)
   narrow_side = F64(min(mask.tile.width, mask.tile.height))
-  max(radius, 0.4 * if area.sqrt() > narrow_side { area / narrow_side } else { area.sqrt() })
+  if area.sqrt() > narrow_side { area / narrow_side } else { area.sqrt() }
 }
 
 // A tile whose shorter side is from 2 to 31 cells has a fine blur too, which counts three times.
@@ -51,47 +51,82 @@ fn weight_in_all_blurs(tile: Tile, radius: F64, index: Int, marked: [Bool]) -> I
   weight_to_all(tile, radius, index, marked) + strength * weight_to_all(tile, 0.6, index, marked)
 }
 
-// How crowded each cell is when this rank is given out, or -1 if it isn't in the running.
-fn crowding(
-  mask: Mask,
-  windows: [Window],
-  given_radius: F64,
-  jitter: [u8],
-  given: Int,
-) -> List<Int> {
+// The cells that are in the running for a rank, and their number at their stage's start and end.
+// `dots` is the first of those, or the number of other usable cells if they're fewer.
+data Running { members: List<Size>, measured: Int, next: Int, dots: Int }
+
+fn running_for(mask: Mask, rank: Int) -> Running {
   start = mask.size() / 10
-  (from, to) = if given < start { (0, given + 1) } else { (given, mask.size()) }
-  at_first = if given < start { start } else { mask.size() - start }
-  (measured, next) = stage_around(mask.size(), at_first, to - from)
-  radius = widened(mask, windows, given_radius, measured)
-  members = mask.ranks.map(entry => entry is some(rank) and from <= rank < to)
+  members = if rank < start { copy mask.order[..rank + 1] } else { copy mask.order[rank..] }
+  at_first = if rank < start { start } else { mask.size() - start }
+  (measured, next) = stage_around(mask.size(), at_first, members.size)
+  Running { members, measured, next, dots: max(1, min(measured, mask.size() - measured)) }
+}
+
+// How crowded a cell that isn't thin is, apart from its jitter.
+fn crowding(mask: Mask, running: Running, radius: F64, index: Int) -> Int {
+  members = List.filled_by(mask.ranks.size, i => running.members.has(i))
   reserved = mask.ranks.map(entry => entry is none)
-  share = F64(measured + next) / F64(2 * mask.size())
-  List.filled_by(members.size, i => {
-    if not members[i] { return -1 }
-    from_reserved = share * F64(weight_in_all_blurs(mask.tile, radius, i, reserved))
-    weight_in_all_blurs(mask.tile, radius, i, members)
-      + (from_reserved.to_int() else panic("not finite"))
-      + jitter[i]
-  })
+  share = F64(running.measured + running.next) / F64(2 * mask.size())
+  from_reserved = share * F64(weight_in_all_blurs(mask.tile, radius, index, reserved))
+  weight_in_all_blurs(mask.tile, radius, index, members)
+    + (from_reserved.to_int() else panic("not finite"))
+}
+
+// How far a part would be over its share if a member left some other part, times the mask's size.
+fn surplus(mask: Mask, running: Running, part: [Size]) -> Int {
+  part.count(cell => running.members.has(cell)) * mask.size()
+    - part.size * (running.members.size - 1)
+}
+
+// Each rank comes from the part with the largest surplus, and goes to its most crowded member. The
+// thin parts and their crowding are each compared with a model in their own module's tests.
+fn expect_the_method(tile: Tile, given_radius: F64, seed: Int) {
+  var rng = random.new(seed), same_rng = random.new(seed)
+  mask = rank_cells(tile, given_radius, edit rng)
+  scatter = Scatter(Mask.in_reading_order(tile), given_radius, edit same_rng)
+  windows = List.filled_by(5, doublings => window_of(mask, 1 << doublings))
+  for rank, index in mask.order {
+    running = running_for(mask, rank)
+    spacing = spacing_of(mask, windows, running.dots)
+    thin = scatter.groups
+      .filter(group => F64(group.reach) <= 1.5 * spacing)
+      .map(group => copy group.cells)
+    rest = mask.order.filter(cell => not thin.any(part => part.has(cell)))
+    part = thin.first_where(cells => cells.has(index)) else rest
+    expect (thin + [rest]).all(
+      other => surplus(mask, running, other) <= surplus(mask, running, part)
+    )
+
+    rivals = running.members.filter(cell => part.has(cell))
+    measured = if scatter.paths is some(paths) and not rest.has(index) {
+      apart = spacing_of(mask, windows, running.measured)
+      crowd = PathCrowd(tile, paths, running.members, running.dots, apart)
+      rivals.map(cell => 256 * crowd.crowding(cell) + scatter.jitter[cell])
+    } else {
+      radius = max(given_radius, 0.4 * spacing)
+      rivals.map(cell => crowding(mask, running, radius, cell) + scatter.jitter[cell])
+    }
+
+    expect measured[rivals.find(index) else panic("it is a member")] == measured.max()
+  }
 }
 
 test "each rank goes to the tightest cluster or the largest gap" (layout: Layout, seed: u8) {
-  tile = layout.tile()
-  var rng = random.new(seed), same_rng = random.new(seed)
-  radius = each(1.0, 1.5, 2.0)
-  mask = rank_cells(tile, radius, edit rng)
-  jitter = same_rng.bytes(tile.usable.size)
-  windows = List.filled_by(5, doublings => window_of(mask, 1 << doublings))
-  for rank, index in mask.order {
-    measured = crowding(mask, windows, radius, jitter, rank)
-    expect measured[index] == measured.max()
-  }
+  expect_the_method(layout.tile(), each(1.0, 1.5, 2.0), seed)
+}
+
+test "beside a solid part, each rank goes to the tightest cluster or the largest gap of its part" (
+  layout: Layout,
+  seed: u8,
+) {
+  expect_the_method(layout.beside_solid(), 1.5, seed)
 }
 
 test "evening out spreads a solid block of dots over the tile" {
   var mask = Mask.in_reading_order(Tile(20, 1))
-  scatter = Scatter { radius: 1.5, spacing: Spacing(mask.tile), jitter: List.filled(20, u8(0)) }
+  jitter = List.filled(20, u8(0))
+  scatter = Scatter { radius: 1.5, spacing: Spacing(mask.tile), jitter, groups: [], paths: none }
   scatter.even_out(edit mask, 4)
   dots = mask.order[..4].sorted()
   expect List.filled_by(4, i => (dots[(i + 1) % 4] - dots[i]).floor_mod(20)).all(gap => gap >= 4)

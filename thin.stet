@@ -6,19 +6,28 @@
 import ./boxes { box_area, count_around }
 import ./tile { Tile }
 
-// A cell is thin if the box around it has under this share of the fullest box's usable cells. At
-// 0.8, some lines that are three cells thick and one apart get only 0.7 of their dots.
-const thin_share = 0.85
+// A box is sparse if under this share of its cells are usable. At 0.9, thick lines that are one
+// cell apart may get under two thirds of their dots.
+const thin_share = 0.95
 
 // Boxes count if they reach up to this many times the distance between dots. So a thick line is
 // solid in middle tones, and thin in light ones.
 const reach_per_spacing = 1.5
 
+// A smaller box may be wholly usable by chance.
+const solid_side = 5
+
+// In a random scatter, the square root of a box's count has a standard deviation of under 0.5. So
+// two of them seldom differ by this much.
+const by_chance = 3.5
+
 // The cells that are thin in a box that reaches this far to each side, and in no smaller one.
 pub type Group { pub readonly reach: Size, pub readonly cells: List<Size> }
   claim @cells.size >= 1
 
-// The groups for the reaches 1, 2, 4 and so on, apart from those that would have no cells.
+// The groups for the reaches 1, 2, 4 and so on, apart from those that would have no cells. A grid
+// or a scatter that covers the whole tile has none, since one blur suits it, and spaces dots
+// better.
 pub fn find_groups(tile: Tile) -> List<Group> {
   claim never panics
   claim terminates
@@ -26,14 +35,16 @@ pub fn find_groups(tile: Tile) -> List<Group> {
 
   if not tile.usable.has(false) { return [] }
 
-  var groups = List<Group>(), is_left = copy tile.usable, reach = 1
+  var groups = List<Group>(), is_left = copy tile.usable, is_mixed = false, reach = 1
   while 2 * reach + 1 < max(tile.width, tile.height) {
     decreases 2 * max(tile.width, tile.height) - reach
 
+    survey = Survey(tile, 2 * reach + 1)
+    is_mixed = is_mixed or survey.is_mixed()
     var cells = List<Size>()
-    for index, is_thin in thin_in_box(tile, 2 * reach + 1) {
-      if is_thin and is_left[index] {
-        is_left[index] = false
+    for index, edit is_unclaimed in is_left {
+      if is_unclaimed and survey.is_thin(index) {
+        is_unclaimed = false
         cells.push(index)
       }
     }
@@ -42,25 +53,53 @@ pub fn find_groups(tile: Tile) -> List<Group> {
     reach *= 2
   }
 
-  groups
+  if is_mixed { groups } else { [] }
 }
 
-// A cell that's anywhere in a wholly usable box isn't thin. So the rim of a solid area goes with
-// the rest of that area, and dots keep off it.
-fn thin_in_box(tile: Tile, side: Size) -> List<Bool> {
+// For boxes of one size, how many usable cells the one around each cell has, and how many wholly
+// usable ones each cell is in. The extremes are those of the boxes around usable cells.
+type Survey {
+  side: Size,
+  area: F64,
+  usable: List<F64>,
+  solid_boxes: List<F64>,
+  emptiest: F64,
+  fullest: F64,
+}
+  claim @solid_boxes.size == @usable.size
+
+fn Survey.new(tile: Tile, side: Size) -> Survey {
   proved require side >= 1
   claim never panics
-  claim result.size == tile.usable.size
-
-  usable = count_around(tile, tile.usable, side)
-  var fullest = 0.0
-  for index, count in usable {
-    if tile.usable[index] and count > fullest { fullest = count }
-  }
+  claim result.usable.size == tile.usable.size
 
   area = box_area(tile, side)
+  usable = count_around(tile, tile.usable, side)
+  var emptiest = area, fullest = 0.0
+  for index, count in usable {
+    if not tile.usable[index] { continue }
+    if count < emptiest { emptiest = count }
+    if count > fullest { fullest = count }
+  }
+
   solid_boxes = count_around(tile, usable.map(count => count == area), side)
-  List.filled_by(usable.size, i => usable[i] < thin_share * fullest and solid_boxes[i] == 0.0)
+  Survey { side, area, usable, solid_boxes, emptiest, fullest }
+}
+
+// A cell is thin if its box is sparse, unless all of the boxes are alike. But a cell that's
+// anywhere in a wholly usable box isn't. So the rim of a solid area goes with the rest, and dots
+// keep off it.
+fn Survey.is_thin(self, index: Size) -> Bool {
+  proved require index < @usable.size
+
+  @usable[index] < thin_share * @area
+    and @emptiest < thin_share * @fullest
+    and @solid_boxes[index] == 0.0
+}
+
+// Whether the tile has a solid part, or else parts that differ more than those of a scatter do.
+fn Survey.is_mixed(self) -> Bool {
+  (@side >= solid_side and @fullest == @area) or @fullest.sqrt() - @emptiest.sqrt() > by_chance
 }
 
 // The groups that are thin where dots are this far apart.

@@ -1,24 +1,34 @@
-import ./plain { Layout, box_around, usable_around }
+import ./plain { Layout, box_around, usable_around, usable_cells }
 import ./tile { Cell }
 
-fn is_thin_in(tile: Tile, index: Int, reach: Int) -> Bool {
+// What's found in boxes that reach this far.
+data Finding { reach: Int, thin: List<Size>, is_mixed: Bool }
+
+fn finding(tile: Tile, reach: Int) -> Finding {
   side = 2 * reach + 1
+  area = box_around(tile, 0, side).size
   counts = List.filled_by(tile.usable.size, i => usable_around(tile, i, side))
-  box = box_around(tile, index, side)
-  tile.usable[index]
-    and not box.any(middle => counts[middle] == box.size)
-    and List
-      .filled_by(counts.size, i => tile.usable[i] and 100 * counts[index] < 85 * counts[i])
-      .has(true)
+  rising = usable_cells(tile).map(index => counts[index]).sorted()
+  (least, most) = (rising.first() else 0, rising.last() else 0)
+  thin = usable_cells(tile).filter(index => {
+    100 * least < 95 * most
+      and 100 * counts[index] < 95 * area
+      and box_around(tile, index, side).all(middle => counts[middle] < area)
+  })
+
+  is_mixed = (reach >= 2 and most == area) or F64(most).sqrt() > F64(least).sqrt() + 3.5
+  Finding { reach, thin, is_mixed }
 }
 
 test "each thin cell is in the group of the smallest box that shows it" (layout: Layout) {
-  tile = layout.tile()
+  tile = each(layout.tile(), layout.beside_solid())
   groups = find_groups(tile)
+  findings = [1, 2, 4, 8].map(reach => finding(tile, reach))
+  is_mixed = findings.any(found => found.is_mixed)
   for index in 0..tile.usable.size {
-    reaches = [1, 2, 4, 8].filter(reach => is_thin_in(tile, index, reach))
-    found = groups.filter(group => group.cells.has(index)).map(group => group.reach)
-    expect found == reaches.first_items(1)
+    expected = findings.first_where(found => is_mixed and found.thin.has(index))
+    holding = groups.filter(group => group.cells.has(index))
+    expect holding.size <= 1 and holding.first()?.reach == expected?.reach
   }
 }
 
@@ -37,6 +47,7 @@ fn thin_columns(row: Str, spacing: F64) -> Text {
 test thin_columns {
   "########################", 9.0 => "########################"
   "#...#...#...#...#...#...", 1.5 => "#...#...#...#...#...#..."
+  "#...##..#...#...###.#...", 1.5 => "#...##..#...#...###.#..."
   "############.#.....##...", 1.5 => "############.t.....tt..."
   "############...######...", 1.5 => "############...######..."
   "############...######...", 3.0 => "############...tttttt..."

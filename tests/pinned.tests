@@ -53,7 +53,7 @@ test "an open tile keeps its first and last ranks" {
 
 test "a large mask with a reserved area keeps its ranks" {
   block = List.filled_by(120, i => Cell { x: (42 + i % 12) % 48, y: 5 + i / 12 })
-  expect checksum(seeded(Tile(48, 40, block), 1.5, 7)) == 1629223407
+  expect checksum(seeded(Tile(48, 40, block), 1.5, 7)) == 2426150094
 }
 
 test "a mask whose usable cells are thinly spread keeps its ranks" {

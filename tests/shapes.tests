@@ -112,7 +112,7 @@ fn expect_fair_shares(shape: Shape, radius: Hundredths, seeds: [Int]) {
   }
 }
 
-type Sixteenths = Int where 2 <= it <= 12
+type Sixteenths = Int where 0 <= it <= 12
 
 test "a solid part and a thin one each get their share, at every level" (
   width: Side,
@@ -123,7 +123,7 @@ test "a solid part and a thin one each get their share, at every level" (
   seed: u32,
 ) {
   set_time_limit(120s)
-  shape = Shape { width, height, solid: width * solid / 16, textures: [texture] }
+  shape = Shape { width, height, solid: 5 + (width - 5) * solid / 16, textures: [texture] }
   expect_fair_shares(shape, radius, List.filled_by(4, later => seed + later))
 }
 

@@ -1,0 +1,30 @@
+// Chooses the order in which a crowd's members leave, until the crowd is measured afresh.
+
+import ./crowd { Crowd }
+import ./quotas { Quotas }
+
+// There are quotas if some cells are thin. Then the crowd has to rank those below all of the
+// others.
+pub type Stage { pub readonly crowd: Crowd, quotas: Quotas? }
+  claim if @quotas is some(quotas) { quotas.members == @crowd.members }
+
+pub fn Stage.new(take crowd: Crowd, take quotas: Quotas?) -> Stage {
+  proved require if quotas is some(given) { given.members == crowd.members }
+  claim result.crowd.members == old crowd.members
+
+  Stage { crowd, quotas }
+}
+
+pub fn Stage.remove_next(edit self) -> Size {
+  proved require @crowd.members.has(true)
+  claim never panics
+  claim (old @crowd).has(result)
+  claim @crowd.members == (old @crowd.members).with_item_at(result, false)
+
+  var thin: Size? = none
+  if edit @quotas is some(quotas) { thin = quotas.take_turn() }
+  member = thin else @crowd.tightest()
+  @crowd.remove(member)
+  if edit @quotas is some(quotas) { quotas.remove(member) }
+  member
+}
