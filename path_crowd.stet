@@ -25,6 +25,7 @@ pub type PathCrowd {
   claim @on_paths.size == path_count and @along.size == @paths.length
   claim every marks in @on_paths { marks.size == @paths.length }
   claim @on_tile.size == @paths.cells and @across.size * @down.size == @paths.cells
+  claim @paths.cells <= 1 << 32
 
 // `dots` is the number of members, or of other usable cells if they're fewer, and `spacing` is the
 // distance between members.
@@ -81,8 +82,11 @@ pub fn PathCrowd.crowding(self, index: Size) -> Int {
     invariant 0 <= nearby <= offset * width * 255 * 255
 
     y = (index / width - @down.weights.size / 2 + offset).floor_mod(@down.size)
-    nearby += Int(weight) * @across.sum_around(index % width, @on_tile[y * width..(y + 1) * width])
+    in_row = @across.sum_around(index % width, @on_tile[y * width..(y + 1) * width])
+    nearby += Int(weight) * in_row
   }
+
+  prove @down.weights.size * width <= 1 << 32
 
   path_strength * on_paths + nearby
 }

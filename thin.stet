@@ -32,8 +32,9 @@ pub fn find_groups(tile: Tile) -> List<Group> {
   claim never panics
   claim terminates
   claim are_in(result, tile.usable.size)
+  claim result.is_empty() or tile.usable.has(true)
 
-  if not tile.usable.has(false) { return [] }
+  if not (tile.usable.has(true) and tile.usable.has(false)) { return [] }
 
   var groups = List<Group>(), is_left = copy tile.usable, is_mixed = false, reach = 1
   while 2 * reach + 1 < max(tile.width, tile.height) {
