@@ -4,10 +4,17 @@
 import random
 import voidcluster { Cell, Tile }
 
-// They take up to 3 times as long. Time that grew faster than the tile would be far over this.
+// They take up to 5 times as long. Time that grew faster than the tile would be far over this.
 const most_slowdown = 8.0
 
-type Layout = nights | edge | few_at_random | most_at_random | all_but_a_line
+type Layout =
+  | nights
+  | edge
+  | few_at_random
+  | most_at_random
+  | all_but_a_line
+  | solid_and_sparse
+  | solid_and_dense
 
 // `along` is a cell's position on the tile's longer side, and `aside` on its shorter one.
 fn is_reserved(layout: Layout, along: Int, aside: Int, edit rng: random.Rng) -> Bool {
@@ -17,6 +24,8 @@ fn is_reserved(layout: Layout, along: Int, aside: Int, edit rng: random.Rng) -> 
     :few_at_random => rng.chance(0.1)
     :most_at_random => rng.chance(0.99)
     :all_but_a_line => aside > 0
+    :solid_and_sparse => along % 400 >= 130 and (along % 4 != 0 or aside % 16 != 0)
+    :solid_and_dense => along >= 8 and (along + aside) % 3 == 0
   }
 }
 

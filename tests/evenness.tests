@@ -192,3 +192,13 @@ test "at any radius from 1 to 2, a reserved area leaves no wide gap or close dot
 test "a 64 by 64 mask scores under 0.135" {
   expect seeded(Tile(64, 64), 150, each(1, 2, 3)).clumping() < 0.135
 }
+
+test "a smaller radius keeps more dots from touching" {
+  (radius, about): (Hundredths, F64) = each((100, 0.06), (150, 0.3), (200, 0.5))
+  pattern = seeded(Tile(64, 64), radius, each(1, 2, 3)).pattern(0.25)
+  touching = pattern.cells().count(cell => {
+    [(1, 0), (-1, 0), (0, 1), (0, -1)].any(((x, y)) => pattern.is_on(cell.x + x, cell.y + y))
+  })
+
+  expect (F64(touching) / F64(pattern.count()) - about).abs() < 0.05
+}

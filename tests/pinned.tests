@@ -62,6 +62,12 @@ test "a mask whose usable cells are thinly spread keeps its ranks" {
   expect checksum(seeded(tile, 1.5, 7)) == 1024335765
 }
 
+test "a mask with both a solid part and a thin one keeps its ranks" {
+  cells = List.filled_by(48 * 40, i => Cell { x: i % 48, y: i / 48 })
+  tile = Tile(48, 40, cells.filter(cell => cell.x >= 16 and cell.y % 8 != 0))
+  expect checksum(seeded(tile, 1.5, 7)) == 2229036496
+}
+
 // Otherwise a second mask from the same generator would change, though the first stayed the same.
 test "making a mask leaves the generator where it did before" {
   var rng = random.new(42)

@@ -29,3 +29,13 @@ pub fn distance(tile: Tile, a: Cell, b: Cell) -> F64 {
 pub fn cells_in_order(mask: Mask) -> List<Cell> {
   List.filled_by(mask.size(), rank => mask.cell_with_rank(rank) else panic("a rank is missing"))
 }
+
+// For each dot, the number of usable cells that are no farther than the next dot, over its share of
+// them. That's about 1 for random dots, and 2 or more for even ones in a row or a plane.
+pub fn rooms(tile: Tile, cells: [Cell], dots: [Cell]) -> List<F64> {
+  dots.map(dot => {
+    others = dots.filter(other => other != dot)
+    next = others.map(other => distance(tile, dot, other)).min() else panic("there's one dot")
+    F64(cells.count(cell => distance(tile, dot, cell) <= next) * dots.size) / F64(cells.size)
+  })
+}

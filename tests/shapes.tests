@@ -2,7 +2,7 @@
 
 import random
 import voidcluster { Cell, Tile }
-import ./ruler { Hundredths, Side, cells_in_order, seeded, usable_where }
+import ./ruler { Hundredths, Side, cells_in_order, distance, rooms, seeded, usable_where }
 
 // The first 21 columns are solid, and the thin part is in the rest.
 fn beside_solid(is_thin: fn(Int, Int) -> Bool) -> Tile {
@@ -145,4 +145,96 @@ const awkward_shapes: List<Shape> = [
 test "each part of an awkward shape gets its share, at every level" {
   set_time_limit(120s)
   expect_fair_shares(each(awkward_shapes), each(100, 200), List.filled_by(10, seed => seed))
+}
+
+test "cells that are more than 4 apart get their share too" {
+  set_time_limit(120s)
+  tile = usable_where(128, 128, (x, y) => x < 6 or (x % 8 == 0 and y % 16 == 0))
+  (coverage, share) = each((0.05, 6.0), (0.5, 60.0), (0.95, 6.0))
+  expect 2.0 / 3.0 <= mean_from(6, tile, 150, coverage, 4) / share <= 1.5
+}
+
+// The most cells that are nearer to some cell than its nearest dot is, over a dot's share of them.
+fn widest_gap(tile: Tile, cells: [Cell], dots: [Cell]) -> F64 {
+  var most = 0
+  for cell in cells {
+    nearest = dots.map(dot => distance(tile, cell, dot)).min() else panic("there are no dots")
+    most = max(most, cells.count(other => distance(tile, cell, other) < nearest))
+  }
+
+  F64(most * dots.size) / F64(cells.size)
+}
+
+const textures: List<Texture> = [
+  :grid(2, 2),
+  :grid(4, 4),
+  :rows(1, 15),
+  :diagonals(3, 13),
+  :by_chance(8),
+]
+
+fn third_solid(texture: Texture) -> Tile {
+  Shape { width: 48, height: 48, solid: 16, textures: [texture] }.tile()
+}
+
+// For random dots, the mean room is from 1.1 to 1.3, and the mean widest gap from 2.6 to 3.6.
+test "the first 12 dots and the last 12 holes of a thin part are scattered over it" {
+  tile = third_solid(each(textures))
+  radius: Hundredths = each(100, 200)
+  var room = 0.0, gap = 0.0
+  for seed in 0..10 {
+    cells = cells_in_order(seeded(tile, radius, seed)).filter(cell => cell.x >= 16)
+    for dots in [cells.first_items(12), cells.last_items(12)] {
+      room += rooms(tile, cells, dots).sum() / 12.0 / 20.0
+      gap += widest_gap(tile, cells, dots) / 20.0
+    }
+  }
+
+  expect room > 1.5 and gap < 2.4
+}
+
+test "beside a thin part, a solid one has no close dots and no wide gap" (
+  pick: u8,
+  radius: Hundredths,
+  seed: u32,
+) {
+  tile = third_solid(textures[pick % textures.size])
+  ranked = cells_in_order(seeded(tile, radius, seed))
+  solid = ranked.filter(cell => cell.x < 16)
+  for cells in [ranked, ranked.reversed()] {
+    for one_in in [100, 50, 25] {
+      spacing = F64(one_in).sqrt()
+      dots = cells[..cells.size / one_in].filter(cell => cell.x < 16)
+      expect dots.all(a => dots.all(b => a == b or distance(tile, a, b) > 0.45 * spacing))
+
+      // A cell on the rim only has dots on one side, so its nearest may be farther than usual.
+      expect solid.all(cell => dots.any(dot => distance(tile, cell, dot) < 1.6 * spacing))
+    }
+  }
+}
+
+// The rim is the usable cells that share an edge with a reserved one.
+fn is_on_rim(tile: Tile, cell: Cell) -> Bool {
+  [(1, 0), (-1, 0), (0, 1), (0, -1)].any(((x, y)) => tile.is_reserved(cell.x + x, cell.y + y))
+}
+
+test "neither dots nor holes line the rim of a disc, a hole, thick lines or a solid part" {
+  set_time_limit(120s)
+  tile = each(
+    usable_where(64, 64, (x, y) => (x - 32).pow(2) + (y - 32).pow(2) < 24 * 24),
+    usable_where(64, 64, (x, y) => (x - 32).pow(2) + (y - 32).pow(2) > 24 * 24),
+    usable_where(64, 64, (_, y) => y % 16 < 6),
+    beside_grid(4),
+  )
+
+  masks = List.filled_by(10, seed => cells_in_order(seeded(tile, 150, seed)))
+  rim = masks[0].count(cell => is_on_rim(tile, cell))
+  for ranked in [masks, masks.map(cells => cells.reversed())] {
+    var total = 0
+    for level in 1..=masks[0].size / 2 {
+      total += ranked.count(cells => is_on_rim(tile, cells[level - 1]))
+      share = F64(level * rim) / F64(masks[0].size)
+      if share >= 5.0 { expect F64(total) / 10.0 < 1.25 * share }
+    }
+  }
 }

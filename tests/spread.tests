@@ -2,8 +2,8 @@
 // alone would say.
 
 import random
-import voidcluster { Cell, Tile }
-import ./ruler { Hundredths, cells_in_order, distance, seeded, usable_where }
+import voidcluster { Tile }
+import ./ruler { Hundredths, cells_in_order, distance, rooms, seeded, usable_where }
 
 fn every_eighth() -> Tile { usable_where(96, 96, (x, y) => x % 8 == 0 and y % 8 == 0) }
 
@@ -42,16 +42,6 @@ fn Spread.tile(self) -> Tile {
     :column => usable_where(20, 144, (x, _) => x == 5)
     :diagonal => usable_where(144, 72, (x, y) => x / 2 == y)
   }
-}
-
-// For each dot, the number of usable cells that are no farther than the next dot, over its share of
-// them. That's about 1 for random dots, and 2 or more for even ones in a row or a plane.
-fn rooms(tile: Tile, cells: [Cell], dots: [Cell]) -> List<F64> {
-  dots.map(dot => {
-    others = dots.filter(other => other != dot)
-    next = others.map(other => distance(tile, dot, other)).min() else panic("there's one dot")
-    F64(cells.count(cell => distance(tile, dot, cell) <= next) * dots.size) / F64(cells.size)
-  })
 }
 
 test "however the usable cells are spread, each sparse dot or hole has room around it" (
