@@ -14,20 +14,20 @@ const thin_share = 0.95
 // solid in middle tones, and thin in light ones.
 const reach_per_spacing = 1.5
 
-// A smaller box may be wholly usable by chance.
-const solid_side = 5
+// A layout isn't random if it's this many standard deviations from chance, for some size of box.
+const most_deviations = 4.0
 
-// In a random scatter, the square root of a box's count has a standard deviation of under 0.5. So
-// two of them seldom differ by this much.
-const by_chance = 3.5
+// That can miss a solid part of a small tile. So nor is it random if it has a wholly usable box of
+// this area, unless chance would give it many.
+const solid_area = 25.0
+const many_boxes = 10.0
 
 // The cells that are thin in a box that reaches this far to each side, and in no smaller one.
 pub type Group { pub readonly reach: Size, pub readonly cells: List<Size> }
   claim @cells.size >= 1
 
-// The groups for the reaches 1, 2, 4 and so on, apart from those that would have no cells. A grid
-// or a scatter that covers the whole tile has none, since one blur suits it, and spaces dots
-// better.
+// The groups for the reaches 1, 2, 4 and so on, apart from those that would have no cells. A random
+// scatter that covers the whole tile has none, since one blur suits it, and spaces dots better.
 pub fn find_groups(tile: Tile) -> List<Group> {
   claim never panics
   claim terminates
@@ -36,12 +36,12 @@ pub fn find_groups(tile: Tile) -> List<Group> {
 
   if not (tile.usable.has(true) and tile.usable.has(false)) { return [] }
 
-  var groups = List<Group>(), is_left = copy tile.usable, is_mixed = false, reach = 1
+  var groups = List<Group>(), is_left = copy tile.usable, is_random = true, reach = 1
   while 2 * reach + 1 < max(tile.width, tile.height) {
     decreases 2 * max(tile.width, tile.height) - reach
 
     survey = Survey(tile, 2 * reach + 1)
-    is_mixed = is_mixed or survey.is_mixed()
+    is_random = is_random and looks_random(tile, survey)
     var cells = List<Size>()
     for index, edit is_unclaimed in is_left {
       if is_unclaimed and survey.is_thin(index) {
@@ -54,19 +54,12 @@ pub fn find_groups(tile: Tile) -> List<Group> {
     reach *= 2
   }
 
-  if is_mixed { groups } else { [] }
+  if is_random { [] } else { groups }
 }
 
 // For boxes of one size, how many usable cells the one around each cell has, and how many wholly
 // usable ones each cell is in. The extremes are those of the boxes around usable cells.
-type Survey {
-  side: Size,
-  area: F64,
-  usable: List<F64>,
-  solid_boxes: List<F64>,
-  emptiest: F64,
-  fullest: F64,
-}
+type Survey { area: F64, usable: List<F64>, solid_boxes: List<F64>, emptiest: F64, fullest: F64 }
   claim @solid_boxes.size == @usable.size
 
 fn Survey.new(tile: Tile, side: Size) -> Survey {
@@ -84,7 +77,7 @@ fn Survey.new(tile: Tile, side: Size) -> Survey {
   }
 
   solid_boxes = count_around(tile, usable.map(count => count == area), side)
-  Survey { side, area, usable, solid_boxes, emptiest, fullest }
+  Survey { area, usable, solid_boxes, emptiest, fullest }
 }
 
 // A cell is thin if its box is sparse, unless all of the boxes are alike. But a cell that's
@@ -98,9 +91,27 @@ fn Survey.is_thin(self, index: Size) -> Bool {
     and @solid_boxes[index] == 0.0
 }
 
-// Whether the tile has a solid part, or else parts that differ more than those of a scatter do.
-fn Survey.is_mixed(self) -> Bool {
-  (@side >= solid_side and @fullest == @area) or @fullest.sqrt() - @emptiest.sqrt() > by_chance
+// Whether the usable cells have about as many usable neighbors as they would in random places, and
+// make up no solid part.
+fn looks_random(tile: Tile, survey: Survey) -> Bool {
+  proved require survey.usable.size == tile.usable.size
+  claim never panics
+
+  var usable = 0.0, neighbors = 0.0
+  for index, count in survey.usable {
+    if not tile.usable[index] { continue }
+    usable += 1.0
+    neighbors += count - 1.0
+  }
+
+  cells = F64(tile.usable.size)
+  by_chance = usable * (survey.area - 1.0) * (usable - 1.0) / (cells - 1.0)
+  density = usable / cells
+  deviation = density * (1.0 - density) * (2.0 * (survey.area - 1.0) * cells).sqrt()
+  has_solid_part = survey.fullest == survey.area
+    and survey.area == solid_area
+    and cells * density.pow(survey.area) < many_boxes
+  (neighbors - by_chance).abs() <= most_deviations * deviation and not has_solid_part
 }
 
 // The groups that are thin where dots are this far apart.

@@ -1,8 +1,9 @@
+import random
 import ./plain { Layout, box_around, usable_around, usable_cells }
 import ./tile { Cell }
 
 // What's found in boxes that reach this far.
-data Finding { reach: Int, thin: List<Size>, is_mixed: Bool }
+data Finding { reach: Int, thin: List<Size>, looks_random: Bool }
 
 fn finding(tile: Tile, reach: Int) -> Finding {
   side = 2 * reach + 1
@@ -16,17 +17,24 @@ fn finding(tile: Tile, reach: Int) -> Finding {
       and box_around(tile, index, side).all(middle => counts[middle] < area)
   })
 
-  is_mixed = (reach >= 2 and most == area) or F64(most).sqrt() > F64(least).sqrt() + 3.5
-  Finding { reach, thin, is_mixed }
+  // Each pair of cells that are in each other's box is usable by this chance.
+  (usable, cells) = (F64(rising.size), F64(counts.size))
+  pairs = cells * F64(area - 1) / 2.0
+  expected = pairs * usable / cells * (usable - 1.0) / max(1.0, cells - 1.0)
+  deviation = pairs.sqrt() * usable * (cells - usable) / (cells * cells)
+  found = F64(rising.sum() - rising.size) / 2.0
+  is_solid = most == area and area == 25 and cells * (usable / cells).powi(area) < 10.0
+  looks_random = (found - expected).abs() <= 4.0 * deviation + 1e-9 and not is_solid
+  Finding { reach, thin, looks_random }
 }
 
 test "each thin cell is in the group of the smallest box that shows it" (layout: Layout) {
   tile = each(layout.tile(), layout.beside_solid())
   groups = find_groups(tile)
   findings = [1, 2, 4, 8].map(reach => finding(tile, reach))
-  is_mixed = findings.any(found => found.is_mixed)
+  is_random = findings.all(found => found.looks_random)
   for index in 0..tile.usable.size {
-    expected = findings.first_where(found => is_mixed and found.thin.has(index))
+    expected = findings.first_where(found => not is_random and found.thin.has(index))
     holding = groups.filter(group => group.cells.has(index))
     expect holding.size <= 1 and holding.first()?.reach == expected?.reach
   }
@@ -47,8 +55,17 @@ fn thin_columns(row: Str, spacing: F64) -> Text {
 test thin_columns {
   "########################", 9.0 => "########################"
   "#...#...#...#...#...#...", 1.5 => "#...#...#...#...#...#..."
-  "#...##..#...#...###.#...", 1.5 => "#...##..#...#...###.#..."
+  "#...##..#...#...###.#...", 1.5 => "t...tt..t...t...ttt.t..."
   "############.#.....##...", 1.5 => "############.t.....tt..."
   "############...######...", 1.5 => "############...######..."
   "############...######...", 3.0 => "############...tttttt..."
+}
+
+// Now and then a random layout is far from chance, and then it's treated like any other.
+test "nine in ten random scatters have no thin cells, however dense they are" {
+  reserved = each(0.02, 0.1, 0.5, 0.9)
+  everywhere = List.filled_by(48 * 40, i => Cell { x: i % 48, y: i / 48 })
+  var rng = random.new(1)
+  tiles = List.filled_by(50, _ => Tile(48, 40, everywhere.filter(_ => rng.chance(reserved))))
+  expect tiles.count(tile => find_groups(tile).is_empty()) >= 45
 }

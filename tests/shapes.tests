@@ -133,6 +133,10 @@ const awkward_shapes: List<Shape> = [
   Shape { width: 60, height: 24, solid: 15, textures: [:grid(3, 3), :rows(2, 5)] },
   Shape { width: 64, height: 64, solid: 0, textures: [:by_chance(2), :diagonals(1, 15)] },
 
+  // Strokes of several weights, and no solid part.
+  Shape { width: 48, height: 48, solid: 4, textures: [:grid(2, 4), :rows(1, 11)] },
+  Shape { width: 40, height: 64, solid: 0, textures: [:rows(3, 5), :rows(1, 7)] },
+
   // A hairline one cell from the solid part, and thick lines that are only thin in light tones.
   Shape { width: 19, height: 160, solid: 16, textures: [:columns(1, 16)] },
   Shape { width: 64, height: 64, solid: 21, textures: [:rows(8, 16)] },
