@@ -43,15 +43,23 @@ demo/main.stet draws a gray ramp and three inks in the terminal. Build it with `
 
 A bad size, reserved cell, radius, count or coverage fails with a `Problem` that says why, and so do inks that need more than the tile has.
 
-**The radius** is the blur's standard deviation, in cells. 1.5 is usual, and even scatter is promised from 1 to 2. Others are accepted, but a larger one makes a large tile's middle tones grainier, and by about 8 they're no better than random. Where dots or holes are sparse, the blur widens by itself to reach their neighbors, across any reserved cells that lie between them.
+**The radius** is the blur's standard deviation, in cells. 1.5 is usual, and even scatter is promised from 1 to 2. A smaller radius keeps dots apart: on 64 by 64 at a quarter coverage, about 6%, 30% and 50% of the dots share an edge with another at radius 1, 1.5 and 2. Two touching dots don't count as a clump. Radii outside 1 to 2 are accepted, but a larger one makes a large tile's middle tones grainier, and by about 8 they're no better than random. Where dots or holes are sparse, the blur widens by itself to reach their neighbors, across any reserved cells that lie between them.
 
 **Small tiles,** whose shorter side is from 2 to 31 cells, also get a fine blur that keeps dots from touching, so that they don't join up into solid rows or columns. The radius makes less difference there, and on the smallest tiles it may make none. A tile that's one cell wide or high can't avoid lines, and nor can some layouts of reserved cells.
 
-**Reserved cells** may be solid areas, or may leave just a thin grid, a line or a scatter of usable cells. But one blur serves the whole tile. So if most usable cells are in a solid area, and the rest are 8 or more apart, the dots among those are little better than random.
+**Reserved cells** may be solid areas, or may leave just a thin grid, a line or a scatter of usable cells.
 
-**Inks** take consecutive runs of ranks, so together they make the pattern for their total. The first ink alone is as even as any pattern, and the later ones are less so. A light ink that follows a much heavier one is little better than random: after a 30% ink, one of 5% scored 0.2, and one of 0.5% scored 0.9. So put the most visible ink first, or else the lightest.
+**Thin parts** beside a solid one get their share of the dots at every level, or of the holes above half coverage. Averaged over seeds, that's from two thirds to one and a half times the share, wherever it's at least 5, and it's usually within a tenth. The promise covers lines of any thickness, and grids or scatters whose cells are up to 4 apart.
+- Cells that are farther apart are treated in the same way, and got their share in my trials too. But only one such grid is tested, so that isn't promised.
+- A thin part's dots are well scattered, but less even than a solid part's. Scored by itself, a thin part got about 0.2 to 0.3, or up to 0.6 with just a few dots, where a solid one got about 0.1. The radius doesn't change how they're chosen.
+- A line that lies along the very edge of a solid area is that area's rim, and sparse dots keep off it. A ragged fringe a few cells deep gets less too, which was 0.61 of its share at worst.
+- With no solid part, thin ones still share the dots, but less exactly. A line through a grid or a scatter had from 0.63 to 1.9 times its share.
 
-**Time,** at radius 1.5, was 0.02 s for 64 by 64, 0.25 s for 256 by 256, 7 s for 1024 by 1024 and 40 s for 2048 by 2048, with about 50 bytes of memory for each cell. A larger radius takes longer. Reserved cells can make it up to about three times as long.
+**If you store seeds:** since thin parts were given their share, a tile with reserved cells may get other ranks from a seed than it did before, even if it has just one reserved block. A tile with no reserved cells keeps its ranks, and every pattern keeps its score.
+
+**Inks** take consecutive runs of ranks, so together they make the pattern for their total. Only that total and the first ink are promised to be even, and the later ones are less so. A light ink that follows a much heavier one is little better than random: after a 30% ink, one of 5% scored 0.2, and one of 0.5% scored 0.9. So put the most visible ink first, or else the lightest.
+
+**Time,** at radius 1.5, was 0.02 s for 64 by 64, 0.25 s for 256 by 256, 7 s for 1024 by 1024 and 40 s for 2048 by 2048, with about 50 bytes of memory for each cell. A larger radius takes longer. Reserved cells can make it up to about five times as long, and thin parts take up to about 80 bytes for each cell in all.
 
 ## What's proved
 - Every usable cell has a different rank, and no rank is skipped. Just the cells that you reserved have none.
@@ -65,7 +73,7 @@ A bad size, reserved cell, radius, count or coverage fails with a `Problem` that
 - A pixel that's a whole number of tiles away from a cell is looked up as that cell.
 - Making a mask always ends, and doesn't panic, apart from the one check below. The proof doesn't say how long it takes, and assumes that there's enough memory.
 - No index is out of range and no sum overflows, in any call.
-- The search for a cluster or a gap finds the cell that a fresh count of its weights would. That those weights are a Gaussian of the right radius, how reserved cells count, and that the cell then gets the right rank, are only tested.
+- Outside thin parts, the search for a cluster or a gap finds the cell that a fresh count of its weights would. That those weights are a Gaussian of the right radius, how reserved cells count, and that the cell then gets the right rank, are only tested. So is all that's done for thin parts: finding them, their shares and the search within them.
 
 The compiler also checks that making a mask can't read the clock, the system's random numbers or anything else but its arguments.
 
@@ -86,12 +94,14 @@ Each of a blur's weights has to be from 0 to the weight at its center, or making
 | Shorter stripes, at five levels from 1/4 to 3/4 | 64 by 64 | Runs of 2, 4 and 6 dots are rarer than by chance, and about as common in rows as in columns. A run may still be long: in 500 seeds, the longest was 18 |
 | Shorter stripes, at half | Sides from 2 to 40, one of them under 32 | No run is over 6 dots |
 | Beside reserved areas | A grid of bars, and drawn blocks | Neither dots nor holes line the rim, and every usable cell is within 1.5 spacings of a dot |
+| Shares, at every level | Sides from 16 to 48, with a solid part and drawn lines, grids or scatters | Over 4 seeds, each part has from 2/3 to 1.5 times its share, wherever that's at least 5 |
+| A solid part beside a thin one, at three levels up to 1/25 | 48 by 48, with five kinds of thin part | Its dots are over 0.45 spacings apart, and each of its cells is within 1.6 spacings of one |
 | Thinly spread usable cells, at 3, 5 and 8 dots | 144 cells in a grid, in a line or at random | Over half of a dot's share of the cells are as near to it as the next dot is. The mask scores under 0.4 |
 
-With a few fixed seeds, tests also measure diagonal stripes, tiles that are one cell wide, some long and narrow ones, and each ink's evenness. On tiles up to 9 by 9, they compare each choice of a cluster or a gap with a slow model. No test measures the evenness of a tile of over 4,096 cells.
+With a few fixed seeds, tests also measure diagonal stripes, tiles that are one cell wide, some long and narrow ones, and each ink's evenness. They measure the shares of nine awkward shapes and of a 320 by 320 one, how a thin part's dots are scattered, and the rims of a disc, a hole and thick lines. On tiles up to 14 by 9, they compare each choice of a cluster or a gap with a slow model. No test measures the evenness of a tile of over 4,096 cells.
 
-**Time** with reserved cells is at most 8 times the open tile's, for five shapes and five layouts in test/speed.stet. To keep it so, a very wide blur takes reserved cells in blocks, and is tested to be within 1% of the exact one.
+**Time** with reserved cells is at most 8 times the open tile's, for five shapes and seven layouts in test/speed.stet. To keep it so, a very wide blur takes reserved cells in blocks, and is tested to be within 1% of the exact one.
 
-**The mask that a seed gives** is pinned for thirteen cases in tests/pinned.tests, so a change to the method, or to Stet's random numbers, is noticed.
+**The mask that a seed gives** is pinned for fifteen cases in tests/pinned.tests, so a change to the method, or to Stet's random numbers, is noticed.
 
 **The clumping score** is checked on known patterns, also where the usable cells are a thin grid, and to be 1 on average over every way to place dots on a small tile.
