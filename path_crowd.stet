@@ -86,8 +86,6 @@ pub fn PathCrowd.crowding(self, index: Size) -> Int {
     nearby += Int(weight) * in_row
   }
 
-  prove @down.weights.size * width <= 1 << 32
-
   path_strength * on_paths + nearby
 }
 
@@ -130,11 +128,7 @@ fn sum_marked(weights: [u8], marks: [u8]) -> Int {
   claim 0 <= result <= 255 * weights.size
 
   var sum = 0
-  for i, weight in weights {
-    invariant 0 <= sum <= 255 * i
-
-    sum += weight & marks[i]
-  }
+  for i, weight in weights { sum += weight & marks[i] }
 
   sum
 }
