@@ -100,7 +100,7 @@ Each of a blur's weights has to be from 0 to the weight at its center, or making
 
 With a few fixed seeds, tests also measure diagonal stripes, tiles that are one cell wide, some long and narrow ones, and each ink's evenness. They measure the shares of nine awkward shapes and of a 320 by 320 one, how a thin part's dots are scattered, and the rims of a disc, a hole and thick lines. On tiles up to 14 by 9, they compare each choice of a cluster or a gap with a slow model. No test measures the evenness of a tile of over 4,096 cells.
 
-**Time** with reserved cells is at most 8 times the open tile's, for five shapes and seven layouts in test/speed.stet. To keep it so, a very wide blur takes reserved cells in blocks, and is tested to be within 1% of the exact one.
+**Time** with reserved cells is at most 8 times the open tile's, for five shapes with five layouts each, and two mixes of solid and thin parts on 400 by 400, in test/speed.stet. To keep it so, a very wide blur takes reserved cells in blocks, and is tested to be within 1% of the exact one.
 
 **The mask that a seed gives** is pinned for fifteen cases in tests/pinned.tests, so a change to the method, or to Stet's random numbers, is noticed.
 

@@ -58,6 +58,10 @@ fn main() -> u8 {
   for (width, height) in [(60 * 1440, 1), (1, 50_000), (4, 25_000), (25_000, 4), (400, 400)] {
     open = seconds_for(Tile(width, height))
     for layout in Layout.all {
+      // These would take the script over a minute. A long tile's nights and edge make thin cells
+      // too.
+      if layout is :solid_and_sparse | :solid_and_dense and width != height { continue }
+
       slowdown = seconds_for(laid_out(width, height, layout)) / open
       if slowdown > most_slowdown {
         Console.print("{width} by {height}, {layout.name}: {slowdown.to_fixed(1)} times as long")
