@@ -8,6 +8,7 @@ pub type Problem =
   | bad_count(Int, Int)
   | bad_coverage(F64)
   | too_much_ink(F64)
+  | not_one_for_each_ink(Int, Int)
 
 pub Problem is Shown {
   fn text(self) -> Text {
@@ -20,6 +21,8 @@ pub Problem is Shown {
         "{count} cells were asked for, and there are {available} to give"
       :bad_coverage(coverage) => "a coverage must be from 0 to 1, and not {coverage}"
       :too_much_ink(total) => "the inks' coverages add up to {total} or more, which is over 1"
+      :not_one_for_each_ink(amounts, inks) =>
+        "a set of {inks} inks needs one amount for each, and was given {amounts}"
     }
   }
 }

@@ -1,0 +1,72 @@
+// Says which ink of a set has each rank, for one list of counts.
+//
+// The ranks are dealt to the inks in turn, like cards, and each ink keeps the lowest of its own, up
+// to its fair share. The rest are spare. An ink that needs more borrows a run of the spare ones,
+// from the highest down, since those are the last that their own inks would want.
+
+import ./problem { Problem }
+
+pub type InkCount = Int where 2 <= it <= 8
+
+// `size` is the number of ranks.
+pub type Allotment { pub readonly counts: [Int], pub readonly size: Size }
+  claim 2 <= @counts.size <= 8 and @size <= 1 << 32
+  claim can_fit(@counts, @size)
+
+pub fn Allotment.new(counts: [Int], inks: InkCount, size: Size) -> Allotment fails Problem {
+  proved require size <= 1 << 32
+  claim succeeds == (counts.size == inks and can_fit(counts, size))
+  claim if succeeds { result.counts == counts and result.size == size }
+
+  if counts.size != inks { fail :not_one_for_each_ink(counts.size, inks) }
+  var left: Int = size
+  for count in counts {
+    if not (0 <= count <= left) { fail :bad_count(count, left) }
+    left -= count
+  }
+
+  Allotment { counts, size }
+}
+
+// The work depends on the number of inks alone.
+pub fn Allotment.ink_with(self, rank: Size) -> Size? {
+  proved require rank < @size
+
+  dealt_to = rank % @counts.size
+  if rank / @counts.size < @kept_by(dealt_to) { return dealt_to }
+
+  var spare_above = @spare_from(rank + 1)
+  for ink, count in @counts {
+    borrowed = count - @kept_by(ink)
+    if spare_above < borrowed { return ink }
+    spare_above -= borrowed
+  }
+
+  none
+}
+
+// How many of its own ranks an ink uses.
+fn Allotment.kept_by(self, ink: Size) -> Int {
+  proved require ink < @counts.size
+
+  min(@counts[ink], @size / @counts.size)
+}
+
+// How many of the ranks from this one up are spare.
+fn Allotment.spare_from(self, rank: Size) -> Int {
+  proved require rank <= @size
+
+  (rounds, next) = (rank / @counts.size, rank % @counts.size)
+  var spare = @size - rank
+  for ink in 0..@counts.size {
+    dealt_below = if ink < next { rounds + 1 } else { rounds }
+    spare -= max(0, @kept_by(ink) - dealt_below)
+  }
+
+  spare
+}
+
+// Whether no count is negative, and there are enough cells for them all.
+pub spec fn can_fit(counts: [Int], size: Int) -> Bool {
+  counts.all(count => count >= 0) and counts.sum() <= size
+}
