@@ -45,6 +45,10 @@ pub fn Allotment.ink_with(self, rank: Size) -> Size? {
   none
 }
 
+pub fn Allotment.ink_of_each_rank(self) -> List<Size?> {
+  List.filled_by(@size, rank => @ink_with(rank))
+}
+
 // How many of its own ranks an ink uses.
 fn Allotment.kept_by(self, ink: Size) -> Int {
   proved require ink < @counts.size

@@ -43,7 +43,7 @@ test "each rank has the ink that it would get one at a time" (
   for pick in picks { counts[(min(pick % 16, pick / 16) + Int(first)) % inks] += 1 }
   size = picks.size + blank % 12
   allotment = Allotment(counts, inks, size)
-  expect List.filled_by(size, rank => allotment.ink_with(rank)) == slowly(counts, size)
+  expect allotment.ink_of_each_rank() == slowly(counts, size)
 }
 
 test "the ranks of the largest tile are found without counting them" {

@@ -139,6 +139,22 @@ internal fn Mask.band(self, from: Size, to: Size) -> Pattern {
   Pattern.of(@tile, @order[from..to])
 }
 
+// Switches on the cells whose ranks are marked.
+internal fn Mask.select(self, is_marked: [Bool]) -> Pattern {
+  proved require is_marked.size == @order.size
+  claim result.tile == @tile and result.count() == is_marked.count(is_on => is_on)
+  claim every index, entry in @ranks {
+    result.on[index] == (entry is some(rank) and is_marked[rank])
+  }
+
+  var indexes = List<Size>()
+  for rank, index in @order {
+    if is_marked[rank] { indexes.push(index) }
+  }
+
+  Pattern.of(@tile, indexes)
+}
+
 // Whether the cells that are on are just those whose ranks are in from..to.
 pub spec fn Mask.is_band(self, pattern: Pattern, from: Int, to: Int) -> Bool {
   pattern.tile == @tile and @marks_band(pattern.on, from, to)
