@@ -1,7 +1,8 @@
 // Several inks on one tile, each of which has its own evenly scattered cells.
 
 import ./allotment { Allotment, InkCount, can_fit }
-import ./mask { Mask, are_disjoint }
+import ./ink_counts
+import ./mask { Mask, are_disjoint, can_share }
 import ./pattern { Pattern }
 import ./problem { Problem }
 import ./tile { Tile }
@@ -46,6 +47,28 @@ pub fn InkSet.ink_at_with_counts(self, x: Int, y: Int, counts: [Int]) -> Size? f
 
   allotment = Allotment(counts, @ink_count, @size())
   allotment.ink_with(try @mask.rank_at(x, y))
+}
+
+// The count that each coverage gives its ink. The coverages may add up to at most 1.
+pub fn InkSet.counts_for(self, coverages: [F64]) -> List<Int> fails Problem {
+  claim succeeds == (coverages.size == @ink_count and can_share(coverages))
+  claim if succeeds { @can_give(result) }
+
+  if coverages.size != @ink_count { fail :not_one_for_each_ink(coverages.size, @ink_count) }
+  ink_counts.counts_for(coverages, @size())
+}
+
+pub fn InkSet.inks(self, coverages: [F64]) -> List<Pattern> fails Problem {
+  @inks_with_counts(@counts_for(coverages))
+}
+
+pub fn InkSet.together(self, coverages: [F64]) -> Pattern fails Problem {
+  @together_with_counts(@counts_for(coverages))
+}
+
+// To halftone a picture, call this for each pixel with that pixel's coverages.
+pub fn InkSet.ink_at(self, x: Int, y: Int, coverages: [F64]) -> Size? fails Problem {
+  @ink_at_with_counts(x, y, @counts_for(coverages))
 }
 
 // Whether there's a count for each ink, none is negative, and there are enough cells for them all.

@@ -77,3 +77,21 @@ test "bad counts are refused, even at a reserved cell" {
   expect set.together_with_counts(counts) fails
   expect set.ink_at_with_counts(0, 0, counts) fails
 }
+
+test "coverages give what their counts do" {
+  set = in_reading_order(Tile(5, 2), 4)
+  (coverages, counts) = ([0.5, 0.0, 0.14, 0.25], [5, 0, 1, 3])
+  expect set.counts_for(coverages) == counts
+  expect set.inks(coverages) == set.inks_with_counts(counts)
+  expect set.together(coverages) == set.together_with_counts(counts)
+  (x, y) = (each(0..5), each(0..2))
+  expect set.ink_at(x, y, coverages) == set.ink_at_with_counts(x, y, counts)
+}
+
+test "bad coverages are refused, even at a reserved cell" {
+  set = in_reading_order(Layout { width: 3, height: 2, picks: [0] }.tile(), 2)
+  coverages: List<F64> = each([0.1], [0.1, 0.1, 0.1], [0.1, -0.1], [0.6, 0.5])
+  expect set.inks(coverages) fails
+  expect set.together(coverages) fails
+  expect set.ink_at(0, 0, coverages) fails
+}

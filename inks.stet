@@ -68,7 +68,7 @@ pub fn Mask.ink_at(self, x: Int, y: Int, coverages: [F64]) -> Size? fails Proble
 }
 
 // Coverages such as 0.33, 0.56 and 0.11 add up to just over 1 in floating point.
-const rounding_allowance = 1e-9
+internal const rounding_allowance = 1e-9
 
 // It's the running total that's rounded. Rounding each ink alone could overfill the tile, or leave
 // holes in one that should be solid.

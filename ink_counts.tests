@@ -1,0 +1,50 @@
+fn counts(size: Size, coverages: [F64]) -> List<Int> { counts_for(coverages, size) }
+
+test counts {
+  4096, [0.2, 0.01, 0.01, 0.01] => [819, 41, 41, 41]
+  10, [0.25, 0.25, 0.25, 0.25]  => [3, 3, 2, 2]
+  9, [0.25, 0.25, 0.25, 0.25]   => [3, 2, 2, 2]
+  9, [0.15, 0.15, 0.35, 0.35]   => [1, 1, 4, 3]
+  9, [0.15, 0.15, 0.35, 0.34]   => [1, 1, 3, 3]
+  3, [0.17, 0.17, 0.17, 0.17]   => [1, 1, 1, 0]
+  1, [0.3, 0.4, 0.3]            => [0, 1, 0]
+  0, [0.5, 0.5]                 => [0, 0]
+}
+
+test "a total counts as 1 if it's within 1e-9 of it" {
+  expect counts_for([0.25, 0.25, 0.25, 0.25 - 0.9e-9], 9) == [3, 2, 2, 2]
+  expect counts_for([0.25, 0.25, 0.25, 0.25 - 1.1e-9], 9) == [2, 2, 2, 2]
+  expect counts_for([0.25, 0.25, 0.25, 0.25 + 0.9e-9], 9) == [2, 2, 2, 3]
+  expect counts_for([0.25, 0.25, 0.25, 0.25 + 1.1e-9], 9) fails :too_much_ink(_)
+}
+
+test "on the largest tile, a total that's just over 1 still fits" {
+  half = 1 << 31
+  expect counts_for([0.5 + 0.9e-9, 0.5], 1 << 32) == [half, half]
+}
+
+test "each coverage has to be from 0 to 1" {
+  expect counts_for([0.0, each(-0.1, 1.1, 0.0 / 0.0, F64.infinity())], 9) fails :bad_coverage(_)
+}
+
+test "only the heaviest inks differ from their own rounding, and by no more than is needed" (
+  first: u8,
+  others: List<u8>,
+  blank: u8,
+  size: u8,
+) {
+  parts = [Int(first) + 1] + others.first_items(7).map(part => Int(part))
+  coverages = parts.map(part => F64(part) / F64(parts.sum() + blank % 3))
+  rounded = coverages.map(coverage => Int(nearest_count(coverage, size)))
+  given = counts_for(coverages, size)
+  expect given.sum() == if blank % 3 == 0 { Int(size) } else { min(size, rounded.sum()) }
+  for ink, count in given {
+    if count < rounded[ink] {
+      expect rounded.sum() > size and given.all(other => other <= count + 1)
+    }
+
+    if count > rounded[ink] {
+      expect rounded.sum() < size and parts.find(parts.max() else 0) == ink
+    }
+  }
+}
