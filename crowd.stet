@@ -61,7 +61,7 @@ pub fn Crowd.new(take blurs: List<Blur>, is_member: [Bool], background: [Int]) -
 }
 
 // Returns, for each cell, the sum of its weights to the marked cells in all of the blurs.
-fn blur_all(blurs: [Blur], marked: [Bool]) -> List<Int> {
+pub fn blur_all(blurs: [Blur], marked: [Bool]) -> List<Int> {
   proved require are_for(blurs, marked.size)
   claim never panics
   claim result.size == marked.size
@@ -158,7 +158,7 @@ fn Crowd.change(edit self, index: Size, sign: Int) {
 }
 
 // Adds a multiple of each cell's weight to the cell at `index`.
-fn add_weights(edit peaks: Peaks, blur: Blur, index: Size, sign: Int) {
+pub fn add_weights(edit peaks: Peaks, blur: Blur, index: Size, sign: Int) {
   spec before = (old peaks).values()
   proved require blur.across.size * blur.down.size == before.size and index < before.size
   proved require sign is 1 | -1

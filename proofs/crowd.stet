@@ -6,7 +6,7 @@ spec fn weight_in(blurs: [Blur], from: Int, to: Int) -> Int {
   blurs.sum(blur => blur.weight(from, to))
 }
 
-spec fn sum_in(blurs: [Blur], cell: Int, marked: [Bool]) -> Int {
+pub spec fn sum_in(blurs: [Blur], cell: Int, marked: [Bool]) -> Int {
   blurs.sum(blur => blur.sum_at(cell, marked, marked.size))
 }
 

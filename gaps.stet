@@ -1,0 +1,60 @@
+// The cells that are free for one ink, and how much room each of them has from that ink's dots.
+//
+// A `Crowd` would have to blur the free cells. That's slow while the dots are few, since the blur
+// is wide then.
+
+import ./blur { Blur }
+import ./crowd { add_weights, are_for }
+import ./peaks { Peaks }
+
+pub const max_crowding = 26 << 56
+
+// The most that one dot can take from a cell's room, and a room that outlasts a tile full of dots.
+const max_loss = 6 << 24
+const full_room = 33 << 56
+
+pub type Gaps { blurs: List<Blur>, room: Peaks, pub readonly is_free: List<Bool> }
+  claim are_for(@blurs, @is_free.size) and @room.values().size == @is_free.size
+
+  // However the free cells are filled, just those that are left will have any room.
+  claim every cell, room in @room.values() {
+    is_in_range(room, @is_free[cell], @is_free.count(is_left => is_left))
+  }
+
+spec fn is_in_range(room: Int, is_free: Bool, dots_to_come: Int) -> Bool {
+  least = room - dots_to_come * max_loss
+  if is_free { 0 < least and room <= full_room } else { -full_room <= least and room <= 0 }
+}
+
+// `crowding` is each cell's before any more dots are added, and `blurs` say what each of those
+// adds.
+pub fn Gaps.new(take blurs: List<Blur>, take is_free: List<Bool>, crowding: [Int]) -> Gaps {
+  proved require are_for(blurs, is_free.size) and crowding.size == is_free.size
+  proved require every amount in crowding { 0 <= amount <= max_crowding }
+  claim never panics
+  claim result.is_free == old is_free
+
+  room =
+    List.filled_by(is_free.size, cell => if is_free[cell] { full_room - crowding[cell] } else { 0 })
+  Gaps { blurs, room: Peaks(room), is_free }
+}
+
+// The least crowded free cell. There has to be at least one.
+pub fn Gaps.largest(self) -> Size {
+  proved require @is_free.has(true)
+  claim never panics
+  claim @is_free.get(result) == true
+
+  @room.highest()
+}
+
+// Puts a dot on a free cell.
+pub fn Gaps.fill(edit self, cell: Size) {
+  proved require @is_free.get(cell) == true
+  claim never panics
+  claim @is_free == (old @is_free).with_item_at(cell, false)
+
+  @room.add(cell, [@room.value(cell)], -1)
+  for blur in @blurs { add_weights(edit @room, blur, cell, -1) }
+  @is_free[cell] = false
+}
