@@ -8,6 +8,7 @@ pub type Problem =
   | bad_count(Int, Int)
   | bad_coverage(F64)
   | too_much_ink(F64)
+  | bad_ink_count(Int)
   | not_one_for_each_ink(Int, Int)
 
 pub Problem is Shown {
@@ -21,6 +22,7 @@ pub Problem is Shown {
         "{count} cells were asked for, and there are {available} to give"
       :bad_coverage(coverage) => "a coverage must be from 0 to 1, and not {coverage}"
       :too_much_ink(total) => "the inks' coverages add up to {total} or more, which is over 1"
+      :bad_ink_count(inks) => "a set must have from 2 to 8 inks, and not {inks}"
       :not_one_for_each_ink(amounts, inks) =>
         "a set of {inks} inks needs one amount for each, and was given {amounts}"
     }

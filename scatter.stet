@@ -1,8 +1,12 @@
 // Ulichney's void-and-cluster method, which chooses the order of a mask's ranks.
 
+part dealing
+
 import random
+import ./allotment { InkCount }
 import ./blur { Blur, add_scaled, weight_at }
-import ./crowd { Crowd, are_for, is_background, max_sum }
+import ./crowd { Crowd, are_for, blur_all, is_background, max_sum }
+import ./gaps { Gaps, max_crowding }
 import ./mask { Mask }
 import ./path_crowd { PathCrowd }
 import ./paths { Paths }

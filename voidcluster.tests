@@ -46,3 +46,28 @@ test "a generated mask scores far better than chance, and one in reading order f
 test "a radius that's wide for its tile doesn't gather the dots" {
   expect seeded(Tile(16, 16), 4.0, each(1, 2, 3)).clumping() < 1.0
 }
+
+fn seeded_set(tile: Tile, inks: Int, radius: F64, seed: Int) -> InkSet {
+  var rng = random.new(seed)
+  generate_ink_set(tile, inks, radius, edit rng)
+}
+
+test "a set's inks can share out any tile" (layout: Layout, inks: InkCount, seed: u8) {
+  tile = each(layout.tile(), layout.beside_solid())
+  set = seeded_set(tile, inks, each(1e-300, 1.5, 1e300), seed)
+  expect set.together(List.filled(inks, 1.0 / F64(inks))).on == tile.usable
+}
+
+test "the tile, the inks, the radius and the random numbers decide the set" {
+  tile = Tile(12, 10)
+  expect seeded_set(tile, 3, 1.5, 1) == seeded_set(tile, 3, 1.5, 1)
+  expect seeded_set(tile, 3, 1.5, 1) != seeded_set(tile, 3, 1.5, 2)
+  expect seeded_set(tile, 3, 1.5, 1) != seeded_set(tile, 3, 2.5, 1)
+}
+
+test "a set has from 2 to 8 inks, and a radius that a mask could have" {
+  expect seeded_set(Tile(4, 4), each(-1, 0, 1, 9), 1.5, 0) fails :bad_ink_count(_)
+  expect seeded_set(Tile(4, 4), 2, each(0.0, -1.5, F64.infinity(), 0.0 / 0.0), 0) fails :bad_radius(
+    _
+  )
+}

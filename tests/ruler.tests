@@ -1,7 +1,7 @@
 // Generated masks, and ways to measure them that share nothing with the blur that made them.
 
 import random
-import voidcluster { Cell, Mask, Tile }
+import voidcluster { Cell, InkSet, Mask, Tile }
 
 // A radius at which even scatter is promised, in hundredths of a cell.
 pub type Hundredths = Int where 100 <= it <= 200
@@ -17,6 +17,11 @@ pub fn usable_where(width: Int, height: Int, is_usable: fn(Int, Int) -> Bool) ->
 pub fn seeded(tile: Tile, radius: Hundredths, seed: Int) -> Mask {
   var rng = random.new(seed)
   voidcluster.generate(tile, F64(radius) / 100.0, edit rng)
+}
+
+pub fn seeded_set(tile: Tile, inks: Int, radius: Hundredths, seed: Int) -> InkSet {
+  var rng = random.new(seed)
+  voidcluster.generate_ink_set(tile, inks, F64(radius) / 100.0, edit rng)
 }
 
 // The shortest way between two cells, which may cross the tile's edges.

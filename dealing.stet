@@ -1,0 +1,95 @@
+// Chooses the order of an ink set's ranks.
+//
+// The inks grow together from nothing, in rounds. Each has a turn in a round, in which it fills the
+// largest gaps between its own dots that no other ink has taken.
+
+part of scatter
+
+// The narrowest blur of an ink's own dots, as a share of the distance between them.
+const own_radius_per_spacing = 0.5
+
+// With no dots to start from, only the jitter tells one seed from another. If it were as faint as a
+// mask's, each seed would give the same pattern in another place.
+const jitter_strength = 256
+
+// The dot that an ink gets after `dots` others has the rank `dots * inks + ink`.
+pub fn deal_cells(tile: Tile, inks: InkCount, radius: F64, edit rng: random.Rng) -> Mask {
+  require radius > 0.0
+  claim never panics except [weight_at]
+  claim result.tile == tile
+  claim terminates
+
+  var mask = Mask.in_reading_order(tile), is_free = copy tile.usable
+  scatter = Scatter(mask, radius, edit rng)
+  share = mask.size() / inks
+  var dots = 0, first = 0
+  while dots < share {
+    decreases share - dots
+
+    // These are the limits of a mask's stage, for the same reasons.
+    adding = min(min(max(1, dots).ceil_div(4), share.ceil_div(32)), share - dots)
+    round = scatter.round(mask, inks, dots, adding)
+    for turn in 0..inks {
+      ink = (first + turn) % inks
+      own = List.filled_by(dots, dot => mask.order[dot * inks + ink])
+      var gaps = round.gaps(tile, own, is_free)
+      for dot in dots..dots + adding {
+        cell = gaps.largest()
+        gaps.fill(cell)
+        mask.place(cell, dot * inks + ink)
+      }
+
+      is_free = gaps.is_free
+    }
+
+    // The first ink has the most choice, so they take turns at that too.
+    first = (first + 1) % inks
+    dots += adding
+  }
+
+  mask
+}
+
+// What stays the same during a round. An ink's own dots are blurred to keep it even, and all of the
+// dots to keep the inks even together. The second blur counts half as much.
+type Round { of_own: List<Blur>, of_all: List<Blur>, background: List<Int> }
+  claim are_for(@of_own, @background.size) and are_for(@of_all, @background.size)
+  claim every amount in @background { 0 <= amount <= 11 << 56 }
+
+// A round in which each ink has this many dots at first, and gains `adding` more.
+fn Scatter.round(self, mask: Mask, inks: InkCount, dots: Size, adding: Size) -> Round {
+  proved require adding >= 1 and (dots + adding) * inks <= mask.size()
+  proved require @jitter.size == mask.tile.usable.size
+  claim never panics except [weight_at]
+  claim result.background.size == mask.tile.usable.size
+
+  own_radius = max(@radius, own_radius_per_spacing * @spacing.of(max(1, dots)))
+  all_radius =
+    max(@radius / F64(inks).sqrt(), radius_per_spacing * @spacing.of(max(1, dots) * inks))
+  (of_own, of_all) = (blurs_for(mask.tile, own_radius), blurs_for(mask.tile, all_radius))
+
+  own_share = share_halfway(dots + adding, adding, mask.size())
+  all_share = share_halfway((dots + adding) * inks, adding * inks, mask.size())
+  var background = @background(mask.tile, of_own, own_share)
+  for cell, amount in @background(mask.tile, of_all, all_share) {
+    background[cell] += amount / 2 + jitter_strength * @jitter[cell]
+  }
+
+  Round { of_own, of_all, background }
+}
+
+// The gaps for the turn of the ink that has these dots.
+fn Round.gaps(self, tile: Tile, own: [Size], take is_free: List<Bool>) -> Gaps {
+  proved require tile.usable.size == @background.size and is_free.size == @background.size
+  proved require every cell in own { cell < is_free.size }
+  claim never panics
+  claim result.is_free == old is_free
+
+  var is_own = List.filled(is_free.size, false)
+  for cell in own { is_own[cell] = true }
+  is_taken = List.filled_by(is_free.size, cell => tile.usable[cell] and not is_free[cell])
+  (by_own, by_all) = (blur_all(@of_own, is_own), blur_all(@of_all, is_taken))
+  crowding =
+    List.filled_by(is_free.size, cell => @background[cell] + by_own[cell] + by_all[cell] / 2)
+  Gaps(@of_own, is_free, crowding)
+}
