@@ -12,6 +12,10 @@ const own_radius_per_spacing = 0.5
 // mask's, each seed would give the same pattern in another place.
 const jitter_strength = 256
 
+// Narrows the blur across the tile that parts close dots in a thin part. At a mask's width, adding
+// dots where it's lowest would line the edges of a thick line.
+const narrowing = 0.6
+
 // The dot that an ink gets after `dots` others has the rank `dots * inks + ink`.
 pub fn deal_cells(tile: Tile, inks: InkCount, radius: F64, edit rng: random.Rng) -> Mask {
   require radius > 0.0
@@ -29,17 +33,12 @@ pub fn deal_cells(tile: Tile, inks: InkCount, radius: F64, edit rng: random.Rng)
     // These are the limits of a mask's stage, for the same reasons.
     adding = min(min(max(1, dots).ceil_div(4), share.ceil_div(32)), share - dots)
     round = scatter.round(mask, inks, dots, adding)
-    for turn in 0..inks {
-      ink = (first + turn) % inks
+    for later in 0..inks {
+      ink = (first + later) % inks
       own = List.filled_by(dots, dot => mask.order[dot * inks + ink])
-      var gaps = round.gaps(tile, own, is_free)
-      for dot in dots..dots + adding {
-        cell = gaps.largest()
-        gaps.fill(cell)
-        mask.place(cell, dot * inks + ink)
-      }
-
-      is_free = gaps.is_free
+      var turn = scatter.turn(round, tile, own, is_free)
+      for dot in dots..dots + adding { mask.place(turn.fill_next(edit rng), dot * inks + ink) }
+      is_free = turn.gaps.is_free
     }
 
     // The first ink has the most choice, so they take turns at that too.
@@ -78,18 +77,40 @@ fn Scatter.round(self, mask: Mask, inks: InkCount, dots: Size, adding: Size) -> 
   Round { of_own, of_all, background }
 }
 
-// The gaps for the turn of the ink that has these dots.
-fn Round.gaps(self, tile: Tile, own: [Size], take is_free: List<Bool>) -> Gaps {
-  proved require tile.usable.size == @background.size and is_free.size == @background.size
-  proved require every cell in own { cell < is_free.size }
+// The turn of the ink that has these dots.
+fn Scatter.turn(self, round: Round, tile: Tile, own: [Size], is_free: [Bool]) -> Turn {
+  from self
+  proved require round.background.size == is_free.size and tile.usable.size == is_free.size
+  proved require @jitter.size == is_free.size and every cell in own { cell < is_free.size }
   claim never panics
-  claim result.is_free == old is_free
+  claim result.gaps.is_free == is_free
 
   var is_own = List.filled(is_free.size, false)
   for cell in own { is_own[cell] = true }
   is_taken = List.filled_by(is_free.size, cell => tile.usable[cell] and not is_free[cell])
+  dots = max(1, own.size)
+  thin = @thin_among(dots)
+  gaps = Gaps(round.of_own, is_free, round.crowding(is_own, is_taken, thin))
+  if @paths is some(paths) and not thin.is_empty() {
+    along_paths = PathCrowd(tile, paths, own, dots, narrowing * @spacing.of(dots))
+    return Turn(gaps, Rations(thin, along_paths, is_own, is_free))
+  }
+
+  Turn(gaps, none)
+}
+
+// Thin cells are chosen by their rations, so they're made more crowded than any other can become.
+fn Round.crowding(self, is_own: [Bool], is_taken: [Bool], thin: [Group]) -> List<Int> {
+  proved require is_own.size == @background.size and is_taken.size == @background.size
+  proved require are_in(thin, @background.size)
+  claim never panics
+  claim result.size == @background.size and every amount in result { 0 <= amount <= max_crowding }
+
   (by_own, by_all) = (blur_all(@of_own, is_own), blur_all(@of_all, is_taken))
-  crowding =
-    List.filled_by(is_free.size, cell => @background[cell] + by_own[cell] + by_all[cell] / 2)
-  Gaps(@of_own, is_free, crowding)
+  var crowding = List.filled_by(by_own.size, cell => @background[cell] + by_own[cell] + by_all[cell] / 2)
+  for group in thin {
+    for cell in group.cells { crowding[cell] = max_crowding }
+  }
+
+  crowding
 }

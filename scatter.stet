@@ -11,10 +11,12 @@ import ./mask { Mask }
 import ./path_crowd { PathCrowd }
 import ./paths { Paths }
 import ./quotas { Quotas }
+import ./rations { Rations }
 import ./spacing { Spacing }
 import ./stage { Stage }
 import ./thin { Group, are_in, find_groups, thin_at }
 import ./tile { Tile }
+import ./turn { Turn }
 
 // The narrowest blur, as a share of the distance between dots. Sparse dots would be out of reach of
 // a fixed blur, and so be placed no better than at random.

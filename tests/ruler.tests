@@ -35,6 +35,23 @@ pub fn cells_in_order(mask: Mask) -> List<Cell> {
   List.filled_by(mask.size(), rank => mask.cell_with_rank(rank) else panic("a rank is missing"))
 }
 
+pub fn usable_cells(tile: Tile) -> List<Cell> {
+  List
+    .filled_by(tile.width * tile.height, i => Cell { x: i % tile.width, y: i / tile.width })
+    .filter(cell => not tile.is_reserved(cell.x, cell.y))
+}
+
+// The cells of one of a set's inks, in the order that it takes them, up to its fair share.
+pub fn cells_of_ink(set: InkSet, ink: Int) -> List<Cell> {
+  alone = List.filled_by(set.fair_share() + 1, count => {
+    List.filled_by(set.ink_count, other => if other == ink { Int(count) } else { 0 })
+  })
+
+  set.together_with_counts(alone[set.fair_share()]).cells().sorted_by(cell => {
+    alone.partition_point(counts => set.ink_at_with_counts(cell.x, cell.y, counts) is none)
+  })
+}
+
 // For each dot, the number of usable cells that are no farther than the next dot, over its share of
 // them. That's about 1 for random dots, and 2 or more for even ones in a row or a plane.
 pub fn rooms(tile: Tile, cells: [Cell], dots: [Cell]) -> List<F64> {

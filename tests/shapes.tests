@@ -1,8 +1,11 @@
 // Tiles that have both a solid usable part and a thin one.
 
 import random
-import voidcluster { Cell, Tile }
-import ./ruler { Hundredths, Side, cells_in_order, distance, rooms, seeded, usable_where }
+import voidcluster { Cell, InkCount, Tile }
+import ./ruler {
+  Hundredths, Side, cells_in_order, cells_of_ink, distance, rooms, seeded, seeded_set, usable_cells,
+  usable_where,
+}
 
 // The first 21 columns are solid, and the thin part is in the rest.
 fn beside_solid(is_thin: fn(Int, Int) -> Bool) -> Tile {
@@ -222,15 +225,18 @@ fn is_on_rim(tile: Tile, cell: Cell) -> Bool {
   [(1, 0), (-1, 0), (0, 1), (0, -1)].any(((x, y)) => tile.is_reserved(cell.x + x, cell.y + y))
 }
 
-test "neither dots nor holes line the rim of a disc, a hole, thick lines or a solid part" {
-  set_time_limit(120s)
-  tile = each(
+fn rimmed_tiles() -> List<Tile> {
+  [
     usable_where(64, 64, (x, y) => (x - 32).pow(2) + (y - 32).pow(2) < 24 * 24),
     usable_where(64, 64, (x, y) => (x - 32).pow(2) + (y - 32).pow(2) > 24 * 24),
     usable_where(64, 64, (_, y) => y % 16 < 6),
     beside_grid(4),
-  )
+  ]
+}
 
+test "neither dots nor holes line the rim of a disc, a hole, thick lines or a solid part" {
+  set_time_limit(120s)
+  tile = each(rimmed_tiles())
   masks = List.filled_by(10, seed => cells_in_order(seeded(tile, 150, seed)))
   rim = masks[0].count(cell => is_on_rim(tile, cell))
   for ranked in [masks, masks.map(cells => cells.reversed())] {
@@ -238,6 +244,83 @@ test "neither dots nor holes line the rim of a disc, a hole, thick lines or a so
     for level in 1..=masks[0].size / 2 {
       total += ranked.count(cells => is_on_rim(tile, cells[level - 1]))
       share = F64(level * rim) / F64(masks[0].size)
+      if share >= 5.0 { expect F64(total) / 10.0 < 1.25 * share }
+    }
+  }
+}
+
+test "every sixteenth row gets its share of each of a set's inks" {
+  tile = beside_solid((_, y) => y % 16 == 0)
+  sets = List.filled_by(20, seed => seeded_set(tile, 3, 150, seed).inks([0.05, 0.05, 0.05]))
+  expect sets.all(inks => inks.all(ink => ink.count() == 76))
+  for ink in 0..3 {
+    total = sets.sum(inks => inks[ink].cells().count(cell => cell.x >= 21))
+    expect 5.8 <= F64(total) / 20.0 <= 12.9
+  }
+}
+
+// Checks each count of each ink, up to its fair share.
+fn expect_fair_shares_of_inks(shape: Shape, inks: InkCount, radius: Hundredths, seeds: [Int]) {
+  sets = seeds.map(seed => seeded_set(shape.tile(), inks, radius, seed))
+  usable = usable_cells(sets[0].tile()).map(cell => shape.part_at(cell.x, cell.y))
+  for ink in 0..inks {
+    ranked = sets.map(set => cells_of_ink(set, ink).map(cell => shape.part_at(cell.x, cell.y)))
+    for part in 0..=shape.textures.size {
+      cells = usable.count(found => found == part)
+      var total = 0
+      for count in 1..=sets[0].fair_share() {
+        total += ranked.count(parts => parts[count - 1] == part)
+        share = F64(count * cells) / F64(usable.size)
+        if share >= 5.0 {
+          expect 2.0 / 3.0 <= F64(total) / F64(seeds.size) / share <= 1.5
+        }
+      }
+    }
+  }
+}
+
+test "a solid part and a thin one each get their share of each of a set's inks" (
+  width: Side,
+  height: Side,
+  solid: Sixteenths,
+  texture: Texture,
+  inks: InkCount,
+  radius: Hundredths,
+  seed: u32,
+) {
+  set_time_limit(120s)
+  shape = Shape { width, height, solid: 5 + (width - 5) * solid / 16, textures: [texture] }
+  expect_fair_shares_of_inks(shape, inks, radius, List.filled_by(4, later => seed + later))
+}
+
+test "each part of an awkward shape gets its share of each of a set's inks" {
+  set_time_limit(120s)
+  (inks, radius): (InkCount, Hundredths) = each((2, 200), (3, 100), (8, 150))
+  expect_fair_shares_of_inks(each(awkward_shapes), inks, radius, List.filled_by(10, seed => seed))
+}
+
+test "the first 12 dots that each of a set's inks has in a thin part are scattered over it" {
+  tile = third_solid(each(textures))
+  sets = List.filled_by(20, seed => seeded_set(tile, 3, 150, seed))
+  thin = usable_cells(sets[0].tile()).filter(cell => cell.x >= 16)
+  for ink in 0..3 {
+    firsts = sets.map(set => copy cells_of_ink(set, ink).filter(cell => cell.x >= 16)[..12])
+    expect firsts.sum(dots => rooms(tile, thin, dots).sum() / 12.0) / 20.0 > 1.5
+    expect firsts.sum(dots => widest_gap(tile, thin, dots)) / 20.0 < 2.4
+  }
+}
+
+test "none of a set's inks lines the rim of a disc, a hole, thick lines or a solid part" {
+  set_time_limit(120s)
+  tile = each(rimmed_tiles())
+  sets = List.filled_by(10, seed => seeded_set(tile, 3, 150, seed))
+  rim = usable_cells(sets[0].tile()).count(cell => is_on_rim(tile, cell))
+  for ink in 0..3 {
+    ranked = sets.map(set => cells_of_ink(set, ink))
+    var total = 0
+    for count in 1..=sets[0].fair_share() {
+      total += ranked.count(cells => is_on_rim(tile, cells[count - 1]))
+      share = F64(count * rim) / F64(sets[0].size())
       if share >= 5.0 { expect F64(total) / 10.0 < 1.25 * share }
     }
   }

@@ -1,0 +1,87 @@
+// Keeps each group of thin cells to its share of one ink's dots, as the dots are added.
+//
+// `Quotas` would have to measure nearly every free cell again after each of the first dots. So this
+// takes the best of a few cells that are drawn at random.
+
+import random
+import ./path_crowd { PathCrowd }
+import ./thin { Group, are_in }
+
+const draws = 32
+
+// The crowd's members are the ink's dots.
+pub type Rations { pub readonly crowd: PathCrowd, rations: List<Ration> }
+  claim every ration in @rations {
+    every cell in ration.free { cell < @crowd.paths.cells }
+  }
+
+// One group's ration. `part` is its part of the usable cells, and `shortfall` is how many fewer
+// dots it has than that part of them all.
+type Ration { free: List<Size>, part: F64, shortfall: F64 }
+
+// `is_own` marks the members of `crowd`.
+pub fn Rations.new(
+  groups: [Group],
+  take crowd: PathCrowd,
+  is_own: [Bool],
+  is_free: [Bool],
+) -> Rations {
+  proved require is_own.size == crowd.paths.cells and is_free.size == crowd.paths.cells
+  proved require are_in(groups, crowd.paths.cells)
+  claim never panics
+  claim result.crowd.paths.cells == is_free.size
+
+  dots = F64(is_own.count(is_dot => is_dot))
+  var rations = List<Ration>()
+  for group in groups {
+    part = F64(group.cells.size) / F64(crowd.paths.length)
+    shortfall = part * dots - F64(group.cells.count(cell => is_own[cell]))
+    rations.push(Ration { free: group.cells.filter(cell => is_free[cell]), part, shortfall })
+  }
+
+  Rations { crowd, rations }
+}
+
+// Chooses where the next dot goes, which is wherever the shortfall would otherwise be largest.
+// Returns a free cell of that group, or none if it's full or it's the turn of the other cells.
+pub fn Rations.take_turn(edit self, is_free: [Bool], edit rng: random.Rng) -> Size? {
+  proved require is_free.size == @crowd.paths.cells
+  claim never panics
+  claim @crowd.paths.cells == is_free.size
+  claim if result is some(cell) { is_free.get(cell) == true }
+
+  // With one dot more in all, the shortfalls add up to 1.
+  var of_the_rest = 1.0
+  for edit ration in @rations {
+    ration.shortfall += ration.part
+    of_the_rest -= ration.shortfall
+  }
+
+  edit ration = @rations[try @rations.find_max_by(other => other.shortfall)]
+  if ration.shortfall <= of_the_rest { return none }
+  ration.shortfall -= 1.0
+  cell = try ration.draw(@crowd, edit rng)
+
+  // When the other cells run out, their turns are taken in the groups.
+  if is_free[cell] { cell } else { none }
+}
+
+pub fn Rations.add(edit self, cell: Size) {
+  proved require cell < @crowd.paths.cells
+  claim never panics
+  claim @crowd.paths.cells == old @crowd.paths.cells
+
+  @crowd.mark(cell, true)
+}
+
+// Takes the least crowded of a few of the group's free cells off its list.
+fn Ration.draw(edit self, crowd: PathCrowd, edit rng: random.Rng) -> Size? {
+  proved require every cell in @free { cell < crowd.paths.cells }
+  claim never panics
+  claim every cell in @free { cell < crowd.paths.cells }
+  claim if result is some(cell) { cell < crowd.paths.cells }
+
+  drawn = List.filled_by(min(draws, @free.size), _ => rng.below(@free.size))
+  best = try drawn.min_by(at => crowd.crowding(@free[at]))
+  @free.swap_remove(best)
+}
