@@ -62,7 +62,8 @@ fn Scatter.round(self, mask: Mask, inks: InkCount, dots: Size, adding: Size) -> 
   claim never panics except [weight_at]
   claim result.background.size == mask.tile.usable.size
 
-  own_radius = max(@radius, own_radius_per_spacing * @spacing.of(max(1, dots)))
+  // The spacing of a single dot would give a flat blur, and then its second could land beside it.
+  own_radius = max(@radius, own_radius_per_spacing * @spacing.of(dots + 2))
   all_radius =
     max(@radius / F64(inks).sqrt(), radius_per_spacing * @spacing.of(max(1, dots) * inks))
   (of_own, of_all) = (blurs_for(mask.tile, own_radius), blurs_for(mask.tile, all_radius))
@@ -107,7 +108,8 @@ fn Round.crowding(self, is_own: [Bool], is_taken: [Bool], thin: [Group]) -> List
   claim result.size == @background.size and every amount in result { 0 <= amount <= max_crowding }
 
   (by_own, by_all) = (blur_all(@of_own, is_own), blur_all(@of_all, is_taken))
-  var crowding = List.filled_by(by_own.size, cell => @background[cell] + by_own[cell] + by_all[cell] / 2)
+  var crowding =
+    List.filled_by(by_own.size, cell => @background[cell] + by_own[cell] + by_all[cell] / 2)
   for group in thin {
     for cell in group.cells { crowding[cell] = max_crowding }
   }

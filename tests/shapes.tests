@@ -290,7 +290,13 @@ test "a solid part and a thin one each get their share of each of a set's inks" 
 ) {
   set_time_limit(120s)
   shape = Shape { width, height, solid: 5 + (width - 5) * solid / 16, textures: [texture] }
-  expect_fair_shares_of_inks(shape, inks, radius, List.filled_by(4, later => seed + later))
+  expect_fair_shares_of_inks(shape, inks, radius, List.filled_by(12, later => seed + later))
+}
+
+// The first 4 seeds alone give the lines 0.65 of a share of about 5 dots.
+test "short thick lines that nearly touch get their share of each of a set's inks" {
+  shape = Shape { width: 16, height: 33, solid: 12, textures: [:rows(5, 1)] }
+  expect_fair_shares_of_inks(shape, 2, 100, List.filled_by(20, seed => seed))
 }
 
 test "each part of an awkward shape gets its share of each of a set's inks" {
