@@ -79,12 +79,12 @@ fn Scatter.round(self, mask: Mask, inks: InkCount, dots: Size, adding: Size) -> 
 }
 
 // The turn of the ink that has these dots.
-fn Scatter.turn(self, round: Round, tile: Tile, own: [Size], is_free: [Bool]) -> Turn {
+fn Scatter.turn(self, round: Round, tile: Tile, own: [Size], take is_free: List<Bool>) -> Turn {
   from self
   proved require round.background.size == is_free.size and tile.usable.size == is_free.size
   proved require @jitter.size == is_free.size and every cell in own { cell < is_free.size }
   claim never panics
-  claim result.gaps.is_free == is_free
+  claim result.gaps.is_free == old is_free
 
   var is_own = List.filled(is_free.size, false)
   for cell in own { is_own[cell] = true }
@@ -94,7 +94,8 @@ fn Scatter.turn(self, round: Round, tile: Tile, own: [Size], is_free: [Bool]) ->
   gaps = Gaps(round.of_own, is_free, round.crowding(is_own, is_taken, thin))
   if @paths is some(paths) and not thin.is_empty() {
     along_paths = PathCrowd(tile, paths, own, dots, narrowing * @spacing.of(dots))
-    return Turn(gaps, Rations(thin, along_paths, is_own, is_free))
+    rations = Rations(thin, along_paths, is_own, gaps.is_free)
+    return Turn(gaps, rations)
   }
 
   Turn(gaps, none)
