@@ -1,0 +1,60 @@
+// Checks how long it takes to make an ink set, and to halftone a picture with one.
+
+import random
+import voidcluster { Cell, Tile }
+
+fn usable_where(width: Int, height: Int, is_usable: fn(Int, Int) -> Bool) -> Tile {
+  everywhere = List.filled_by(width * height, i => Cell { x: i % width, y: i / width })
+  Tile(width, height, everywhere.filter(cell => not is_usable(cell.x, cell.y)))
+}
+
+// The time to make a set, over the time to make a mask for each of its inks.
+fn slowdown(tile: Tile, inks: Int) -> F64 {
+  var rng = random.new(1)
+  start = Clock.monotonic()
+  _ = voidcluster.generate(tile, 1.5, edit rng)
+  between = Clock.monotonic()
+  _ = voidcluster.generate_ink_set(tile, inks, 1.5, edit rng)
+  (Clock.monotonic() - between).float_seconds() / (between - start).float_seconds() / F64(inks)
+}
+
+fn check_making() {
+  tiles = [
+    ("an open tile", Tile(256, 256)),
+    ("one row", Tile(30_000, 1)),
+    ("four columns", Tile(4, 10_000)),
+    ("a thin grid", usable_where(256, 256, (x, y) => x % 4 == 0 and y % 4 == 0)),
+    ("a solid part and lines", usable_where(256, 256, (x, y) => x < 85 or y % 16 == 0)),
+    ("a solid part and a mesh", usable_where(256, 256, (x, y) => x < 8 or (x + y) % 3 != 0)),
+  ]
+
+  for (name, tile) in tiles {
+    for inks in [2, 8] {
+      times = slowdown(tile, inks)
+      Console.print("{name}, {inks} inks: {times.to_fixed(1)} times as long as the masks")
+      if times > 3.0 { panic("making a set is too slow") }
+    }
+  }
+}
+
+fn check_halftoning() {
+  start = Clock.monotonic()
+  var rng = random.new(1)
+  set = voidcluster.generate_ink_set(Tile(256, 256), 4, 1.5, edit rng)
+  third = set.inks([0.0, 0.0, 0.05, 0.0])[2]
+  for y in 0..1000 {
+    for x in 0..1000 {
+      ink = set.ink_at(x, y, [F64(x) / 2500.0, F64(y) / 2500.0, 0.05, 0.1])
+      if (ink == 2) != third.is_on(x, y) { panic("the third ink moved at ({x}, {y})") }
+    }
+  }
+
+  seconds = (Clock.monotonic() - start).float_seconds()
+  Console.print("a million pixels: {seconds.to_fixed(1)} s")
+  if seconds >= 10.0 { panic("halftoning is too slow") }
+}
+
+fn main() {
+  check_making()
+  check_halftoning()
+}
