@@ -1,9 +1,11 @@
-// Pins the masks that some seeds give. A user may store a seed in place of its mask, so a change
-// that fails here changes their pictures. If that's meant, say so in the commit and in README.md.
+// Pins the masks and sets that some seeds give. A user may store a seed in place of either, so a
+// change that fails here changes their pictures. If that's meant, say so in the commit and in
+// README.md.
 
 import crc
 import random
 import voidcluster { Cell, Mask, Tile }
+import ./ruler { Hundredths, cells_of_ink, seeded_set, usable_where }
 
 fn seeded(tile: Tile, radius: F64, seed: Int) -> Mask {
   var rng = random.new(seed)
@@ -73,4 +75,19 @@ test "making a mask leaves the generator where it did before" {
   var rng = random.new(42)
   _ = voidcluster.generate(Tile(12, 10), 1.5, edit rng)
   expect rng.below(1_000_000_000) == 789121925
+}
+
+// The first `solid` columns are usable, and so is every eighth row.
+fn set_checksum(width: Int, height: Int, solid: Int, inks: Int, radius: Hundredths) -> u32 {
+  tile = usable_where(width, height, (x, y) => x < solid or y % 8 == 0)
+  set = seeded_set(tile, inks, radius, 1)
+  crc.crc32(0, "{List.filled_by(inks, ink => cells_of_ink(set, ink))}")
+}
+
+test set_checksum {
+  7, 5, 7, 3, 150    => 1044766151
+  40, 31, 40, 2, 200 => 3300849049
+  64, 64, 64, 4, 150 => 2568141408
+  33, 47, 33, 8, 100 => 100986317
+  48, 40, 16, 3, 150 => 1323573515
 }
