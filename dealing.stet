@@ -28,16 +28,28 @@ pub fn deal_cells(tile: Tile, inks: InkCount, radius: F64, edit rng: random.Rng)
   share = mask.size() / inks
   var dots = 0, first = 0
   while dots < share {
+    invariant mask.tile == tile and mask.size() == scatter.spacing.usable
+    invariant 0 <= dots and 0 <= first < inks and are_left(mask, is_free, dots * inks)
     decreases share - dots
 
     // These are the limits of a mask's stage, for the same reasons.
     adding = min(min(max(1, dots).ceil_div(4), share.ceil_div(32)), share - dots)
     round = scatter.round(mask, inks, dots, adding)
     for later in 0..inks {
+      invariant mask.tile == tile and mask.size() == scatter.spacing.usable
+      invariant are_left(mask, is_free, dots * inks + later * adding)
+
       ink = (first + later) % inks
+      prove dots * inks + ink < mask.size()
       own = List.filled_by(dots, dot => mask.order[dot * inks + ink])
       var turn = scatter.turn(round, tile, own, is_free)
-      for dot in dots..dots + adding { mask.place(turn.fill_next(edit rng), dot * inks + ink) }
+      for dot in dots..dots + adding {
+        invariant mask.tile == tile and mask.size() == scatter.spacing.usable
+        invariant are_left(mask, turn.gaps.is_free, dots * inks + later * adding + dot - dots)
+
+        mask.place(turn.fill_next(edit rng), dot * inks + ink)
+      }
+
       is_free = turn.gaps.is_free
     }
 
@@ -49,6 +61,13 @@ pub fn deal_cells(tile: Tile, inks: InkCount, radius: F64, edit rng: random.Rng)
   mask
 }
 
+// Whether the free cells are the usable ones, less this many.
+spec fn are_left(mask: Mask, is_free: [Bool], taken: Int) -> Bool {
+  is_free.size == mask.tile.usable.size
+    and is_free.count(is_left => is_left) == mask.size() - taken
+    and every cell, is_left in is_free { mask.tile.usable[cell] or not is_left }
+}
+
 // What stays the same during a round. An ink's own dots are blurred to keep it even, and all of the
 // dots to keep the inks even together. The second blur counts half as much.
 type Round { of_own: List<Blur>, of_all: List<Blur>, background: List<Int> }
@@ -58,14 +77,16 @@ type Round { of_own: List<Blur>, of_all: List<Blur>, background: List<Int> }
 // A round in which each ink has this many dots at first, and gains `adding` more.
 fn Scatter.round(self, mask: Mask, inks: InkCount, dots: Size, adding: Size) -> Round {
   proved require adding >= 1 and (dots + adding) * inks <= mask.size()
-  proved require @jitter.size == mask.tile.usable.size
+  proved require @jitter.size == mask.tile.usable.size and @spacing.usable == mask.size()
   claim never panics except [weight_at]
   claim result.background.size == mask.tile.usable.size
 
   // The spacing of a single dot would give a flat blur, and then its second could land beside it.
   own_radius = max(@radius, own_radius_per_spacing * @spacing.of(dots + 2))
-  all_radius =
-    max(@radius / F64(inks).sqrt(), radius_per_spacing * @spacing.of(max(1, dots) * inks))
+  prove max(1, dots) * inks <= @spacing.usable
+  all_spacing = @spacing.of(max(1, dots) * inks)
+  prove @radius / F64(inks).sqrt() >= 0.0
+  all_radius = max(@radius / F64(inks).sqrt(), radius_per_spacing * all_spacing)
   (of_own, of_all) = (blurs_for(mask.tile, own_radius), blurs_for(mask.tile, all_radius))
 
   own_share = share_halfway(dots + adding, adding, mask.size())

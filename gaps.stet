@@ -55,6 +55,16 @@ pub fn Gaps.fill(edit self, cell: Size) {
   claim @is_free == (old @is_free).with_item_at(cell, false)
 
   @room.add(cell, [@room.value(cell)], -1)
-  for blur in @blurs { add_weights(edit @room, blur, cell, -1) }
+  spec before = @room.values()
+  prove every room in before { room.abs() <= full_room }
+  for done, blur in @blurs {
+    invariant @room.values().size == before.size
+    invariant every other, room in before {
+      room - done * (3 << 24) <= @room.values()[other] <= room
+    }
+
+    add_weights(edit @room, blur, cell, -1)
+  }
+
   @is_free[cell] = false
 }

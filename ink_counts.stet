@@ -5,23 +5,27 @@
 
 import ./allotment { can_fit }
 import ./coverage { nearest_count }
-import ./mask { can_share, rounding_allowance }
+import ./mask { can_share, rounding_allowance, running_total }
 import ./problem { Problem }
 
 pub fn counts_for(coverages: [F64], size: Size) -> List<Int> fails Problem {
   proved require 1 <= coverages.size <= 8 and size <= 1 << 32
+  claim never panics
   claim succeeds == can_share(coverages)
   claim if succeeds { result.size == coverages.size and can_fit(result, size) }
+  claim if succeeds and is_solid(coverages) { result.sum() == size }
 
-  var counts = List<Int>(), total = 0.0
-  for coverage in coverages {
-    if not (0.0 <= coverage <= 1.0) { fail :bad_coverage(coverage) }
-    total += coverage
-    if total > 1.0 + rounding_allowance { fail :too_much_ink(total) }
-    counts.push(nearest_count(coverage, size))
+  // No ink is cut below the fair share, and only the heaviest of a solid can gain.
+  claim if succeeds {
+    every ink, count in result {
+      count >= min(nearest_count(coverages[ink], size), size / coverages.size)
+        and (count <= nearest_count(coverages[ink], size) or may_gain(coverages, ink))
+    }
   }
 
-  while counts.sum() > size { counts[last_with_most(counts)] -= 1 }
+  total = checked_total(coverages)
+  var counts = coverages.map(coverage => Int(nearest_count(coverage, size)))
+  take_back(edit counts, size)
   if total >= 1.0 - rounding_allowance {
     largest = coverages.find_max_by(coverage => coverage) else panic("there's an ink")
     counts[largest] += size - counts.sum()
@@ -30,8 +34,51 @@ pub fn counts_for(coverages: [F64], size: Size) -> List<Int> fails Problem {
   counts
 }
 
+fn checked_total(coverages: [F64]) -> F64 fails Problem {
+  claim succeeds == can_share(coverages)
+  claim if succeeds { identical(result, running_total(coverages, coverages.size)) }
+
+  var total = 0.0
+  for ink, coverage in coverages {
+    invariant identical(total, running_total(coverages, ink)) and 0.0 <= total <= 1.0 + 1e-9
+    invariant every i in 0..ink {
+      0.0 <= coverages[i] <= 1.0 and running_total(coverages, i + 1) <= 1.0 + 1e-9
+    }
+
+    if not (0.0 <= coverage <= 1.0) { fail :bad_coverage(coverage) }
+    total += coverage
+    if total > 1.0 + rounding_allowance { fail :too_much_ink(total) }
+  }
+
+  total
+}
+
+// Each rounding adds half a cell at most, so this takes just a few turns on a tile of any size.
+fn take_back(edit counts: [Int], size: Size) {
+  proved require 1 <= counts.size <= 8 and size <= 1 << 32
+  proved require every count in counts { 0 <= count <= size }
+  claim never panics
+  claim counts.sum() == min((old counts).sum(), size)
+  claim every ink, count in old counts { min(count, size / counts.size) <= counts[ink] <= count }
+
+  while counts.sum() > size {
+    invariant every ink, count in old counts {
+      min(count, size / counts.size) <= counts[ink] <= count
+    }
+
+    invariant min((old counts).sum(), size) <= counts.sum() <= (old counts).sum()
+    decreases counts.sum()
+
+    most = last_with_most(counts)
+    proof sum_bounds(counts, count => count, 0, counts[most])
+    prove counts[most] > size / counts.size
+    counts[most] -= 1
+  }
+}
+
 fn last_with_most(counts: [Int]) -> Size {
   proved require counts.size >= 1
+  claim result < counts.size and every count in counts { count <= counts[result] }
 
   var last = 0
   for ink, count in counts {
@@ -39,4 +86,16 @@ fn last_with_most(counts: [Int]) -> Size {
   }
 
   last
+}
+
+// Whether the coverages total 1, to within 1e-9.
+pub spec fn is_solid(coverages: [F64]) -> Bool {
+  running_total(coverages, coverages.size) >= 1.0 - 1e-9
+}
+
+// Whether an ink may be given the cells that rounding leaves blank.
+pub spec fn may_gain(coverages: [F64], ink: Size) -> Bool {
+  require ink < coverages.size
+
+  is_solid(coverages) and every other in coverages { other <= coverages[ink] }
 }

@@ -44,6 +44,17 @@ pub fn InkSet.together_with_counts(self, counts: [Int]) -> Pattern fails Problem
 // Says which ink takes one cell, by its position in `counts`, without making the patterns.
 pub fn InkSet.ink_at_with_counts(self, x: Int, y: Int, counts: [Int]) -> Size? fails Problem {
   claim succeeds == @can_give(counts)
+  claim if succeeds {
+    if result is some(ink) { ink < counts.size }
+  }
+
+  claim if succeeds {
+    @together_with_counts(counts).is_on(x, y) == (result is not none)
+  }
+
+  claim if succeeds {
+    every ink, pattern in @inks_with_counts(counts) { pattern.is_on(x, y) == (result == ink) }
+  }
 
   allotment = Allotment(counts, @ink_count, @size())
   allotment.ink_with(try @mask.rank_at(x, y))
@@ -51,7 +62,7 @@ pub fn InkSet.ink_at_with_counts(self, x: Int, y: Int, counts: [Int]) -> Size? f
 
 // The count that each coverage gives its ink. The coverages may add up to at most 1.
 pub fn InkSet.counts_for(self, coverages: [F64]) -> List<Int> fails Problem {
-  claim succeeds == (coverages.size == @ink_count and can_share(coverages))
+  claim succeeds == @can_cover(coverages)
   claim if succeeds { @can_give(result) }
 
   if coverages.size != @ink_count { fail :not_one_for_each_ink(coverages.size, @ink_count) }
@@ -59,19 +70,30 @@ pub fn InkSet.counts_for(self, coverages: [F64]) -> List<Int> fails Problem {
 }
 
 pub fn InkSet.inks(self, coverages: [F64]) -> List<Pattern> fails Problem {
+  claim succeeds == @can_cover(coverages)
+
   @inks_with_counts(@counts_for(coverages))
 }
 
 pub fn InkSet.together(self, coverages: [F64]) -> Pattern fails Problem {
+  claim succeeds == @can_cover(coverages)
+
   @together_with_counts(@counts_for(coverages))
 }
 
 // To halftone a picture, call this for each pixel with that pixel's coverages.
 pub fn InkSet.ink_at(self, x: Int, y: Int, coverages: [F64]) -> Size? fails Problem {
+  claim succeeds == @can_cover(coverages)
+
   @ink_at_with_counts(x, y, @counts_for(coverages))
 }
 
 // Whether there's a count for each ink, none is negative, and there are enough cells for them all.
 pub spec fn InkSet.can_give(self, counts: [Int]) -> Bool {
   counts.size == @ink_count and can_fit(counts, @size())
+}
+
+// Whether there's a coverage for each ink, and a mask would accept them.
+pub spec fn InkSet.can_cover(self, coverages: [F64]) -> Bool {
+  coverages.size == @ink_count and can_share(coverages)
 }

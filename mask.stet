@@ -30,6 +30,7 @@ pub type Mask {
 
 internal fn Mask.in_reading_order(take tile: Tile) -> Mask {
   claim result.tile == old tile
+    and result.size() == result.tile.usable.count(is_usable => is_usable)
 
   var order = List<Size>(), ranks = List<Size?>()
   for index, is_usable in tile.usable {
@@ -149,6 +150,19 @@ internal fn Mask.select(self, is_marked: [Bool]) -> Pattern {
 
   var indexes = List<Size>()
   for rank, index in @order {
+    invariant indexes.size == is_marked[..rank].count(is_on => is_on)
+    invariant every cell in indexes {
+      cell < @ranks.size and @ranks[cell] is some(at) and at < rank and is_marked[at]
+    }
+
+    invariant every earlier in 0..rank {
+      if is_marked[earlier] { indexes.has(@order[earlier]) }
+    }
+
+    invariant every i in 0..indexes.size {
+      every j in 0..i { indexes[i] != indexes[j] }
+    }
+
     if is_marked[rank] { indexes.push(index) }
   }
 

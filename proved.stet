@@ -1,6 +1,9 @@
 // The package's promises about several calls, in terms of what a user can see.
 
-import ./coverage { darker_has_no_fewer, nearly_all_is_all }
+import ./allotment { Allotment, own_ranks_come_first, raising_keeps_ranks }
+import ./coverage { darker_has_no_fewer, nearest_count, nearly_all_is_all }
+import ./ink_counts { is_solid, may_gain }
+import ./ink_set { InkSet }
 import ./mask { Mask, can_share, cells_for, running_total }
 import ./pattern { Pattern }
 import ./tile { Cell, Tile }
@@ -93,4 +96,124 @@ pub proof fn the_mask_repeats(
   claim pattern.is_on(pixel.x, pixel.y) == pattern.is_on(cell.x, cell.y)
 
   the_tile_repeats(mask.tile, cell, across, down, pixel)
+}
+
+pub proof fn a_sets_inks_never_meet(set: InkSet, counts: [Int], a: Size, b: Size, x: Int, y: Int) {
+  require set.can_give(counts), a < b < counts.size
+
+  spec inks = set.inks_with_counts(counts)
+  claim not (inks[a].is_on(x, y) and inks[b].is_on(x, y))
+  claim if set.tile().is_reserved(x, y) { not inks[a].is_on(x, y) and not inks[b].is_on(x, y) }
+}
+
+pub proof fn a_pixel_agrees(set: InkSet, counts: [Int], ink: Size, x: Int, y: Int) {
+  require set.can_give(counts), ink < set.ink_count
+  claim set.inks_with_counts(counts)[ink].is_on(x, y)
+    == (set.ink_at_with_counts(x, y, counts) == ink)
+}
+
+pub proof fn an_ink_within_its_share_stays_put(
+  set: InkSet,
+  counts: [Int],
+  others: [Int],
+  ink: Size,
+  x: Int,
+  y: Int,
+) {
+  require set.can_give(counts), set.can_give(others), ink < set.ink_count
+  require counts[ink] == others[ink] <= set.fair_share()
+  claim set.inks_with_counts(counts)[ink].is_on(x, y)
+    == set.inks_with_counts(others)[ink].is_on(x, y)
+
+  a_larger_count_includes_one_within_the_share(set, counts, others, ink, x, y)
+  a_larger_count_includes_one_within_the_share(set, others, counts, ink, x, y)
+}
+
+// So an ink that borrows keeps the cells of its fair share, whatever the others ask for.
+pub proof fn a_larger_count_includes_one_within_the_share(
+  set: InkSet,
+  fewer: [Int],
+  more: [Int],
+  ink: Size,
+  x: Int,
+  y: Int,
+) {
+  require set.can_give(fewer), set.can_give(more), ink < set.ink_count
+  require fewer[ink] <= min(more[ink], set.fair_share())
+  claim if set.inks_with_counts(fewer)[ink].is_on(x, y) {
+    set.inks_with_counts(more)[ink].is_on(x, y)
+  }
+
+  a_pixel_agrees(set, fewer, ink, x, y)
+  a_pixel_agrees(set, more, ink, x, y)
+  if set.mask.rank_at(x, y) is some(rank) {
+    own_ranks_come_first(Allotment(fewer, set.ink_count, set.size()), ink, rank)
+    own_ranks_come_first(Allotment(more, set.ink_count, set.size()), ink, rank)
+  }
+}
+
+pub proof fn raising_a_count_takes_no_cell(
+  set: InkSet,
+  before: [Int],
+  after: [Int],
+  ink: Size,
+  x: Int,
+  y: Int,
+) {
+  require set.can_give(before), set.can_give(after), ink < set.ink_count, before[ink] <= after[ink]
+  require every other in 0..set.ink_count { other == ink or before[other] == after[other] }
+  claim if set.inks_with_counts(before)[ink].is_on(x, y) {
+    set.inks_with_counts(after)[ink].is_on(x, y)
+  }
+
+  a_pixel_agrees(set, before, ink, x, y)
+  a_pixel_agrees(set, after, ink, x, y)
+  if set.mask.rank_at(x, y) is some(rank) {
+    raising_keeps_ranks(
+      Allotment(before, set.ink_count, set.size()),
+      Allotment(after, set.ink_count, set.size()),
+      ink,
+      rank,
+    )
+  }
+}
+
+// Only the heaviest ink of a solid can be given more than its own coverage asks for.
+pub proof fn a_light_coverage_is_rounded_alone(set: InkSet, coverages: [F64], ink: Size) {
+  require set.can_cover(coverages), ink < set.ink_count
+
+  spec rounded = nearest_count(coverages[ink], set.size())
+
+  require rounded <= set.fair_share(), not may_gain(coverages, ink)
+
+  claim set.counts_for(coverages)[ink] == rounded
+}
+
+pub proof fn a_set_is_asked_alike_by_coverage(set: InkSet, coverages: [F64], x: Int, y: Int) {
+  require set.can_cover(coverages)
+
+  spec counts = set.counts_for(coverages)
+  claim set.inks(coverages) == set.inks_with_counts(counts)
+  claim set.together(coverages) == set.together_with_counts(counts)
+  claim set.ink_at(x, y, coverages) == set.ink_at_with_counts(x, y, counts)
+  claim if is_solid(coverages) { counts.sum() == set.size() }
+}
+
+pub proof fn the_set_repeats(
+  set: InkSet,
+  counts: [Int],
+  cell: Cell,
+  across: Int,
+  down: Int,
+  pixel: Cell,
+) {
+  spec tile = set.tile()
+
+  require 0 <= cell.x < tile.width, 0 <= cell.y < tile.height, set.can_give(counts)
+  require pixel.x == cell.x + across * tile.width, pixel.y == cell.y + down * tile.height
+
+  claim set.ink_at_with_counts(pixel.x, pixel.y, counts)
+    == set.ink_at_with_counts(cell.x, cell.y, counts)
+
+  the_tile_repeats(tile, cell, across, down, pixel)
 }

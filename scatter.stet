@@ -71,6 +71,7 @@ fn Scatter.new(mask: Mask, radius: F64, edit rng: random.Rng) -> Scatter {
   require radius > 0.0
   claim never panics
   claim result.jitter.size == mask.tile.usable.size
+  claim result.spacing.usable == mask.tile.usable.count(is_usable => is_usable)
 
   jitter = rng.bytes(mask.tile.usable.size)
   groups = find_groups(mask.tile)
