@@ -62,14 +62,11 @@ fn take_back(edit counts: [Int], size: Size) {
   claim every ink, count in old counts { min(count, size / counts.size) <= counts[ink] <= count }
 
   while counts.sum() > size {
-    invariant every ink, count in old counts {
-      min(count, size / counts.size) <= counts[ink] <= count
-    }
-
-    invariant min((old counts).sum(), size) <= counts.sum() <= (old counts).sum()
     decreases counts.sum()
 
     most = last_with_most(counts)
+
+    // The tile is overfull, so the ink that has most is over its fair share.
     proof sum_bounds(counts, count => count, 0, counts[most])
     prove counts[most] > size / counts.size
     counts[most] -= 1

@@ -159,10 +159,6 @@ internal fn Mask.select(self, is_marked: [Bool]) -> Pattern {
       if is_marked[earlier] { indexes.has(@order[earlier]) }
     }
 
-    invariant every i in 0..indexes.size {
-      every j in 0..i { indexes[i] != indexes[j] }
-    }
-
     if is_marked[rank] { indexes.push(index) }
   }
 

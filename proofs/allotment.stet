@@ -45,32 +45,13 @@ spec fn Allotment.borrowed_before(self, ink: Int) -> Int {
   }
 }
 
-proof fn one_rank_for_one_ink(allotment: Allotment, rank: Int, ink: Int) {
-  spec inks = allotment.counts.size
-
-  require rank >= 0, 0 <= ink < inks
-
-  claim allotment.own_from(rank, ink)
-    == allotment.own_from(rank + 1, ink)
-      + if ink == rank % inks and allotment.is_kept(rank) { 1 } else { 0 }
-}
-
 proof fn one_rank_for_all(allotment: Allotment, rank: Int, inks: Int) {
   require rank >= 0, inks <= allotment.counts.size
   claim allotment.kept_from(rank, inks)
     == allotment.kept_from(rank + 1, inks)
       + if rank % allotment.counts.size < inks and allotment.is_kept(rank) { 1 } else { 0 }
 
-  if inks > 0 {
-    one_rank_for_all(allotment, rank, inks - 1)
-    one_rank_for_one_ink(allotment, rank, inks - 1)
-  }
-}
-
-proof fn none_is_kept_past_the_end(allotment: Allotment, inks: Int) {
-  claim allotment.kept_from(allotment.size, inks) == 0
-
-  if inks > 0 { none_is_kept_past_the_end(allotment, inks - 1) }
+  if inks > 0 { one_rank_for_all(allotment, rank, inks - 1) }
 }
 
 proof fn spare_is_not_negative(allotment: Allotment, rank: Int) {
@@ -78,9 +59,7 @@ proof fn spare_is_not_negative(allotment: Allotment, rank: Int) {
   claim allotment.spare_ranks_from(rank) >= 0
   decreases allotment.size - rank
 
-  if rank == allotment.size {
-    none_is_kept_past_the_end(allotment, allotment.counts.size)
-  } else {
+  if rank < allotment.size {
     spare_is_not_negative(allotment, rank + 1)
     one_rank_for_all(allotment, rank, allotment.counts.size)
   }
@@ -100,12 +79,9 @@ proof fn count_from(allotment: Allotment, owners: [Size?], ink: Int, rank: Int) 
 
   decreases allotment.size - rank
 
-  if rank == allotment.size {
-    none_is_kept_past_the_end(allotment, allotment.counts.size)
-  } else {
+  if rank < allotment.size {
     count_from(allotment, owners, ink, rank + 1)
     one_rank_for_all(allotment, rank, allotment.counts.size)
-    one_rank_for_one_ink(allotment, rank, ink)
   }
 }
 
@@ -149,12 +125,8 @@ pub proof fn raising_keeps_ranks(before: Allotment, after: Allotment, ink: Int, 
   require 0 <= ink < before.counts.size, 0 <= rank < before.size, is_raised(before, after, ink)
   claim if before.gives(ink, rank) { after.gives(ink, rank) }
 
-  if before.counts[ink] <= before.size / before.counts.size {
-    own_ranks_come_first(before, ink, rank)
-    own_ranks_come_first(after, ink, rank)
-  } else {
+  if before.counts[ink] > before.size / before.counts.size {
     the_rest_is_the_same(before, after, ink, rank + 1, before.counts.size)
-    the_rest_is_the_same(before, after, ink, rank + 1, ink)
   }
 }
 
