@@ -23,6 +23,12 @@ pub fn counts_for(coverages: [F64], size: Size) -> List<Int> fails Problem {
     }
   }
 
+  // No ink is cut at all if there's room for them.
+  claim if succeeds {
+    rounded = coverages.map(coverage => Int(nearest_count(coverage, size)))
+    rounded.sum() > size or every ink, count in result { count >= rounded[ink] }
+  }
+
   total = checked_total(coverages)
   var counts = coverages.map(coverage => Int(nearest_count(coverage, size)))
   take_back(edit counts, size)
@@ -59,6 +65,7 @@ fn take_back(edit counts: [Int], size: Size) {
   proved require every count in counts { 0 <= count <= size }
   claim never panics
   claim counts.sum() == min((old counts).sum(), size)
+  claim if (old counts).sum() <= size { counts == old counts }
   claim every ink, count in old counts { min(count, size / counts.size) <= counts[ink] <= count }
 
   while counts.sum() > size {
