@@ -50,8 +50,8 @@
   corners in diagonal lines. That doesn't count as stripes.
 - The distance between dots allows for reserved cells that lie between the usable ones, in both the
   mask and the score. That changes nothing if up to a quarter of the tile is reserved.
-- Reserved cells count as average ones in the blur. In a solid part, sparse dots keep about half
-  their spacing from the edge of a reserved area.
+- Reserved cells count as average ones in the blur. In a solid part, a mask's sparse dots keep about
+  half their spacing from the edge of a reserved area.
 - A part counts as thin at the levels where it's narrower than about two or three times the distance
   between dots. So a thick line is solid in middle tones, and thin in light and dark ones.
 - A thin part's count is rounded at each level, so one whose share is under half a dot may get none
@@ -63,6 +63,8 @@
 - A set rounds each coverage alone. If the counts overfill the tile, cells are taken back one at a
   time from the ink that has most, the last on a tie. If the coverages total 1, to within 1e-9, any
   blank cells go to the ink with the largest coverage, the first on a tie.
+- Rule 7 is for masks. On a tile that's 2 cells wide, one of a set's inks may be whole rows or
+  columns, and so may two inks together on a tile of up to about 6 by 8.
 - On a tile that has reserved cells and a side of over 256, the scores of very sparse patterns are
   approximate. With just two usable cells, one was off by about a tenth.
 - An empty or a full pattern has a clumping score of 0.

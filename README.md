@@ -1,5 +1,5 @@
 # voidcluster
-A Stet package that makes evenly scattered threshold masks, for halftones, dissolves and sparse sampling. It ranks the cells of a repeating tile by the void-and-cluster method. At a radius from 1 to 2, switching cells on in that order leaves no clumps, stripes or seams, and several inks can share one tile.
+A Stet package that makes evenly scattered threshold masks, for halftones, dissolves and sparse sampling. It ranks the cells of a repeating tile by the void-and-cluster method. At a radius from 1 to 2, switching cells on in that order leaves no clumps, stripes or seams, and several inks can share one tile. For color, an [ink set](#ink-sets) keeps every ink even and in its place.
 
 Add it to your project with `stet add PATH/TO/THIS/FOLDER local/voidcluster`, and then:
 
@@ -52,14 +52,76 @@ A bad size, reserved cell, radius, count or coverage fails with a `Problem` that
 **Thin parts** beside a solid one get their share of the dots at every level, or of the holes above half coverage. Averaged over seeds, that's from two thirds to one and a half times the share, wherever it's at least 5, and it's usually within a tenth. The promise covers lines of any thickness, and grids or scatters whose cells are up to 4 apart.
 - Cells that are farther apart are treated in the same way, and got their share in my trials too. But only one such grid is tested, so that isn't promised.
 - A thin part's dots are well scattered, but less even than a solid part's. Scored by itself, a thin part got about 0.2 to 0.3, or up to 0.6 with just a few dots, where a solid one got about 0.1. The radius doesn't change how they're chosen.
+
+Four things are outside that promise: rims, ragged fringes, solid strips under 5 cells wide, and tiles with no solid part.
 - A line that lies along the very edge of a solid area is that area's rim, and sparse dots keep off it. A ragged fringe a few cells deep gets less too, which was 0.61 of its share at worst.
+- A solid strip under 5 cells wide doesn't count as a solid part.
 - With no solid part, thin ones still share the dots, but less exactly. A line through a grid or a scatter had from 0.63 to 1.9 times its share.
 
 **If you store seeds:** since thin parts were given their share, a tile with reserved cells may get other ranks from a seed than it did before, even if it has just one reserved block. A tile with no reserved cells keeps its ranks, and every pattern keeps its score.
 
-**Inks** take consecutive runs of ranks, so together they make the pattern for their total. Only that total and the first ink are promised to be even, and the later ones are less so. A light ink that follows a much heavier one is little better than random: after a 30% ink, one of 5% scored 0.2, and one of 0.5% scored 0.9. So put the most visible ink first, or else the lightest.
+**A mask's inks** take consecutive runs of ranks, so together they make the pattern for their total. Only that total and the first ink are promised to be even, and the later ones are less so. A light ink that follows a much heavier one is little better than random: after a 30% ink, one of 5% scored 0.2, and one of 0.5% scored 0.9. Changing one ink also moves those after it. So put the most visible ink first, or else the lightest, or use an ink set.
 
 **Time,** at radius 1.5, was 0.02 s for 64 by 64, 0.25 s for 256 by 256, 7 s for 1024 by 1024 and 40 s for 2048 by 2048, with about 50 bytes of memory for each cell. A larger radius takes longer. Reserved cells can make it up to about five times as long, and thin parts take up to about 80 bytes for each cell in all.
+
+## Ink sets
+An ink set has from 2 to 8 inks. Each has its own evenly scattered cells, which stay put when the other inks change.
+
+```stet
+var rng = random.new(1)
+set = voidcluster.generate_ink_set(Tile(64, 64), inks: 4, radius: 1.5, edit rng)
+
+inks = set.inks([0.2, 0.01, 0.01, 0.01])
+Console.print("{inks.map(ink => ink.count())}")  // [819, 41, 41, 41]
+
+// For a photograph, give each pixel its own coverages.
+if set.ink_at(1000, -3, [0.4, 0.35, 0.05, 0.2]) is some(ink) { Console.print("ink {ink}") }
+```
+
+| Call | What it gives |
+|-|-|
+| `generate_ink_set(tile, inks, radius, edit rng)` | A set. |
+| `set.tile()`, `set.ink_count`, `set.size()` | Its tile, its number of inks and its number of usable cells. |
+| `set.fair_share()` | The usable cells over the number of inks, rounded down. |
+| `set.inks(coverages)`, `set.inks_with_counts(counts)` | A pattern for each ink. |
+| `set.together(coverages)`, `set.together_with_counts(counts)` | The pattern of all of the inks. |
+| `set.ink_at(x, y, coverages)`, `set.ink_at_with_counts(x, y, counts)` | The ink at one pixel, numbered from 0, or none. The work doesn't grow with the tile. |
+| `set.counts_for(coverages)` | The counts that those coverages become. |
+
+A `Problem` says why if the number of inks isn't from 2 to 8, if a list hasn't one amount for each ink, or if a mask would refuse the radius, the counts or the coverages.
+
+**Up to the fair share,** an ink's cells depend on its own count alone. Beyond it, the ink keeps those cells and borrows ones that no other ink is using, up to the whole tile. Only borrowed cells may move when another ink changes. Raising one count, with the others unchanged, keeps all of that ink's cells.
+
+**Each coverage is rounded alone.** If the counts then overfill the tile, cells are taken back one at a time from the ink that has most, the last on a tie. If the coverages total 1, to within 1e-9, any blank cells go to the ink with the largest coverage, the first on a tie.
+
+**Evenness** is promised on open tiles of 64 by 64 and up, at radii from 1 to 2. These are the mean and the worst scores on 64 by 64, over 50 seeds at radii 1, 1.5 and 2. The first three rows were as good or better on 256 by 256, to within 0.01.
+
+| Pattern | Promised | 2 inks | 4 inks | 8 inks | A mask |
+|-|-|-|-|-|-|
+| Each ink, from 0.5% to 10% | Under 0.25 | 0.07, 0.12 | 0.08, 0.14 | 0.08, 0.16 | 0.09, 0.16 for its first |
+| All inks together, equal at 0.5% to 2% | Under 0.2 | 0.09, 0.13 | 0.10, 0.13 | 0.10, 0.14 | |
+| One ink alone, from 10% to 90%, borrowing as needed | Under 0.7 | 0.16, 0.46 | 0.23, 0.42 | 0.27, 0.41 | 0.15, 0.41 |
+| Just two inks together, equal at 0.5% to 2% | | 0.09, 0.13 | 0.15, 0.19 | 0.16, 0.22 | |
+| An ink of 60% that borrows, while the others share 30% | | 0.23, 0.33 | 0.27, 0.30 | 0.27, 0.29 | |
+| Each of two inks of 40%, which borrow in a set of 4 or 8 | | 0.23, 0.34 | 0.42, 0.52 | 0.47, 0.56 | 0.30, 0.39 for its second |
+
+These are the worst scores on small tiles, measured in the same way. Patterns of under 4 dots are left out, since one dot scores 1 wherever it is.
+
+| Tile | Each ink up to 10%, with 2, 4 and 8 inks | A mask | One ink alone from 10% to 90%, with 2, 4 and 8 inks | A mask |
+|-|-|-|-|-|
+| 32 by 32 | 0.25, 0.32, 0.32 | 0.41 | 0.50, 0.45, 0.46 | 0.43 |
+| 16 by 16 | 0.19, 0.38, 0.40 | 0.46 | 0.26, 0.43, 0.46 | 0.22 |
+| 8 by 8 | 0.31, 0.32, 0.66 | 0.26 | 0.46, 0.58, 0.72 | 0.36 |
+
+**Thin parts** get their share of each ink, up to its fair share, as they do of a mask and with the same four exceptions.
+
+**A plain mask is the better choice** in these cases:
+- You print one ink at a time. A set's ink is grainier once it borrows, and more so the more inks the set has, so don't ask for more inks than you'll use.
+- Only the total has to be even, as when the inks look alike. A mask's total is even for any amounts, and a set's is only promised for equal, light ones.
+- The tile is under about 16 by 16. On one that's 2 cells wide an ink may be whole rows or columns, and so may two inks together on tiles up to about 6 by 8.
+- You need more than 8 inks, or don't know how many.
+
+**Time** to make a set was from 0.2 to 1.1 times that of a mask for each ink. With four inks, it took 3 times as long as one mask: 0.3 s for 256 by 256 and 7 s for 1024 by 1024. It needs about 60 bytes for each cell of an open tile. A million pixels took under 0.1 s, on any tile.
 
 ## What's proved
 - Every usable cell has a different rank, and no rank is skipped. Just the cells that you reserved have none.
@@ -67,18 +129,22 @@ A bad size, reserved cell, radius, count or coverage fails with a `Problem` that
 - A coverage turns on the nearest whole number of cells, to within floating-point rounding. `mask.is_on` agrees with that pattern.
 - `pattern.cells()` lists each cell that's on just once, in reading order.
 - A larger count or coverage includes every cell of a smaller one.
-- Inks' patterns never share a cell. Counts are accepted whenever none is negative and they fit, and each ink gets exactly its count.
-- Inks' coverages are accepted whenever each is from 0 to 1 and their running total is never more than 1e-9 over 1. Each ink gets its share to within 1.0001 cells plus a billionth of the tile, and one whose coverage is 0 gets nothing.
+- A mask's inks never share a cell. Counts are accepted whenever none is negative and they fit, and each ink gets exactly its count.
+- Their coverages are accepted whenever each is from 0 to 1 and their running total is never more than 1e-9 over 1. Each ink gets its share to within 1.0001 cells plus a billionth of the tile, and one whose coverage is 0 gets nothing.
 - `mask.ink_at` names just the ink whose pattern has that pixel. Together the inks make the pattern for their total, and if that's 1, they leave no usable cell blank.
+- A set accepts counts whenever there's one for each ink, none is negative and they fit. Each ink gets exactly its count, and the inks never share a cell or take a reserved one.
+- An ink within its fair share has the same cells whatever the other counts are, and any larger count includes them. Raising one count, with the others unchanged, never takes a cell from that ink.
+- A set's pixel names just the ink whose pattern has it, and the pattern of them all has just the pixels that have an ink.
+- A set accepts the coverages that a mask does, if there's one for each ink, and answers as it does for their counts. Each count is its coverage rounded alone, with two exceptions. If those overfill the tile, an ink may get fewer, but is never cut below the fair share. If the coverages total 1, the counts fill the tile, and only an ink with the largest coverage may get more. Which ink gives or gains, and how many, is only tested.
 - A pixel that's a whole number of tiles away from a cell is looked up as that cell.
-- Making a mask always ends, and doesn't panic, apart from the one check below. The proof doesn't say how long it takes, and assumes that there's enough memory.
+- Making a mask or a set always ends, and doesn't panic, apart from the one check below. The proof doesn't say how long it takes, and assumes that there's enough memory.
 - No index is out of range and no sum overflows, in any call.
-- Outside thin parts, the search for a cluster or a gap finds the cell that a fresh count of its weights would. That those weights are a Gaussian of the right radius, how reserved cells count, and that the cell then gets the right rank, are only tested. So is all that's done for thin parts: finding them, their shares and the search within them.
+- Outside thin parts, a mask's search for a cluster or a gap finds the cell that a fresh count of its weights would. That those weights are a Gaussian of the right radius, how reserved cells count, and that the cell then gets the right rank, are only tested. So is all that's done for thin parts: finding them, their shares and the search within them. Which cells a set chooses for each ink is only tested too.
 
-The compiler also checks that making a mask can't read the clock, the system's random numbers or anything else but its arguments.
+The compiler also checks that making a mask or a set can't read the clock, the system's random numbers or anything else but its arguments.
 
 ## What's checked at run time
-Each of a blur's weights has to be from 0 to the weight at its center, or making a mask or a score panics. That's true of any Gaussian, but the prover can't follow `exp`. A test tries it on drawn sizes and radii of every magnitude.
+Each of a blur's weights has to be from 0 to the weight at its center, or making a mask, a set or a score panics. That's true of any Gaussian, but the prover can't follow `exp`. A test tries it on drawn sizes and radii of every magnitude.
 
 ## What's only tested
 **Even scatter** is measured, and not proved. These tests draw the seed and a radius from 1 to 2. "Dots" means holes too, and "spacing" is how far apart a level's dots would be in a square grid.
@@ -98,10 +164,12 @@ Each of a blur's weights has to be from 0 to the weight at its center, or making
 | A solid part beside a thin one, at three levels up to 1/25 | 48 by 48, with five kinds of thin part | Its dots are over 0.45 spacings apart, and each of its cells is within 1.6 spacings of one |
 | Thinly spread usable cells, at 3, 5 and 8 dots | 144 cells in a grid, in a line or at random | Over half of a dot's share of the cells are as near to it as the next dot is. The mask scores under 0.4 |
 
-With a few fixed seeds, tests also measure diagonal stripes, tiles that are one cell wide, some long and narrow ones, and each ink's evenness. They measure the shares of nine awkward shapes and of a 320 by 320 one, how a thin part's dots are scattered, and the rims of a disc, a hole and thick lines. On tiles up to 14 by 9, they compare each choice of a cluster or a gap with a slow model. No test measures the evenness of a tile of over 4,096 cells.
+With a few fixed seeds, tests also measure diagonal stripes, tiles that are one cell wide, some long and narrow ones, and each ink's evenness. They measure the shares of nine awkward shapes and of a 320 by 320 one, how a thin part's dots are scattered, and the rims of a disc, a hole and thick lines. On tiles up to 14 by 9, they compare each choice of a cluster or a gap with a slow model. No test measures the evenness of a mask of over 4,096 cells.
 
-**Time** with reserved cells is at most 8 times the open tile's, for five shapes with five layouts each, and two mixes of solid and thin parts on 400 by 400, in test/speed.stet. To keep it so, a very wide blur takes reserved cells in blocks, and is tested to be within 1% of the exact one.
+**A set's evenness** is tested with a drawn seed, radius and number of inks. The three promised scores are checked on sides from 64 to 80, and with one seed on 256 by 256 and on 64 by 500. On sides from 16 to 48, each ink scores under 0.6 at four counts from 6 dots to its fair share. Thin parts' shares of each ink are checked at every count up to the fair share, on the same kinds of shapes as a mask's, and so are rims.
 
-**The mask that a seed gives** is pinned for fifteen cases in tests/pinned.tests, so a change to the method, or to Stet's random numbers, is noticed.
+**Time** with reserved cells is at most 8 times the open tile's, for five shapes with five layouts each, and two mixes of solid and thin parts on 400 by 400, in test/speed.stet. To keep it so, a very wide blur takes reserved cells in blocks, and is tested to be within 1% of the exact one. In test/ink_speed.stet, making a set takes at most 3 times as long as a mask for each ink, on six tiles, and a million pixels take under 10 seconds.
+
+**The mask that a seed gives** is pinned for fifteen cases in tests/pinned.tests, and the set for five, so a change to the method, or to Stet's random numbers, is noticed.
 
 **The clumping score** is checked on known patterns, also where the usable cells are a thin grid, and to be 1 on average over every way to place dots on a small tile.
