@@ -1,8 +1,7 @@
 # Notes
 
 ## Open questions about the spec
-- Does "equal inks" in rule 15 mean all of a set's inks? I've taken it so. If some are equal and the
-  rest are 0, each is still even, but they're less so together.
+None.
 
 ## Rules that must always hold
 1. Every usable cell gets a different rank, no rank is skipped, and a reserved cell gets none.
@@ -33,12 +32,16 @@
     ink keeps those cells and borrows unused ones, and only the borrowed ones may move.
 14. Raising one ink's count, with the others unchanged, never takes a cell from it.
 15. On open tiles of 64 by 64 and up, at radii from 1 to 2, each of a set's inks scores under 0.25
-    from 0.5% to 10%. Equal inks of 0.5% to 2% each score under 0.2 together, and an ink that's
-    printed alone scores under 0.7 from 10% to 90%. On other tiles, inks are well scattered too, and
-    up to its fair share each gives thin parts their share, as in rule 9.
+    from 0.5% to 10%. When all of the set's inks are equal, at 0.5% to 2% each, they score under 0.2
+    together. An ink that's printed alone scores under 0.7 from 10% to 90%. On other tiles, inks are
+    well scattered too, and up to its fair share each gives thin parts their share, as in rule 9.
 16. The same tile, number of inks, radius and random numbers give me the same set. Making it takes
     at most three times as long as making a mask for each ink.
 17. A set's pixels wrap and agree with its patterns, and the work for one doesn't grow with the tile.
+18. A set accepts any coverages from 0 to 1, given one for each ink. If they total 1 or more, no
+    usable cell is blank.
+19. A set scales coverages that total more than 1e-9 over 1 down to a total of 1, keeping their
+    proportions. The reduced coverages are then the amounts that I asked for, in every rule here.
 
 ## Other rules
 - A tile has from 1 to 2^32 cells, since the blur's sums have to fit in an Int. All of them may be
@@ -57,8 +60,8 @@
 - A thin part's count is rounded at each level, so one whose share is under half a dot may get none
   from any seed.
 - A coverage that falls halfway between two counts takes the larger.
-- Inks' coverages may add up to 1e-9 over 1, to allow for floating point. A mask rounds their
-  running total, so coverages that add up to 1 leave no usable cell blank.
+- A mask's inks may add up to 1e-9 over 1, to allow for floating point. It rounds their running
+  total, so coverages that add up to 1 leave no usable cell blank.
 - Changing the amount of one of a mask's inks moves the cells of the inks after it.
 - A set rounds each coverage alone. If the counts overfill the tile, cells are taken back one at a
   time from the ink that has most, the last on a tie. If the coverages total 1, to within 1e-9, any
