@@ -1,22 +1,24 @@
 // Turns the coverages of a set's inks into counts.
 //
 // Each is rounded alone, so that it doesn't depend on the others. Only the heaviest inks make up
-// for rounding that would overfill the tile, or leave holes in one that should be solid.
+// for rounding that would overfill the tile, or leave holes in one that should be solid. A dark
+// color is scaled down first.
 
 import ./allotment { can_fit }
 import ./coverage { nearest_count }
+import ./dark { are_coverages, scaled_down }
 import ./mask { can_share, rounding_allowance, running_total }
 import ./problem { Problem }
 
 pub fn counts_for(coverages: [F64], size: Size) -> List<Int> fails Problem {
   proved require 1 <= coverages.size <= 8 and size <= 1 << 32
   claim never panics
-  claim succeeds == can_share(coverages)
+  claim succeeds == are_coverages(coverages)
   claim if succeeds { result.size == coverages.size and can_fit(result, size) }
   claim if succeeds and is_solid(coverages) { result.sum() == size }
 
   // No ink is cut below the fair share, and only the heaviest of a solid can gain.
-  claim if succeeds {
+  claim if succeeds and can_share(coverages) {
     every ink, count in result {
       count >= min(nearest_count(coverages[ink], size), size / coverages.size)
         and (count <= nearest_count(coverages[ink], size) or may_gain(coverages, ink))
@@ -24,39 +26,46 @@ pub fn counts_for(coverages: [F64], size: Size) -> List<Int> fails Problem {
   }
 
   // No ink is cut at all if there's room for them.
-  claim if succeeds {
+  claim if succeeds and can_share(coverages) {
     rounded = coverages.map(coverage => Int(nearest_count(coverage, size)))
     rounded.sum() > size or every ink, count in result { count >= rounded[ink] }
   }
 
   total = checked_total(coverages)
+  if total > 1.0 + rounding_allowance {
+    return round_to_fit(scaled_down(coverages), size, should_fill: true)
+  }
+
+  round_to_fit(coverages, size, should_fill: total >= 1.0 - rounding_allowance)
+}
+
+fn checked_total(coverages: [F64]) -> F64 fails Problem {
+  claim succeeds == are_coverages(coverages)
+  claim if succeeds { identical(result, running_total(coverages, coverages.size)) }
+
+  var total = 0.0
+  for ink, coverage in coverages {
+    invariant identical(total, running_total(coverages, ink))
+    invariant every i in 0..ink { 0.0 <= coverages[i] <= 1.0 }
+
+    if not (0.0 <= coverage <= 1.0) { fail :bad_coverage(coverage) }
+    total += coverage
+  }
+
+  total
+}
+
+fn round_to_fit(coverages: [F64], size: Size, should_fill: Bool) -> List<Int> {
+  proved require 1 <= coverages.size <= 8 and size <= 1 << 32 and are_coverages(coverages)
+
   var counts = coverages.map(coverage => Int(nearest_count(coverage, size)))
   take_back(edit counts, size)
-  if total >= 1.0 - rounding_allowance {
+  if should_fill {
     largest = coverages.find_max_by(coverage => coverage) else panic("there's an ink")
     counts[largest] += size - counts.sum()
   }
 
   counts
-}
-
-fn checked_total(coverages: [F64]) -> F64 fails Problem {
-  claim succeeds == can_share(coverages)
-  claim if succeeds { identical(result, running_total(coverages, coverages.size)) }
-
-  var total = 0.0
-  for ink, coverage in coverages {
-    invariant identical(total, running_total(coverages, ink)) and 0.0 <= total <= 1.0 + 1e-9
-    invariant every i in 0..ink {
-      0.0 <= coverages[i] <= 1.0 and running_total(coverages, i + 1) <= 1.0 + 1e-9
-    }
-
-    if not (0.0 <= coverage <= 1.0) { fail :bad_coverage(coverage) }
-    total += coverage
-    if total > 1.0 + rounding_allowance { fail :too_much_ink(total) }
-  }
-
-  total
 }
 
 // Each rounding adds half a cell at most, so this takes just a few turns on a tile of any size.
@@ -92,7 +101,7 @@ fn last_with_most(counts: [Int]) -> Size {
   last
 }
 
-// Whether the coverages total 1, to within 1e-9.
+// Whether the coverages total 1 or more, to within 1e-9.
 pub spec fn is_solid(coverages: [F64]) -> Bool {
   running_total(coverages, coverages.size) >= 1.0 - 1e-9
 }

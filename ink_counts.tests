@@ -15,7 +15,13 @@ test "a total counts as 1 if it's within 1e-9 of it" {
   expect counts_for([0.25, 0.25, 0.25, 0.25 - 0.9e-9], 9) == [3, 2, 2, 2]
   expect counts_for([0.25, 0.25, 0.25, 0.25 - 1.1e-9], 9) == [2, 2, 2, 2]
   expect counts_for([0.25, 0.25, 0.25, 0.25 + 0.9e-9], 9) == [2, 2, 2, 3]
-  expect counts_for([0.25, 0.25, 0.25, 0.25 + 1.1e-9], 9) fails :too_much_ink(_)
+  expect counts_for([0.25, 0.25, 0.25, 0.25 + 1.1e-9], 9) == [2, 2, 2, 3]
+}
+
+// The first ink is halfway between two counts, so any scaling rounds it down.
+test "a total is scaled only if it's more than 1e-9 over 1" {
+  expect counts_for([0.25, 0.75 + 0.9e-9], 10) == [3, 7]
+  expect counts_for([0.25, 0.75 + 1.1e-9], 10) == [2, 8]
 }
 
 test "on the largest tile, a total that's just over 1 still fits" {
@@ -23,8 +29,14 @@ test "on the largest tile, a total that's just over 1 still fits" {
   expect counts_for([0.5 + 0.9e-9, 0.5], 1 << 32) == [half, half]
 }
 
+test "on the largest tile, eight full inks get an eighth each" {
+  expect counts_for([1.0; 8], 1 << 32) == List.filled(8, 1 << 29)
+}
+
 test "each coverage has to be from 0 to 1" {
-  expect counts_for([0.0, each(-0.1, 1.1, 0.0 / 0.0, F64.infinity())], 9) fails :bad_coverage(_)
+  bad = each(-0.1, 1.1, 0.0 / 0.0, F64.infinity())
+  expect counts_for([0.0, bad], 9) fails :bad_coverage(_)
+  expect counts_for([1.0, 1.0, bad], 9) fails :bad_coverage(_)
 }
 
 test "only the heaviest inks differ from their own rounding, and by no more than is needed" (
@@ -46,5 +58,25 @@ test "only the heaviest inks differ from their own rounding, and by no more than
     if count > rounded[ink] {
       expect rounded.sum() < size and parts.find(parts.max() else 0) == ink
     }
+  }
+}
+
+// The first two inks alone total over 1.
+test "a dark color gets the counts of its exact proportions, with the same ties" (
+  first: u16,
+  second: u16,
+  others: List<u16>,
+) {
+  full = each(10, 100, 255, 256, 65_535, 1_000_000)
+  light = Int(first) % full + 1
+  levels = [light, full - Int(second) % light]
+    + others.first_items(6).map(level => Int(level) % (full + 1))
+
+  dark = levels.map(level => F64(level) / F64(full))
+  reduced = levels.map(level => F64(level) / F64(levels.sum()))
+
+  // If the levels' sum is even, the first size puts each odd one halfway between two counts.
+  for size in [levels.sum() / 2, 9, 100, 4096, 1 << 32] {
+    expect counts_for(dark, size) == counts_for(reduced, size)
   }
 }

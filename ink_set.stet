@@ -1,8 +1,9 @@
 // Several inks on one tile, each of which has its own evenly scattered cells.
 
 import ./allotment { Allotment, InkCount, can_fit }
+import ./dark { are_coverages }
 import ./ink_counts
-import ./mask { Mask, are_disjoint, can_share }
+import ./mask { Mask, are_disjoint }
 import ./pattern { Pattern }
 import ./problem { Problem }
 import ./tile { Tile }
@@ -60,7 +61,8 @@ pub fn InkSet.ink_at_with_counts(self, x: Int, y: Int, counts: [Int]) -> Size? f
   allotment.ink_with(try @mask.rank_at(x, y))
 }
 
-// The count that each coverage gives its ink. The coverages may add up to at most 1.
+// The count that each coverage gives its ink. Coverages that total over 1 are first scaled down
+// until they total 1, here and in each call below.
 pub fn InkSet.counts_for(self, coverages: [F64]) -> List<Int> fails Problem {
   claim succeeds == @can_cover(coverages)
   claim if succeeds { @can_give(result) }
@@ -93,7 +95,7 @@ pub spec fn InkSet.can_give(self, counts: [Int]) -> Bool {
   counts.size == @ink_count and can_fit(counts, @size())
 }
 
-// Whether there's a coverage for each ink, and a mask would accept them.
+// Whether there's a coverage for each ink, and each is from 0 to 1.
 pub spec fn InkSet.can_cover(self, coverages: [F64]) -> Bool {
-  coverages.size == @ink_count and can_share(coverages)
+  coverages.size == @ink_count and are_coverages(coverages)
 }

@@ -90,7 +90,7 @@ test "coverages give what their counts do" {
 
 test "bad coverages are refused, even at a reserved cell" {
   set = in_reading_order(Layout { width: 3, height: 2, picks: [0] }.tile(), 2)
-  coverages: List<F64> = each([0.1], [0.1, 0.1, 0.1], [0.1, -0.1], [0.6, 0.5])
+  coverages: List<F64> = each([0.1], [0.1, 0.1, 0.1], [0.1, -0.1], [0.6, 1.1])
   expect set.inks(coverages) fails
   expect set.together(coverages) fails
   expect set.ink_at(0, 0, coverages) fails

@@ -180,7 +180,7 @@ pub proof fn raising_a_count_takes_no_cell(
 
 // Only the heaviest ink of a solid can be given more than its own coverage asks for.
 pub proof fn a_light_coverage_is_rounded_alone(set: InkSet, coverages: [F64], ink: Size) {
-  require set.can_cover(coverages), ink < set.ink_count
+  require set.can_cover(coverages), can_share(coverages), ink < set.ink_count
 
   spec rounded = nearest_count(coverages[ink], set.size())
 

@@ -1,7 +1,7 @@
 // Ink sets as a user calls them.
 
 import voidcluster { InkSet, Pattern, Tile }
-import ./ruler { seeded_set, usable_where }
+import ./ruler { seeded, seeded_set, usable_where }
 
 fn four_inks(width: Int, height: Int) -> InkSet { seeded_set(Tile(width, height), 4, 150, 1) }
 
@@ -57,7 +57,10 @@ test "bad coverages are refused with a reason, for patterns and for a pixel" {
   set = four_inks(64, 64)
   (coverages, reason): (List<F64>, Text) = each(
     ([0.1, 0.1, 0.1], "a set of 4 inks needs one amount for each, and was given 3"),
-    ([0.6, 0.5, 0.0, 0.0], "the inks' coverages add up to 1.1 or more, which is over 1"),
+    ([0.9, 0.9, 0.9], "a set of 4 inks needs one amount for each, and was given 3"),
+    ([1.2, 0.0, 0.0, 0.0], "a coverage must be from 0 to 1, and not 1.2"),
+    ([0.9, 0.6, -0.1, 0.0], "a coverage must be from 0 to 1, and not -0.1"),
+    ([0.9, 0.6, 0.0, 0.0 / 0.0], "a coverage must be from 0 to 1, and not NaN"),
     ([0.1, 0.0 / 0.0, 0.0, 0.0], "a coverage must be from 0 to 1, and not NaN"),
   )
 
@@ -94,6 +97,12 @@ test rounded {
   3, 3, [0.25, 0.25, 0.25, 0.25] => [3, 2, 2, 2]
   3, 3, [0.15, 0.15, 0.35, 0.35] => [1, 1, 4, 3]
   3, 3, [0.15, 0.15, 0.35, 0.34] => [1, 1, 3, 3]
+  5, 2, [1.0, 1.0, 1.0, 1.0]     => [3, 3, 2, 2]
+  64, 64, [0.9, 0.6, 0.0, 0.0]   => [2458, 1638, 0, 0]
+  64, 64, [0.6, 0.5, 0.0, 0.0]   => [2234, 1862, 0, 0]
+  64, 64, [1.0, 1.0, 1.0, 1.0]   => [1024, 1024, 1024, 1024]
+  64, 64, [0.0, 1.0, 1.0, 1.0]   => [0, 1366, 1365, 1365]
+  30, 30, [0.6, 1.0, 0.0, 0.0]   => [338, 562, 0, 0]
 }
 
 test "an ink may borrow every usable cell, and no reserved one" {
@@ -114,4 +123,34 @@ test "a tile may have fewer usable cells than inks, or none" {
 
   empty = seeded_set(usable_where(4, 4, (_, _) => false), 2, 150, 1)
   expect counts_of(empty.inks([0.5, 0.5])) == [0, 0]
+  expect counts_of(empty.inks([1.0, 1.0])) == [0, 0]
+}
+
+test "a set prints a deep blue in its proportions, and a mask refuses it" {
+  set = four_inks(64, 64)
+  reduced = set.inks([0.6, 0.4, 0.0, 0.0])
+  expect set.inks([0.9, 0.6, 0.0, 0.0]).map(ink => ink.cells()) == reduced.map(ink => ink.cells())
+  expect seeded(Tile(64, 64), 150, 1).inks([0.9, 0.6]) fails :too_much_ink(_)
+}
+
+test "each pixel of a dark color has the one ink whose pattern has it" {
+  set = four_inks(64, 64)
+  coverages = [0.8, 0.7, 0.6, 0.0]
+  inks = set.inks(coverages)
+  expect counts_of(inks) == [1561, 1365, 1170, 0]
+  expect set.counts_for(coverages) == [1561, 1365, 1170, 0]
+  expect set.together(coverages).count() == 4096
+  for y in 0..64 {
+    for x in 0..64 {
+      expect inks.count(ink => ink.is_on(x, y)) == 1
+      expect set.ink_at(x, y, coverages) == inks.find_where(ink => ink.is_on(x, y))
+    }
+  }
+}
+
+test "a dark color leaves just the reserved cells blank" {
+  set = seeded_set(usable_where(8, 8, (_, y) => y > 0), 3, 150, 1)
+  expect counts_of(set.inks([0.6, 0.0, 0.9])) == [22, 0, 34]
+  together = set.together([0.6, 0.0, 0.9])
+  expect together.count() == 56 and together.cells().all(cell => cell.y > 0)
 }
