@@ -2,7 +2,7 @@
 
 part proofs/dark
 
-import ./mask { running_total }
+import ./mask { can_share, running_total }
 
 // A decimal of up to six places is a whole number of these parts, and so is a level of an 8-bit or
 // 16-bit picture. Eight full inks have under 2^53 of them, so their sum is exact in floating point.
@@ -42,6 +42,11 @@ fn parts_in(coverage: F64) -> F64 { (coverage * parts_in_one).round() }
 // Whether each is from 0 to 1.
 pub spec fn are_coverages(coverages: [F64]) -> Bool {
   every coverage in coverages { 0.0 <= coverage <= 1.0 }
+}
+
+// Whether the coverages total more than 1e-9 over 1.
+pub spec fn is_dark(coverages: [F64]) -> Bool {
+  running_total(coverages, coverages.size) > 1.0 + 1e-9
 }
 
 // Whether a share is a coverage over the total, to within floating-point rounding. 0 stays 0.

@@ -1,7 +1,10 @@
 // The package's promises about several calls, in terms of what a user can see.
 
-import ./allotment { Allotment, own_ranks_come_first, raising_keeps_ranks }
+import ./allotment {
+  Allotment, full_counts_give_every_rank, own_ranks_come_first, raising_keeps_ranks,
+}
 import ./coverage { darker_has_no_fewer, nearest_count, nearly_all_is_all }
+import ./dark { is_dark, just_dark_colors_are_too_much, scaled_down }
 import ./ink_counts { is_solid, may_gain }
 import ./ink_set { InkSet }
 import ./mask { Mask, can_share, cells_for, running_total }
@@ -197,6 +200,64 @@ pub proof fn a_set_is_asked_alike_by_coverage(set: InkSet, coverages: [F64], x: 
   claim set.together(coverages) == set.together_with_counts(counts)
   claim set.ink_at(x, y, coverages) == set.ink_at_with_counts(x, y, counts)
   claim if is_solid(coverages) { counts.sum() == set.size() }
+}
+
+// The reduced coverages aren't scaled again, so all that's claimed of rounding holds for them.
+pub proof fn a_dark_color_prints_as_its_reduced_one(set: InkSet, coverages: [F64]) {
+  require set.can_cover(coverages), is_dark(coverages)
+
+  spec reduced = scaled_down(coverages)
+  claim set.can_cover(reduced) and can_share(reduced) and is_solid(reduced)
+  claim set.counts_for(coverages) == set.counts_for(reduced)
+
+  just_dark_colors_are_too_much(reduced)
+}
+
+pub proof fn a_solid_color_leaves_no_blank(set: InkSet, coverages: [F64], x: Int, y: Int) {
+  require set.can_cover(coverages), is_solid(coverages)
+  claim (set.ink_at(x, y, coverages) is none) == set.tile().is_reserved(x, y)
+  claim set.together(coverages).is_on(x, y) != set.tile().is_reserved(x, y)
+
+  a_set_is_asked_alike_by_coverage(set, coverages, x, y)
+  if set.counts_for(coverages) returns counts { full_counts_leave_no_blank(set, counts, x, y) }
+}
+
+proof fn full_counts_leave_no_blank(set: InkSet, counts: [Int], x: Int, y: Int) {
+  require set.can_give(counts), counts.sum() == set.size()
+  claim (set.ink_at_with_counts(x, y, counts) is none) == set.tile().is_reserved(x, y)
+
+  if set.mask.rank_at(x, y) is some(rank) {
+    full_counts_give_every_rank(Allotment(counts, set.ink_count, set.size()), rank)
+  }
+}
+
+// Neither scaling nor filling the tile may speckle a color with an ink that isn't in it.
+pub proof fn a_sets_unused_ink_gets_nothing(set: InkSet, coverages: [F64], ink: Size) {
+  require set.can_cover(coverages), ink < set.ink_count, coverages[ink] == 0.0
+  claim set.counts_for(coverages)[ink] == 0
+
+  if is_dark(coverages) {
+    a_dark_color_prints_as_its_reduced_one(set, coverages)
+    rounding_adds_no_ink(set, scaled_down(coverages), ink)
+  } else {
+    just_dark_colors_are_too_much(coverages)
+    rounding_adds_no_ink(set, coverages, ink)
+  }
+}
+
+proof fn rounding_adds_no_ink(set: InkSet, coverages: [F64], ink: Size) {
+  require set.can_cover(coverages), can_share(coverages), ink < set.ink_count, coverages[ink] == 0.0
+  claim set.counts_for(coverages)[ink] == 0
+
+  no_ink_totals_0(coverages, coverages.size)
+  a_light_coverage_is_rounded_alone(set, coverages, ink)
+}
+
+proof fn no_ink_totals_0(coverages: [F64], inks: Int) {
+  require inks <= coverages.size
+  claim if coverages.all(coverage => coverage == 0.0) { running_total(coverages, inks) == 0.0 }
+
+  if inks > 0 { no_ink_totals_0(coverages, inks - 1) }
 }
 
 pub proof fn the_set_repeats(

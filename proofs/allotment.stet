@@ -108,6 +108,44 @@ proof fn each_gets_its_count(allotment: Allotment, owners: [Size?], ink: Int) {
   kept_or_borrowed(allotment, allotment.counts.size)
 }
 
+pub proof fn full_counts_give_every_rank(allotment: Allotment, rank: Size) {
+  require rank < allotment.size, allotment.counts.sum() == allotment.size
+  claim allotment.ink_with(rank) is not none
+
+  if allotment.is_kept(rank) {
+    prove allotment.gives(rank % allotment.counts.size, rank)
+  } else {
+    kept_or_borrowed(allotment, allotment.counts.size)
+    spare_only_falls(allotment, rank)
+    spare_is_not_negative(allotment, rank + 1)
+    one_rank_for_all(allotment, rank, allotment.counts.size)
+    some_run_has_it(allotment, rank, allotment.counts.size)
+  }
+}
+
+proof fn spare_only_falls(allotment: Allotment, rank: Int) {
+  require rank >= 0
+  claim allotment.spare_ranks_from(rank) <= allotment.spare_ranks_from(0)
+
+  if rank > 0 {
+    spare_only_falls(allotment, rank - 1)
+    one_rank_for_all(allotment, rank - 1, allotment.counts.size)
+  }
+}
+
+// There's no gap between the inks' runs of spare ranks.
+proof fn some_run_has_it(allotment: Allotment, rank: Size, inks: Int) {
+  require rank < allotment.size, not allotment.is_kept(rank), 0 <= inks <= allotment.counts.size
+  require 0 <= allotment.spare_ranks_from(rank + 1) < allotment.borrowed_before(inks)
+  claim allotment.ink_with(rank) is not none
+
+  if allotment.spare_ranks_from(rank + 1) < allotment.borrowed_before(inks - 1) {
+    some_run_has_it(allotment, rank, inks - 1)
+  } else {
+    prove allotment.gives(inks - 1, rank)
+  }
+}
+
 // Up to the fair share, an ink has the first of the ranks that are dealt to it, and no others.
 pub proof fn own_ranks_come_first(allotment: Allotment, ink: Int, rank: Int) {
   spec inks = allotment.counts.size

@@ -57,3 +57,24 @@ proof fn one_more_share(scaled: F64, asked: F64, total: F64, inks: Int, share: F
   require 0.0 <= coverage <= 1.0, is_share_of(share, coverage, total)
   claim are_in_step(scaled + share, asked + coverage, total, inks + 1)
 }
+
+// So a set scales none of the colors that a mask accepts.
+pub proof fn just_dark_colors_are_too_much(coverages: [F64]) {
+  require are_coverages(coverages), coverages.size <= 8
+  claim can_share(coverages) == not is_dark(coverages)
+
+  the_total_only_rises(coverages, coverages.size)
+}
+
+proof fn the_total_only_rises(coverages: [F64], inks: Int) {
+  require are_coverages(coverages), 0 <= inks <= coverages.size <= 8
+  claim 0.0 <= running_total(coverages, inks) <= 1.01 * F64(inks)
+  claim every fewer in 0..=inks {
+    running_total(coverages, fewer) <= running_total(coverages, inks)
+  }
+
+  if inks > 0 {
+    the_total_only_rises(coverages, inks - 1)
+    prove running_total(coverages, inks - 1) <= running_total(coverages, inks)
+  }
+}
