@@ -44,10 +44,7 @@ fn checked_total(coverages: [F64]) -> F64 fails Problem {
   claim if succeeds { identical(result, running_total(coverages, coverages.size)) }
 
   var total = 0.0
-  for ink, coverage in coverages {
-    invariant identical(total, running_total(coverages, ink))
-    invariant every i in 0..ink { 0.0 <= coverages[i] <= 1.0 }
-
+  for coverage in coverages {
     if not (0.0 <= coverage <= 1.0) { fail :bad_coverage(coverage) }
     total += coverage
   }

@@ -236,6 +236,7 @@ pub proof fn a_sets_unused_ink_gets_nothing(set: InkSet, coverages: [F64], ink: 
   require set.can_cover(coverages), ink < set.ink_count, coverages[ink] == 0.0
   claim set.counts_for(coverages)[ink] == 0
 
+  // Either way, what's rounded is a color that a mask would accept, with this ink at 0.
   if is_dark(coverages) {
     a_dark_color_prints_as_its_reduced_one(set, coverages)
     rounding_adds_no_ink(set, scaled_down(coverages), ink)

@@ -112,13 +112,10 @@ pub proof fn full_counts_give_every_rank(allotment: Allotment, rank: Size) {
   require rank < allotment.size, allotment.counts.sum() == allotment.size
   claim allotment.ink_with(rank) is not none
 
-  if allotment.is_kept(rank) {
-    prove allotment.gives(rank % allotment.counts.size, rank)
-  } else {
+  if not allotment.is_kept(rank) {
     kept_or_borrowed(allotment, allotment.counts.size)
     spare_only_falls(allotment, rank)
     spare_is_not_negative(allotment, rank + 1)
-    one_rank_for_all(allotment, rank, allotment.counts.size)
     some_run_has_it(allotment, rank, allotment.counts.size)
   }
 }
@@ -141,8 +138,6 @@ proof fn some_run_has_it(allotment: Allotment, rank: Size, inks: Int) {
 
   if allotment.spare_ranks_from(rank + 1) < allotment.borrowed_before(inks - 1) {
     some_run_has_it(allotment, rank, inks - 1)
-  } else {
-    prove allotment.gives(inks - 1, rank)
   }
 }
 

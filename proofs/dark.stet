@@ -20,8 +20,6 @@ proof fn parts_give_the_share(coverage: F64, whole: F64, total: F64, inks: Int) 
   require is_in_parts(whole, total, inks), total >= 1.0
   require 0.0 <= coverage <= 1.0, parts_in(coverage) <= whole
   claim is_share_of(parts_in(coverage) / whole, coverage, total)
-
-  prove whole >= 1e15
 }
 
 proof fn shares_add_up(shares: [F64], coverages: [F64], total: F64, inks: Int) {
