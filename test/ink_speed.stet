@@ -54,7 +54,24 @@ fn check_halftoning() {
   if seconds >= 10.0 { panic("halftoning is too slow") }
 }
 
+fn check_dark_halftoning() {
+  start = Clock.monotonic()
+  var rng = random.new(1)
+  set = voidcluster.generate_ink_set(Tile(256, 256), 4, 1.5, edit rng)
+  for y in 0..1000 {
+    for x in 0..1000 {
+      ink = set.ink_at(x, y, [F64(x) / 999.0, F64(y) / 999.0, 0.0, 1.0])
+      if ink is none or ink == 2 { panic("({x}, {y}) is blank, or has the unused ink") }
+    }
+  }
+
+  seconds = (Clock.monotonic() - start).float_seconds()
+  Console.print("a million dark pixels: {seconds.to_fixed(1)} s")
+  if seconds >= 10.0 { panic("halftoning dark colors is too slow") }
+}
+
 fn main() {
   check_making()
   check_halftoning()
+  check_dark_halftoning()
 }
