@@ -41,7 +41,7 @@ demo/main.stet draws a gray ramp and three inks in the terminal. Build it with `
 | `pattern.clumping()` | A score: near 0 for evenly spaced dots, 1 on average for random ones, and more for clumps. It doesn't see fine, regular stripes. |
 | `mask.clumping()` | The mean score at 15 evenly spaced coverages. |
 
-A bad size, reserved cell, radius, count or coverage fails with a `Problem` that says why, and so do inks that need more than the tile has.
+A bad size, reserved cell, radius, count or coverage fails with a `Problem` that says why, and so do a mask's inks if they need more than the tile has.
 
 **The radius** is the blur's standard deviation, in cells. 1.5 is usual, and even scatter is promised from 1 to 2. A smaller radius keeps dots apart: on 64 by 64 at a quarter coverage, about 6%, 30% and 50% of the dots share an edge with another at radius 1, 1.5 and 2. Two touching dots don't count as a clump. Radii outside 1 to 2 are accepted, but a larger one makes a large tile's middle tones grainier, and by about 8 they're no better than random. Where dots or holes are sparse, the blur widens by itself to reach their neighbors, across any reserved cells that lie between them.
 
@@ -88,18 +88,30 @@ if set.ink_at(1000, -3, [0.4, 0.35, 0.05, 0.2]) is some(ink) { Console.print("in
 | `set.ink_at(x, y, coverages)`, `set.ink_at_with_counts(x, y, counts)` | The ink at one pixel, numbered from 0, or none. The work doesn't grow with the tile. |
 | `set.counts_for(coverages)` | The counts that those coverages become. |
 
-A `Problem` says why if the number of inks isn't from 2 to 8, if a list hasn't one amount for each ink, or if a mask would refuse the radius, the counts or the coverages.
+A `Problem` says why if the number of inks isn't from 2 to 8, if a list hasn't one amount for each ink, if a coverage isn't from 0 to 1, or if a mask would refuse the radius or the counts.
 
 **Up to the fair share,** an ink's cells depend on its own count alone. Beyond it, the ink keeps those cells and borrows ones that no other ink is using, up to the whole tile. Only borrowed cells may move when another ink changes. Raising one count, with the others unchanged, keeps all of that ink's cells.
 
 **Each coverage is rounded alone.** If the counts then overfill the tile, cells are taken back one at a time from the ink that has most, the last on a tie. If the coverages total 1, to within 1e-9, any blank cells go to the ink with the largest coverage, the first on a tie.
+
+**A dark color,** whose coverages total over 1, is scaled down until they total 1. The inks keep their proportions, so the hue holds, and no usable cell is blank. Each of a set's calls that takes coverages does this.
+
+```stet
+// A deep blue, of 90% cyan and 60% magenta, prints as 60% and 40%.
+Console.print("{set.counts_for([0.9, 0.6, 0.0, 0.0])}")  // [2458, 1638, 0, 0]
+Console.print("{set.counts_for([0.6, 0.4, 0.0, 0.0])}")  // [2458, 1638, 0, 0]
+```
+
+- The reduced coverages count as the amounts that you asked for. So in a dark color, raising one coverage lowers the other inks' amounts, even those within their fair share.
+- They become counts as any that total 1 do, with the same ties. The proportions are the nearest that floating point has for equal inks, decimals of up to six places, and the levels of an 8-bit or 16-bit picture. Others, such as sevenths, may be off in about the 15th place, so one that's halfway between two counts may go either way.
+- A total that's at most 1e-9 over 1 isn't scaled. Counts that don't fit are refused, and a mask refuses a dark color.
 
 **Evenness** is promised on open tiles of 64 by 64 and up, at radii from 1 to 2. These are the mean and the worst scores on 64 by 64, over 50 seeds at radii 1, 1.5 and 2. The first three rows were as good or better on 256 by 256, to within 0.01.
 
 | Pattern | Promised | 2 inks | 4 inks | 8 inks | A mask |
 |-|-|-|-|-|-|
 | Each ink, from 0.5% to 10% | Under 0.25 | 0.07, 0.12 | 0.08, 0.14 | 0.08, 0.16 | 0.09, 0.16 for its first |
-| All inks together, equal at 0.5% to 2% | Under 0.2 | 0.09, 0.13 | 0.10, 0.13 | 0.10, 0.14 | |
+| All of the set's inks together, equal at 0.5% to 2% | Under 0.2 | 0.09, 0.13 | 0.10, 0.13 | 0.10, 0.14 | |
 | One ink alone, from 10% to 90%, borrowing as needed | Under 0.7 | 0.16, 0.46 | 0.23, 0.42 | 0.27, 0.41 | 0.15, 0.41 |
 | Just two inks together, equal at 0.5% to 2% | | 0.09, 0.13 | 0.15, 0.19 | 0.16, 0.22 | |
 | An ink of 60% that borrows, while the others share 30% | | 0.23, 0.33 | 0.27, 0.30 | 0.27, 0.29 | |
@@ -135,7 +147,9 @@ These are the worst scores on small tiles, measured in the same way. Patterns of
 - A set accepts counts whenever there's one for each ink, none is negative and they fit. Each ink gets exactly its count, and the inks never share a cell or take a reserved one.
 - An ink within its fair share has the same cells whatever the other counts are, and any larger count includes them. Raising one count, with the others unchanged, never takes a cell from that ink.
 - A set's pixel names just the ink whose pattern has it, and the pattern of them all has just the pixels that have an ink.
-- A set accepts the coverages that a mask does, if there's one for each ink, and answers as it does for their counts. Each count is its coverage rounded alone, with two exceptions. If those overfill the tile, an ink may get fewer, but is never cut below the fair share. If the coverages total 1, the counts fill the tile, and only an ink with the largest coverage may get more. Which ink gives or gains, and how many, is only tested.
+- A set accepts coverages just when there's one for each ink and each is from 0 to 1, and answers as it does for their counts. If they total 1 or more, no usable cell is blank. An ink whose coverage is 0 gets nothing.
+- A color that totals more than 1e-9 over 1 gets the same counts as its reduced coverages. Each of those is its coverage over the total, to within about 1e-13, and they total 1 to within 1e-11. That they're exact enough to keep ties is only tested.
+- For reduced coverages, and those that aren't scaled, each count is its coverage rounded alone, with two exceptions. If those overfill the tile, an ink may get fewer, but is never cut below the fair share. If the coverages total 1, the counts fill the tile, and only an ink with the largest coverage may get more. Which ink gives or gains, and how many, is only tested.
 - A pixel that's a whole number of tiles away from a cell is looked up as that cell.
 - Making a mask or a set always ends, and doesn't panic, apart from the one check below. The proof doesn't say how long it takes, and assumes that there's enough memory.
 - No index is out of range and no sum overflows, in any call.
@@ -168,7 +182,7 @@ With a few fixed seeds, tests also measure diagonal stripes, tiles that are one 
 
 **A set's evenness** is tested with a drawn seed, radius and number of inks. The three promised scores are checked on sides from 64 to 80, and with one seed on 256 by 256 and on 64 by 500. On sides from 16 to 48, each ink scores under 0.6 at four counts from 6 dots to its fair share. Thin parts' shares of each ink are checked at every count up to the fair share, on the same kinds of shapes as a mask's, and so are rims.
 
-**Time** with reserved cells is at most 8 times the open tile's, for five shapes with five layouts each, and two mixes of solid and thin parts on 400 by 400, in test/speed.stet. To keep it so, a very wide blur takes reserved cells in blocks, and is tested to be within 1% of the exact one. In test/ink_speed.stet, making a set takes at most 3 times as long as a mask for each ink, on six tiles, and a million pixels take under 10 seconds.
+**Time** with reserved cells is at most 8 times the open tile's, for five shapes with five layouts each, and two mixes of solid and thin parts on 400 by 400, in test/speed.stet. To keep it so, a very wide blur takes reserved cells in blocks, and is tested to be within 1% of the exact one. In test/ink_speed.stet, making a set takes at most 3 times as long as a mask for each ink, on six tiles, and a million pixels take under 10 seconds, in light colors or dark ones.
 
 **The mask that a seed gives** is pinned for fifteen cases in tests/pinned.tests, and the set for five, so a change to the method, or to Stet's random numbers, is noticed.
 
