@@ -136,24 +136,42 @@ These are the worst scores on small tiles, measured in the same way. Patterns of
 **Time** to make a set was from 0.2 to 1.1 times that of a mask for each ink. With four inks, it took 3 times as long as one mask: 0.3 s for 256 by 256 and 7 s for 1024 by 1024. It needs about 60 bytes for each cell of an open tile. A million pixels took under 0.1 s, on any tile.
 
 ## What's proved
+The proofs are about counts, and about which cells may be shared or may move. That the cells are evenly scattered, and that thin parts get their share, is [only tested](#whats-only-tested).
+
+**A mask**
 - Every usable cell has a different rank, and no rank is skipped. Just the cells that you reserved have none.
 - A request for a count from 0 to the mask's size succeeds, and turns on exactly that many cells, none of them reserved.
-- A coverage turns on the nearest whole number of cells, to within floating-point rounding. `mask.is_on` agrees with that pattern.
-- `pattern.cells()` lists each cell that's on just once, in reading order.
+- A coverage turns on the nearest whole number of cells. `mask.is_on` agrees with that pattern.
 - A larger count or coverage includes every cell of a smaller one.
-- A mask's inks never share a cell. Counts are accepted whenever none is negative and they fit, and each ink gets exactly its count.
-- Their coverages are accepted whenever each is from 0 to 1 and their running total is never more than 1e-9 over 1. Each ink gets its share to within 1.0001 cells plus a billionth of the tile, and one whose coverage is 0 gets nothing.
-- `mask.ink_at` names just the ink whose pattern has that pixel. Together the inks make the pattern for their total, and if that's 1, they leave no usable cell blank.
-- A set accepts counts whenever there's one for each ink, none is negative and they fit. Each ink gets exactly its count, and the inks never share a cell or take a reserved one.
-- An ink within its fair share has the same cells whatever the other counts are, and any larger count includes them. Raising one count, with the others unchanged, never takes a cell from that ink.
-- A set's pixel names just the ink whose pattern has it, and the pattern of them all has just the pixels that have an ink.
-- A set accepts coverages just when there's one for each ink and each is from 0 to 1, and answers as it does for their counts. If they total 1 or more, no usable cell is blank. An ink whose coverage is 0 gets nothing.
-- A color that totals more than 1e-9 over 1 gets the same counts as its reduced coverages. Each of those is its coverage over the total, to within about 1e-13, and they total 1 to within 1e-11. That they're exact enough to keep ties is only tested.
-- For reduced coverages, and those that aren't scaled, each count is its coverage rounded alone, with two exceptions. If those overfill the tile, an ink may get fewer, but is never cut below the fair share. If the coverages total 1, the counts fill the tile, and only an ink with the largest coverage may get more. Which ink gives or gains, and how many, is only tested.
+- Outside thin parts, the search for a cluster or a gap finds the best cell by the blur that it's given. It's only tested that this is the right blur, and that the cell then gets the right rank.
+
+**A mask's inks**
+- They never share a cell.
+- Counts are accepted whenever none is negative and they fit, and each ink gets exactly its count.
+- Coverages are accepted whenever each is from 0 to 1 and they total at most 1e-9 over 1. Each ink gets its coverage to within 1.0001 cells plus a billionth of the tile, and one whose coverage is 0 gets nothing.
+- Together the inks make the pattern for their total. If that's 1, no usable cell is blank.
+- `mask.ink_at` names just the ink whose pattern has that pixel.
+
+**An ink set, asked by counts**
+- Counts are accepted whenever there's one for each ink, none is negative and they fit. Each ink gets exactly its count, and the inks never share a cell or take a reserved one.
+- An ink whose count is within its fair share has the same cells whatever the other counts are, and any larger count includes them.
+- Raising one count, with the others unchanged, never takes a cell from that ink.
+- A pixel names just the ink whose pattern has it, and the pattern of them all has just the pixels that have an ink.
+
+**An ink set, asked by coverages**
+- Coverages are accepted just when there's one for each ink and each is from 0 to 1. The answer is the one for the counts that `set.counts_for` gives.
+- If they total 1 or more, no usable cell is blank. An ink whose coverage is 0 gets nothing.
+- A dark color, which totals more than 1e-9 over 1, prints as its reduced coverages do. Each of those is the ink's coverage over the total, to within about 1e-13.
+- After any scaling, each ink gets the nearest count to its coverage, with two exceptions. If those counts overfill the tile, an ink may get fewer, but is never cut below the fair share. If the coverages total 1, to within 1e-9, an ink with the largest coverage may get more.
+- In those two cases, it's only tested which ink gives or gains, and that it's just a few cells. So a dark color's hue is proved for its reduced coverages, and only tested for its counts.
+
+**Masks and sets alike**
 - A pixel that's a whole number of tiles away from a cell is looked up as that cell.
-- Making a mask or a set always ends, and doesn't panic, apart from the one check below. The proof doesn't say how long it takes, and assumes that there's enough memory.
+- `pattern.cells()` lists each cell that's on just once, in reading order.
+- Making a mask or a set always ends, and can only panic at [one check on the blur](#whats-checked-at-run-time). The proof doesn't say how long it takes, and assumes that there's enough memory.
 - No index is out of range and no sum overflows, in any call.
-- Outside thin parts, a mask's search for a cluster or a gap finds the cell that a fresh count of its weights would. That those weights are a Gaussian of the right radius, how reserved cells count, and that the cell then gets the right rank, are only tested. So is all that's done for thin parts: finding them, their shares and the search within them. Which cells a set chooses for each ink is only tested too.
+
+"Nearest" allows for floating-point rounding, so the proofs let a coverage that's halfway between two counts take either. It's only tested that it takes the larger. A decimal that floating point holds as slightly less may take the smaller: 0.145 of 100 cells gives 14.
 
 The compiler also checks that making a mask or a set can't read the clock, the system's random numbers or anything else but its arguments.
 
