@@ -59,3 +59,49 @@ I used callers that aren't committed, and found nothing more.
 - **Evenness:** rule 7 on 121,500 small masks, rule 8 on 6,000 seeds (0.131 at worst), and rule 15 on 1,800 sets. I scored masks up to 2048 by 2048, sets up to 1024 by 1024 and long, narrow tiles, and looked at pictures of twelve patterns.
 - **Reserved cells:** shares at every level on about 70 layouts, the rims of strips from 3 to 8 cells wide, and scores on about 3,000 tiles with 2 to 6 usable cells.
 - **Time:** reserved cells made it 6.4 times as long at worst, against a limit of 8. A set took at most about as long as a mask for each ink.
+
+## 2027-01-08, at f7b649b
+I looked where the review above didn't, and found two more bugs, both milder than those. The code hasn't changed since then, and tiles and seeds are written in the same way.
+
+### Bug 3: small squares beside a solid part are starved of dots and of holes
+**Input.** A 256 by 256 tile with a solid part and a dashed line of sixteen 9 by 9 squares. A cell is usable if `x < 200 or (220 <= x < 229 and y % 16 < 9)`. Make masks from the seeds 0 to 49, and count the dots on the squares' 1,296 cells, or the holes above half coverage.
+
+**Right answer.** By rule 9, the mean is from two thirds to one and a half times the share. At 3%, dots are 5.8 cells apart, so a 9 by 9 square is thin as NOTES.md defines it. The promise doesn't name squares or dashes, but it covers lines of any thickness, and these are none of its four exceptions.
+
+| Squares | Radius | Coverage | Their share | Promised | They got |
+|-|-|-|-|-|-|
+| 9 by 9, every 16 rows | 1.5 | 0.03 | 38.9 dots | 25.9 to 58.3 | 23.3 |
+| The same | 1.5 | 0.97 | 38.9 holes | 25.9 to 58.3 | 23.0 |
+| 17 by 17, every 32 rows | 1.5 | 0.993 | 16.2 holes | 10.8 to 24.3 | 8.7 |
+| 5 by 5, every 16 rows | 1 | 0.875 | 50 holes | 33.3 to 75 | 30.0 |
+
+**What it did.** The squares print a 3% tint as 1.8%, and radii 1 and 2 are about the same. Each size fails around its own tones. Sides of 6 and 10 failed too, at about 0.6 of the share. Discs and unbroken lines got their shares, and so did a set's first ink on these same squares.
+
+### Bug 4: a set's lightest dots line the rims of thick lines
+**Input.** A 256 by 256 tile that's usable where `y % 16 < 5`. Make sets of two inks at radius 1.5 from the seeds 0 to 19, and ask for `set.inks([0.005, 0.005])`. Count each ink's dots on the rims, where `y % 16` is 0 or 4.
+
+**Right answer.** Rule 10 says that dots don't line the rim of a reserved area, with no exception for sets or for tiles without a solid part. The rims are two fifths of these cells, so they should get about two fifths of the dots, or fewer. For a set on thick lines, tests/shapes.tests takes the rule to mean under 1.25 times the share.
+
+| Tile | Inks | Coverage | An ink's dots | The rims' share | They got |
+|-|-|-|-|-|-|
+| As above | 2 | 0.005 | 102 | 40.8 | 74 |
+| As above | 4 | 0.002 | 41 | 16.4 | 28 |
+| 512 by 512, `y % 32 < 9` | 2 | 0.001 | 74 | 16.4 | 51 |
+| The same | 4 | 0.001 | 74 | 16.4 | 38 |
+
+**What it did.** Most of each ink's dots lie on the lines' edges, at 1.7 to 3.1 times their share, and radii 1 and 2 are the same. It's only in the lightest tones, and has gone by 2%. On the first tile, it also went away when a third of it was made solid. A mask put no dots on these rims at those levels.
+
+### For the owner to decide
+- **A set's nearly solid colors can print a thin part too dark.** Only a set's dots are promised their share, and not its blanks. On 128 by 128, usable where `x < 42 or (y % 16 < 5 and 1 <= x % 16 < 6)`, two inks of 0.495 left 2.6 of the squares' 1,000 cells blank, where their share is 10, over 50 seeds.
+- **On a small tile, one ink can gain enough to change the hue.** With eight coverages of 1 on 7 by 5, the first ink gets 7 cells and the others 4 each. That's the stated rule, but 5, 5, 5 and then 4 each would be nearer.
+- **A set's very first dot is always at the top of the tile.** On 256 by 256, the first ink's first dot was in row 0 for 65 of 100 seeds, and never past row 4. That could matter to someone who draws a few samples from each of many seeds.
+- **With reserved cells, a single dot can score far over 1.** README.md's "one dot scores 1 wherever it is" holds for open tiles. On long, narrow ones, a dot on an outlying usable cell scored up to 22.
+
+### What else I tried
+I used callers that aren't committed, and found nothing more.
+- **As a package:** README.md's examples, in a new project after `stet add`, print what it says.
+- **Shares:** 1,200 drawn shapes of strokes, rings, grids and islands, and scans of discs, diamonds, meshes, barcodes and ribbons, for masks and sets, and borrowed inks on eight layouts. What failed was bug 3, or was like bug 1. For whoever fixes that one: a dotted line 2 rows from a hairline got 0.53 of its holes, and a grid between checkered bands got 0.53 of its dots, so it isn't only holes.
+- **Evenness:** each cell's chance of a dot over 1,500 seeds on eight shapes, the closest pairs among the first dots and last holes, gaps along a hairline, each row's share on narrow tiles, and whole rows or columns on 83,000 small masks with 1 to 4 reserved cells.
+- **Colors:** in 12,000 drawn colors on 64 by 64, no ink scored over 0.68, and sweeping one coverage from 0 to 1 never lowered that ink's count.
+- **Scores:** none was negative or not finite on about 1,500 tiny or long tiles. The tiny ones had radii from 5e-324 to 1e308.
+- **Time:** at radius 1, on ten sizes and eight layouts, reserved cells made it 4.7 times as long at worst.
