@@ -103,6 +103,12 @@ test rounded {
   64, 64, [1.0, 1.0, 1.0, 1.0]   => [1024, 1024, 1024, 1024]
   64, 64, [0.0, 1.0, 1.0, 1.0]   => [0, 1366, 1365, 1365]
   30, 30, [0.6, 1.0, 0.0, 0.0]   => [338, 562, 0, 0]
+  64, 64, [0.9, 0.8, 0.05, 0.0]  => [2060, 1831, 205, 0]
+  64, 64, [1.0, 1.0, 0.3, 0.0]   => [1536, 1536, 1024, 0]
+  64, 64, [1.0, 0.7, 0.3, 0.02]  => [1759, 1231, 1024, 82]
+  64, 64, [1.0, 0.6, 0.3, 0.1]   => [1638, 1024, 1024, 410]
+  64, 64, [0.6, 0.4, 0.4, 1.0]   => [1024, 1024, 1024, 1024]
+  5, 2, [1.0, 1.0, 0.1, 0.0]     => [5, 4, 1, 0]
 }
 
 test "an ink may borrow every usable cell, and no reserved one" {
@@ -135,10 +141,14 @@ test "a set prints a deep blue in its proportions, and a mask refuses it" {
 
 test "each pixel of a dark color has the one ink whose pattern has it" {
   set = four_inks(64, 64)
-  coverages = [0.8, 0.7, 0.6, 0.0]
+  (coverages, counts): (List<F64>, List<Size>) = each(
+    ([0.8, 0.7, 0.6, 0.0], [1561, 1365, 1170, 0]),
+    ([0.9, 0.8, 0.05, 0.0], [2060, 1831, 205, 0]),
+  )
+
   inks = set.inks(coverages)
-  expect counts_of(inks) == [1561, 1365, 1170, 0]
-  expect set.counts_for(coverages) == [1561, 1365, 1170, 0]
+  expect counts_of(inks) == counts
+  expect set.counts_for(coverages) == counts.map(count => Int(count))
   expect set.together(coverages).count() == 4096
   for y in 0..64 {
     for x in 0..64 {
@@ -153,4 +163,10 @@ test "a dark color leaves just the reserved cells blank" {
   expect counts_of(set.inks([0.6, 0.0, 0.9])) == [22, 0, 34]
   together = set.together([0.6, 0.0, 0.9])
   expect together.count() == 56 and together.cells().all(cell => cell.y > 0)
+}
+
+test "a dark color leaves a light ink its cells, and a heavier one those of its fair share" {
+  set = four_inks(64, 64)
+  expect set.inks([0.9, 0.8, 0.05, 0.0])[2].cells() == set.inks([0.4, 0.4, 0.05, 0.0])[2].cells()
+  expect set.inks([1.0, 1.0, 0.3, 0.0])[2].cells() == set.inks([0.0, 0.0, 0.25, 0.0])[2].cells()
 }
