@@ -53,6 +53,24 @@ test "an ink keeps the cells that it has alone, up to its fair share" (
   }
 }
 
+test "in any color, an ink keeps the cells that its coverage has alone, up to its fair share" (
+  layout: Layout,
+  inks: InkCount,
+  levels: [u8; 8],
+) {
+  set = in_reading_order(layout.tile(), inks)
+  color = levels[..inks].map(level => F64(level % 21) / 20.0)
+  for ink, pattern in set.inks(color) {
+    var alone = List.filled(inks, 0.0), own = List.filled(inks, 0)
+    alone[ink] = color[ink]
+    own[ink] = min(set.counts_for(alone)[ink], set.fair_share())
+    expect includes(pattern, set.inks_with_counts(own)[ink])
+    if Int(levels[ink] % 21) * set.size() <= 20 * set.fair_share() {
+      expect pattern.count() == own[ink]
+    }
+  }
+}
+
 test "raising a count keeps the ink's cells, until the tile is full" (
   layout: Layout,
   inks: InkCount,

@@ -192,6 +192,49 @@ pub proof fn a_light_coverage_is_rounded_alone(set: InkSet, coverages: [F64], in
   claim set.counts_for(coverages)[ink] == rounded
 }
 
+// The coverage is the one that the user gives, however dark either color is.
+pub proof fn a_light_coverage_stays_put(
+  set: InkSet,
+  color: [F64],
+  other: [F64],
+  ink: Size,
+  x: Int,
+  y: Int,
+) {
+  require set.can_cover(color), set.can_cover(other), ink < set.ink_count, color[ink] == other[ink]
+  require nearest_count(color[ink], set.size()) <= set.fair_share()
+
+  // An ink that asks for a whole fair part may be given the cells that rounding leaves blank.
+  require color[ink] < 1.0 / F64(set.ink_count) - 1e-9
+
+  claim set.inks(color)[ink].is_on(x, y) == set.inks(other)[ink].is_on(x, y)
+
+  a_set_is_asked_alike_by_coverage(set, color, x, y)
+  a_set_is_asked_alike_by_coverage(set, other, x, y)
+  if set.counts_for(color) returns counts and set.counts_for(other) returns others {
+    an_ink_within_its_share_stays_put(set, counts, others, ink, x, y)
+  }
+}
+
+// In any color, an ink has the cells of its own coverage, as far as its fair share.
+pub proof fn no_color_takes_an_inks_own_cells(
+  set: InkSet,
+  color: [F64],
+  fewer: [Int],
+  ink: Size,
+  x: Int,
+  y: Int,
+) {
+  require set.can_cover(color), set.can_give(fewer), ink < set.ink_count
+  require fewer[ink] <= min(nearest_count(color[ink], set.size()), set.fair_share())
+  claim if set.inks_with_counts(fewer)[ink].is_on(x, y) { set.inks(color)[ink].is_on(x, y) }
+
+  a_set_is_asked_alike_by_coverage(set, color, x, y)
+  if set.counts_for(color) returns counts {
+    a_larger_count_includes_one_within_the_share(set, fewer, counts, ink, x, y)
+  }
+}
+
 pub proof fn a_set_is_asked_alike_by_coverage(set: InkSet, coverages: [F64], x: Int, y: Int) {
   require set.can_cover(coverages)
 
