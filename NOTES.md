@@ -29,7 +29,8 @@ None.
     quick to make. With reserved cells, it takes at most 8 times as long.
 12. An ink set's inks never share a cell or take a reserved one, and each gets exactly its count.
 13. An ink within its fair share has the same cells, whatever the other inks ask for. Beyond it, the
-    ink keeps those cells and borrows unused ones, and only the borrowed ones may move.
+    ink keeps those cells and borrows unused ones, and only the borrowed ones may move. That goes
+    for the coverages that I give, dark colors included.
 14. Raising one ink's count, with the others unchanged, never takes a cell from it.
 15. On open tiles of 64 by 64 and up, at radii from 1 to 2, each of a set's inks scores under 0.25
     from 0.5% to 10%. When all of the set's inks are equal, at 0.5% to 2% each, they score under 0.2
@@ -40,8 +41,10 @@ None.
 17. A set's pixels wrap and agree with its patterns, and the work for one doesn't grow with the tile.
 18. A set accepts any coverages from 0 to 1, given one for each ink. If they total 1 or more, no
     usable cell is blank.
-19. A set scales coverages that total more than 1e-9 over 1 down to a total of 1, keeping their
-    proportions. The reduced coverages are then the amounts that I asked for, in every rule here.
+19. A set reduces coverages that total more than 1e-9 over 1 to a total of 1. An ink that asks for
+    at most a fair part, which is 1 over the number of inks, keeps its coverage. The others are
+    multiplied by one factor, except that none goes below a fair part. That outranks keeping the
+    hue. The reduced coverages become counts as any that total 1 do.
 
 ## Other rules
 - A tile has from 1 to 2^32 cells, since the blur's sums have to fit in an Int. All of them may be

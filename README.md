@@ -90,21 +90,30 @@ if set.ink_at(1000, -3, [0.4, 0.35, 0.05, 0.2]) is some(ink) { Console.print("in
 
 A `Problem` says why if the number of inks isn't from 2 to 8, if a list hasn't one amount for each ink, if a coverage isn't from 0 to 1, or if a mask would refuse the radius or the counts.
 
-**Up to the fair share,** an ink's cells depend on its own count alone. Beyond it, the ink keeps those cells and borrows ones that no other ink is using, up to the whole tile. Only borrowed cells may move when another ink changes. Raising one count, with the others unchanged, keeps all of that ink's cells.
+**Up to the fair share,** an ink's cells depend on its own count or coverage alone, however dark the color. Beyond it, the ink keeps those cells and borrows ones that no other ink is using, up to the whole tile. Only borrowed cells may move when another ink changes. Raising one count, with the others unchanged, keeps all of that ink's cells.
 
 **Each coverage is rounded alone.** If the counts then overfill the tile, cells are taken back one at a time from the ink that has most, the last on a tie. If the coverages total 1, to within 1e-9, any blank cells go to the ink with the largest coverage, the first on a tie.
 
-**A dark color,** whose coverages total over 1, is scaled down until they total 1. The inks keep their proportions, so the hue holds, and no usable cell is blank. Each of a set's calls that takes coverages does this.
+**A dark color,** whose coverages total over 1, is reduced until they total 1, so no usable cell is blank. Call 1 over the number of inks a fair part. An ink that asks for at most a fair part keeps its coverage. The others are multiplied by one factor, except that none goes below a fair part. So an even tint stays put where the picture darkens. Each of a set's calls that takes coverages does this.
+
+The price is the hue, since only the heavy inks give way. To keep the hue, scale the color to a total of 1 yourself, by dividing each coverage by their total. Then its light inks fade too.
 
 ```stet
 // A deep blue, of 90% cyan and 60% magenta, prints as 60% and 40%.
 Console.print("{set.counts_for([0.9, 0.6, 0.0, 0.0])}")  // [2458, 1638, 0, 0]
-Console.print("{set.counts_for([0.6, 0.4, 0.0, 0.0])}")  // [2458, 1638, 0, 0]
+
+// The second ink asks for twice as much as the third, and gets the same.
+color = [1.0, 0.6, 0.3, 0.1]
+Console.print("{set.counts_for(color)}")  // [1638, 1024, 1024, 410]
+
+// This keeps the hue, but the last ink has half of the cells that 10% has elsewhere.
+scaled = color.map(coverage => coverage / color.sum())
+Console.print("{set.counts_for(scaled)}")  // [2048, 1229, 614, 205]
 ```
 
-- The reduced coverages count as the amounts that you asked for. So in a dark color, raising one coverage lowers the other inks' amounts, even those within their fair share.
-- They become counts as any that total 1 do, with the same ties. The proportions are the nearest that floating point has for equal inks, decimals of up to six places, and the levels of an 8-bit or 16-bit picture. Others, such as sevenths, may be off in about the 15th place, so one that's halfway between two counts may go either way.
-- A total that's at most 1e-9 over 1 isn't scaled. Counts that don't fit are refused, and a mask refuses a dark color.
+- The reduced coverages become counts as any that total 1 do, with the same ties. They're the nearest that floating point has for equal inks, decimals of up to six places, and the levels of an 8-bit or 16-bit picture. Others, such as sevenths, may be off in about the 15th place. Either way, one that's halfway between two counts may take the smaller, if floating point can't hold it exactly.
+- On a small tile, the cells that rounding leaves blank can change the hue too. Eight equal inks on 7 by 5 get 7 cells for the first, and 4 each for the others.
+- A total that's at most 1e-9 over 1 isn't reduced. Counts that don't fit are refused, and a mask refuses a dark color.
 
 **Evenness** is promised on open tiles of 64 by 64 and up, at radii from 1 to 2. These are the mean and the worst scores on 64 by 64, over 50 seeds at radii 1, 1.5 and 2. The first three rows were as good or better on 256 by 256, to within 0.01.
 
@@ -161,9 +170,11 @@ The proofs are about counts, and about which cells may be shared or may move. Th
 **An ink set, asked by coverages**
 - Coverages are accepted just when there's one for each ink and each is from 0 to 1. The answer is the one for the counts that `set.counts_for` gives.
 - If they total 1 or more, no usable cell is blank. An ink whose coverage is 0 gets nothing.
-- A dark color, which totals more than 1e-9 over 1, prints as its reduced coverages do. Each of those is the ink's coverage over the total, to within about 1e-13.
-- After any scaling, each ink gets the nearest count to its coverage, with two exceptions. If those counts overfill the tile, an ink may get fewer, but is never cut below the fair share. If the coverages total 1, to within 1e-9, an ink with the largest coverage may get more.
-- In those two cases, it's only tested which ink gives or gains, and that it's just a few cells. So a dark color's hue is proved for its reduced coverages, and only tested for its counts.
+- In any color, dark ones included, an ink has all the cells of its coverage's nearest count, as far as its fair share.
+- If that count is within its fair share, and the coverage is more than 1e-9 under a fair part, the ink has the same cells whatever the others ask for. It's only tested that one at just a fair part gains none, where that's a whole number of cells.
+- A dark color, which totals more than 1e-9 over 1, prints as its reduced coverages do. An ink of at most a fair part keeps its coverage. Each of the others gets its coverage times one factor, or a fair part if that's more, and they all total 1. Both hold to within 1e-11.
+- After any reduction, each ink gets the nearest count to its coverage, with two exceptions. If those counts overfill the tile, an ink may get fewer, but is never cut below the fair share. If the coverages total 1, to within 1e-9, an ink with the largest coverage may get more.
+- In those two cases, it's only tested which ink gives or gains, and that it's just a few cells.
 
 **Masks and sets alike**
 - A pixel that's a whole number of tiles away from a cell is looked up as that cell.

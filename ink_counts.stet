@@ -2,11 +2,11 @@
 //
 // Each is rounded alone, so that it doesn't depend on the others. Only the heaviest inks make up
 // for rounding that would overfill the tile, or leave holes in one that should be solid. A dark
-// color is scaled down first.
+// color is reduced first.
 
 import ./allotment { can_fit }
 import ./coverage { nearest_count }
-import ./dark { are_coverages, scaled_down }
+import ./dark { are_coverages, fair_part, reduce }
 import ./mask { can_share, rounding_allowance, running_total }
 import ./problem { Problem }
 
@@ -17,11 +17,17 @@ pub fn counts_for(coverages: [F64], size: Size) -> List<Int> fails Problem {
   claim if succeeds { result.size == coverages.size and can_fit(result, size) }
   claim if succeeds and is_solid(coverages) { result.sum() == size }
 
-  // No ink is cut below the fair share, and only the heaviest of a solid can gain.
-  claim if succeeds and can_share(coverages) {
+  // However dark the color, no ink is cut below the fair share.
+  claim if succeeds {
     every ink, count in result {
       count >= min(nearest_count(coverages[ink], size), size / coverages.size)
-        and (count <= nearest_count(coverages[ink], size) or may_gain(coverages, ink))
+    }
+  }
+
+  // Only the heaviest of a solid can gain.
+  claim if succeeds and can_share(coverages) {
+    every ink, count in result {
+      count <= nearest_count(coverages[ink], size) or may_gain(coverages, ink)
     }
   }
 
@@ -33,7 +39,13 @@ pub fn counts_for(coverages: [F64], size: Size) -> List<Int> fails Problem {
 
   total = checked_total(coverages)
   if total > 1.0 + rounding_allowance {
-    return round_to_fit(scaled_down(coverages), size, should_fill: true)
+    proof a_fair_part_has_the_fair_share(coverages.size, size)
+    reduced = reduce(coverages)
+    prove every ink, coverage in coverages {
+      nearest_count(reduced[ink], size) >= min(nearest_count(coverage, size), size / coverages.size)
+    }
+
+    return round_to_fit(reduced, size, should_fill: true)
   }
 
   round_to_fit(coverages, size, should_fill: total >= 1.0 - rounding_allowance)
@@ -54,6 +66,9 @@ fn checked_total(coverages: [F64]) -> F64 fails Problem {
 
 fn round_to_fit(coverages: [F64], size: Size, should_fill: Bool) -> List<Int> {
   proved require 1 <= coverages.size <= 8 and size <= 1 << 32 and are_coverages(coverages)
+  claim result.size == coverages.size and every ink, count in result {
+    count >= min(nearest_count(coverages[ink], size), size / coverages.size)
+  }
 
   var counts = coverages.map(coverage => Int(nearest_count(coverage, size)))
   take_back(edit counts, size)
@@ -108,4 +123,13 @@ pub spec fn may_gain(coverages: [F64], ink: Size) -> Bool {
   require ink < coverages.size
 
   is_solid(coverages) and every other in coverages { other <= coverages[ink] }
+}
+
+proof fn a_fair_part_has_the_fair_share(inks: Size, size: Size) {
+  require 1 <= inks <= 8, size <= 1 << 32
+  claim every coverage: F64 {
+    if fair_part(inks) <= coverage <= 1.0 { nearest_count(coverage, size) >= size / inks }
+  } by {
+    cases inks
+  }
 }

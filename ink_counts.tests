@@ -15,13 +15,13 @@ test "a total counts as 1 if it's within 1e-9 of it" {
   expect counts_for([0.25, 0.25, 0.25, 0.25 - 0.9e-9], 9) == [3, 2, 2, 2]
   expect counts_for([0.25, 0.25, 0.25, 0.25 - 1.1e-9], 9) == [2, 2, 2, 2]
   expect counts_for([0.25, 0.25, 0.25, 0.25 + 0.9e-9], 9) == [2, 2, 2, 3]
-  expect counts_for([0.25, 0.25, 0.25, 0.25 + 1.1e-9], 9) == [2, 2, 2, 3]
+  expect counts_for([0.25, 0.25, 0.25, 0.25 + 1.1e-9], 9) == [3, 2, 2, 2]
 }
 
-// The first ink is halfway between two counts, so any scaling rounds it down.
-test "a total is scaled only if it's more than 1e-9 over 1" {
-  expect counts_for([0.25, 0.75 + 0.9e-9], 10) == [3, 7]
-  expect counts_for([0.25, 0.75 + 1.1e-9], 10) == [2, 8]
+// The first ink is halfway between two counts, so any reduction rounds it down.
+test "a color is reduced only if it totals more than 1e-9 over 1" {
+  expect counts_for([0.35, 0.65 + 0.9e-9, 0.0], 10) == [4, 6, 0]
+  expect counts_for([0.35, 0.65 + 1.1e-9, 0.0], 10) == [3, 7, 0]
 }
 
 test "on the largest tile, a total that's just over 1 still fits" {
@@ -61,8 +61,32 @@ test "only the heaviest inks differ from their own rounding, and by no more than
   }
 }
 
+// A color's coverages, as fractions that have the same denominator.
+data Fractions { tops: List<Int>, bottom: Int }
+
+// Tries each choice of heavy inks to multiply, until the rule holds with the factor that it gives.
+fn reduced_exactly(color: Fractions) -> Fractions {
+  inks = color.tops.size
+  (fair, asked) = (color.bottom, color.tops.map(top => top * inks))
+  for choice in 1..1 << inks {
+    var room = inks * fair, chosen = 0
+    for ink, amount in asked {
+      if ((choice >> ink) & 1) == 1 { chosen += amount } else { room -= min(amount, fair) }
+    }
+
+    tops = asked.map(amount => {
+      if amount <= fair { amount * chosen } else { max(fair * chosen, amount * room) }
+    })
+
+    bottom = inks * fair * chosen
+    if bottom > 0 and tops.sum() == bottom { return Fractions { tops, bottom } }
+  }
+
+  panic("no factor makes the total 1")
+}
+
 // The first two inks alone total over 1.
-test "a dark color gets the counts of its exact proportions, with the same ties" (
+test "a dark color gets the counts of its exactly reduced one, with the same ties" (
   first: u16,
   second: u16,
   others: List<u16>,
@@ -73,10 +97,12 @@ test "a dark color gets the counts of its exact proportions, with the same ties"
     + others.first_items(6).map(level => Int(level) % (full + 1))
 
   dark = levels.map(level => F64(level) / F64(full))
-  reduced = levels.map(level => F64(level) / F64(levels.sum()))
+  exact = reduced_exactly(Fractions { tops: levels, bottom: full })
+  reduced = exact.tops.map(top => F64(top) / F64(exact.bottom))
 
-  // If the levels' sum is even, the first size puts each odd one halfway between two counts.
-  for size in [levels.sum() / 2, 9, 100, 4096, 1 << 32] {
+  // These sizes put an ink halfway between two counts, if any can.
+  halfway = exact.tops.map(top => min(exact.bottom / top.gcd(exact.bottom) / 2, 1 << 32))
+  for size in halfway + [9, 100, 4096, 1 << 32] {
     expect counts_for(dark, size) == counts_for(reduced, size)
   }
 }

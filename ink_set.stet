@@ -61,8 +61,8 @@ pub fn InkSet.ink_at_with_counts(self, x: Int, y: Int, counts: [Int]) -> Size? f
   allotment.ink_with(try @mask.rank_at(x, y))
 }
 
-// The count that each coverage gives its ink. Coverages that total over 1 are first scaled down
-// until they total 1, here and in each call below.
+// The count that each coverage gives its ink. Coverages that total over 1 are first reduced until
+// they total 1, here and in each call below. That takes none below 1 over the number of inks.
 pub fn InkSet.counts_for(self, coverages: [F64]) -> List<Int> fails Problem {
   claim succeeds == @can_cover(coverages)
   claim if succeeds { @can_give(result) }

@@ -4,7 +4,9 @@ import ./allotment {
   Allotment, full_counts_give_every_rank, own_ranks_come_first, raising_keeps_ranks,
 }
 import ./coverage { darker_has_no_fewer, nearest_count, nearly_all_is_all }
-import ./dark { is_dark, just_dark_colors_are_too_much, scaled_down }
+import ./dark {
+  are_coverages, fair_part, is_dark, just_dark_colors_are_too_much, light_inks_fit, reduce,
+}
 import ./ink_counts { is_solid, may_gain }
 import ./ink_set { InkSet }
 import ./mask { Mask, can_share, cells_for, running_total }
@@ -211,6 +213,9 @@ pub proof fn a_light_coverage_stays_put(
 
   a_set_is_asked_alike_by_coverage(set, color, x, y)
   a_set_is_asked_alike_by_coverage(set, other, x, y)
+  equal_coverages_round_alike(color[ink], other[ink], set.size())
+  no_color_changes_a_light_count(set, color, ink)
+  no_color_changes_a_light_count(set, other, ink)
   if set.counts_for(color) returns counts and set.counts_for(other) returns others {
     an_ink_within_its_share_stays_put(set, counts, others, ink, x, y)
   }
@@ -245,11 +250,11 @@ pub proof fn a_set_is_asked_alike_by_coverage(set: InkSet, coverages: [F64], x: 
   claim if is_solid(coverages) { counts.sum() == set.size() }
 }
 
-// The reduced coverages aren't scaled again, so all that's claimed of rounding holds for them.
+// The reduced coverages aren't reduced again, so all that's claimed of rounding holds for them.
 pub proof fn a_dark_color_prints_as_its_reduced_one(set: InkSet, coverages: [F64]) {
   require set.can_cover(coverages), is_dark(coverages)
 
-  spec reduced = scaled_down(coverages)
+  spec reduced = reduce(coverages)
   claim set.can_cover(reduced) and can_share(reduced) and is_solid(reduced)
   claim set.counts_for(coverages) == set.counts_for(reduced)
 
@@ -274,34 +279,55 @@ proof fn full_counts_leave_no_blank(set: InkSet, counts: [Int], x: Int, y: Int) 
   }
 }
 
-// Neither scaling nor filling the tile may speckle a color with an ink that isn't in it.
+// Neither reducing nor filling the tile may speckle a color with an ink that isn't in it.
 pub proof fn a_sets_unused_ink_gets_nothing(set: InkSet, coverages: [F64], ink: Size) {
   require set.can_cover(coverages), ink < set.ink_count, coverages[ink] == 0.0
   claim set.counts_for(coverages)[ink] == 0
 
-  // Either way, what's rounded is a color that a mask would accept, with this ink at 0.
+  no_color_changes_a_light_count(set, coverages, ink)
+}
+
+pub proof fn no_color_changes_a_light_count(set: InkSet, coverages: [F64], ink: Size) {
+  require set.can_cover(coverages), ink < set.ink_count
+
+  spec rounded = nearest_count(coverages[ink], set.size())
+
+  require rounded <= set.fair_share(), coverages[ink] < 1.0 / F64(set.ink_count) - 1e-9
+
+  claim set.counts_for(coverages)[ink] == rounded
+
+  // Either way, what's rounded is a color that a mask would accept, with this ink unchanged.
   if is_dark(coverages) {
     a_dark_color_prints_as_its_reduced_one(set, coverages)
-    rounding_adds_no_ink(set, scaled_down(coverages), ink)
+    spec reduced = reduce(coverages)
+    prove coverages[ink] <= fair_part(coverages.size)
+    prove reduced[ink] == coverages[ink]
+    equal_coverages_round_alike(reduced[ink], coverages[ink], set.size())
+    a_light_ink_never_gains(reduced, ink)
+    a_light_coverage_is_rounded_alone(set, reduced, ink)
   } else {
     just_dark_colors_are_too_much(coverages)
-    rounding_adds_no_ink(set, coverages, ink)
+    a_light_ink_never_gains(coverages, ink)
+    a_light_coverage_is_rounded_alone(set, coverages, ink)
   }
 }
 
-proof fn rounding_adds_no_ink(set: InkSet, coverages: [F64], ink: Size) {
-  require set.can_cover(coverages), can_share(coverages), ink < set.ink_count, coverages[ink] == 0.0
-  claim set.counts_for(coverages)[ink] == 0
+// 0 and -0 are equal, though they're different floats.
+proof fn equal_coverages_round_alike(coverage: F64, other: F64, size: Size) {
+  require 0.0 <= coverage <= 1.0, coverage == other, size <= 1 << 32
+  claim nearest_count(coverage, size) == nearest_count(other, size)
 
-  no_ink_totals_0(coverages, coverages.size)
-  a_light_coverage_is_rounded_alone(set, coverages, ink)
+  darker_has_no_fewer(coverage, other, size)
+  darker_has_no_fewer(other, coverage, size)
 }
 
-proof fn no_ink_totals_0(coverages: [F64], inks: Int) {
-  require inks <= coverages.size
-  claim if coverages.all(coverage => coverage == 0.0) { running_total(coverages, inks) == 0.0 }
-
-  if inks > 0 { no_ink_totals_0(coverages, inks - 1) }
+proof fn a_light_ink_never_gains(coverages: [F64], ink: Size) {
+  require 2 <= coverages.size <= 8, are_coverages(coverages), ink < coverages.size
+  require coverages[ink] < 1.0 / F64(coverages.size) - 1e-9
+  claim not may_gain(coverages, ink) by {
+    if may_gain(coverages, ink) { light_inks_fit(coverages, coverages[ink], coverages.size) }
+    cases coverages.size
+  }
 }
 
 pub proof fn the_set_repeats(
