@@ -47,6 +47,21 @@ test "every sixteenth row of a large tile gets its share of dots" {
   expect 57.4 <= mean_from(105, tile, 150, 0.02, 3) <= 129.0
 }
 
+// The mean number of holes in a grid that has a hairline in every eighth row, from `first_row` on.
+fn holes_in_lined_grid(first_row: Int, radius: Hundredths, coverage: F64) -> F64 {
+  tile = beside_solid((x, y) => y % 8 == first_row or (x % 4 == 0 and y % 4 == 0))
+  grid = usable_cells(tile).filter(cell => cell.x >= 21 and cell.y % 8 != first_row)
+  patterns = List.filled_by(20, seed => seeded(tile, radius, seed).pattern(coverage))
+  F64(patterns.sum(dots => grid.count(cell => not dots.is_on(cell.x, cell.y)))) / 20.0
+}
+
+test "a grid that has hairlines through it gets its share of holes" {
+  set_time_limit(120s)
+  (first_row, coverage, least, most) =
+    each((2, 0.9, 10.7, 24.0), (2, 0.95, 5.4, 11.9), (0, 0.9, 5.4, 12.0))
+  expect least <= holes_in_lined_grid(first_row, each(100, 150, 200), coverage) <= most
+}
+
 type Thickness = Int where 1 <= it <= 8
 type Gap = Int where 1 <= it <= 16
 type Pitch = Int where 1 <= it <= 4
