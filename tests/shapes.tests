@@ -93,14 +93,20 @@ fn Texture.margin(self) -> Int {
 }
 
 // The first `solid` columns are part 0. The rest has a band of rows for each texture, and those are
-// the parts from 1 on.
-data Shape { width: Int, height: Int, solid: Int, textures: List<Texture> }
+// the parts from 1 on. A texture that's laid over those bands is the last part.
+data Shape { width: Int, height: Int, solid: Int, textures: List<Texture>, over: Texture? = none }
+
+fn Shape.last_part(self) -> Int { @textures.size + 1 }
+
+fn Shape.has(self, texture: Texture, x: Int, y: Int) -> Bool {
+  @solid + texture.margin() <= x < @width - texture.margin() and texture.has(x, y)
+}
 
 fn Shape.part_at(self, x: Int, y: Int) -> Int? {
   if x < @solid { return 0 }
+  if @over is some(texture) and @has(texture, x, y) { return @last_part() }
   band = y * @textures.size / @height
-  margin = @textures[band].margin()
-  if @solid + margin <= x < @width - margin and @textures[band].has(x, y) { band + 1 } else { none }
+  if @has(@textures[band], x, y) { band + 1 } else { none }
 }
 
 fn Shape.tile(self) -> Tile {
@@ -115,7 +121,7 @@ fn expect_fair_shares(shape: Shape, radius: Hundredths, seeds: [Int]) {
   })
 
   usable = masks[0].size
-  for part in 0..=shape.textures.size {
+  for part in 0..=shape.last_part() {
     cells = masks[0].count(found => found == part)
     for ranked in [masks, masks.map(parts => parts.reversed())] {
       var total = 0
@@ -145,11 +151,41 @@ test "a solid part and a thin one each get their share, at every level" (
   expect_fair_shares(shape, radius, List.filled_by(4, later => seed + later))
 }
 
+type WideGap = Int where 5 <= it <= 16
+type WidePitch = Int where 2 <= it <= 4
+type Lines = rows | columns | diagonals
+
+// Hairlines that run through a grid, beside a solid part.
+data Mix { lines: Lines, gap: WideGap, across: WidePitch, down: WidePitch }
+
+fn Mix.shape(self) -> Shape {
+  over: Texture = match @lines {
+    :rows => :rows(1, @gap)
+    :columns => :columns(1, @gap)
+    :diagonals => :diagonals(1, @gap)
+  }
+
+  Shape { width: 40, height: 36, solid: 6, textures: [:grid(@across, @down)], over }
+}
+
+test "two thin parts that run through each other each get their share, at every level" (
+  mix: Mix,
+  radius: Hundredths,
+  seed: u32,
+) {
+  set_time_limit(120s)
+  expect_fair_shares(mix.shape(), radius, List.filled_by(12, later => seed + later))
+}
+
 const awkward_shapes: List<Shape> = [
   // Thin parts of several kinds, which mustn't starve each other.
   Shape { width: 64, height: 64, solid: 16, textures: [:grid(2, 2), :grid(4, 4), :rows(1, 15)] },
   Shape { width: 60, height: 24, solid: 15, textures: [:grid(3, 3), :rows(2, 5)] },
   Shape { width: 64, height: 64, solid: 0, textures: [:by_chance(2), :diagonals(1, 15)] },
+
+  // Lines that run through a scatter, and thicker ones through a grid.
+  Shape { width: 64, height: 48, solid: 8, textures: [:by_chance(16)], over: :rows(1, 7) },
+  Shape { width: 64, height: 48, solid: 8, textures: [:grid(4, 4)], over: :rows(3, 13) },
 
   // Strokes of several weights, and no solid part.
   Shape { width: 48, height: 48, solid: 4, textures: [:grid(2, 4), :rows(1, 11)] },
@@ -280,7 +316,7 @@ fn expect_fair_shares_of_inks(shape: Shape, inks: InkCount, radius: Hundredths, 
   usable = usable_cells(sets[0].tile()).map(cell => shape.part_at(cell.x, cell.y))
   for ink in 0..inks {
     ranked = sets.map(set => cells_of_ink(set, ink).map(cell => shape.part_at(cell.x, cell.y)))
-    for part in 0..=shape.textures.size {
+    for part in 0..=shape.last_part() {
       cells = usable.count(found => found == part)
       var total = 0
       for count in 1..=sets[0].fair_share() {
