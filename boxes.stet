@@ -55,3 +55,38 @@ fn slide_along(edit counts: List<F64>, columns: [F64], width: Size) {
     count -= columns[if x >= before { x - before } else { x - before + columns.size }]
   }
 }
+
+// Returns, for each cell, the largest of the counts that are within `reach` of it in both
+// directions. Each pass triples the width that's covered.
+pub fn most_around(tile: Tile, take counts: List<F64>, reach: Size) -> List<F64> {
+  proved require counts.size == tile.usable.size
+  claim never panics
+  claim terminates
+  claim result.size == tile.usable.size
+
+  var most = counts, covered = 0
+  while covered < reach {
+    invariant most.size == tile.usable.size and covered >= 0
+    decreases reach - covered
+
+    stride = min(2 * covered + 1, reach - covered)
+    most = most_of_three(tile, most_of_three(tile, most, stride, 0), 0, stride)
+    covered += stride
+  }
+
+  most
+}
+
+// For each cell, the largest of its own count and those that are this far off on either side.
+fn most_of_three(tile: Tile, counts: [F64], across: Size, down: Size) -> List<F64> {
+  proved require counts.size == tile.usable.size
+  claim never panics
+  claim result.size == counts.size
+
+  List.filled_by(counts.size, index => {
+    cell = tile.cell_at(index)
+    before = counts[tile.index_of(cell.x - across, cell.y - down)]
+    after = counts[tile.index_of(cell.x + across, cell.y + down)]
+    max(counts[index], max(before, after))
+  })
+}

@@ -1,5 +1,6 @@
 // Generated tiles, and slow versions of the package's measurements for tests to compare with.
 
+import ./thin { Group }
 import ./tile { Cell, Tile }
 
 pub type Side = Int where 1 <= it <= 9
@@ -68,4 +69,8 @@ pub fn box_around(tile: Tile, index: Int, side: Int) -> List<Size> {
 
 pub fn usable_around(tile: Tile, index: Int, side: Int) -> Int {
   box_around(tile, index, side).count(other => tile.usable[other])
+}
+
+pub fn parts_of(groups: [Group], cells_per_dot: Size) -> List<List<Size>> {
+  groups.flat_map(group => group.parts(cells_per_dot).map(part => copy part))
 }

@@ -1,4 +1,4 @@
-// Keeps each group of thin cells to its share of a crowd, as the crowd's members are taken away.
+// Keeps each thin part to its share of a crowd, as the crowd's members are taken away.
 
 import ./path_crowd { PathCrowd }
 import ./peaks { Peaks }
@@ -15,9 +15,9 @@ pub type Quotas {
     every cell in quota.cells { cell < @members.size }
   }
 
-// One group's quota. `part` is its part of the usable cells, and `surplus` is how many more members
-// it has than that part of them all. `crowding` has each cell's when it was last measured.
-type Quota { cells: [Size], part: F64, surplus: F64, crowding: Peaks }
+// One part's quota. `share` is its share of the usable cells, and `surplus` is how many more
+// members it has than that share of them all. `crowding` has each cell's when it was last measured.
+type Quota { cells: [Size], share: F64, surplus: F64, crowding: Peaks }
   claim @crowding.values().size == @cells.size
   claim every value in @crowding.values() { 0 <= value <= 1 << 59 }
 
@@ -36,17 +36,19 @@ pub fn Quotas.new(
   members = F64(is_member.count(is_in => is_in))
   var quotas = List<Quota>()
   for group in groups {
-    part = F64(group.cells.size) / F64(crowd.paths.length)
-    surplus = F64(group.cells.count(cell => is_member[cell])) - part * members
-    crowding = Peaks(group.cells.map(cell => crowding_of(cell, crowd, is_member, jitter)))
-    quotas.push(Quota { cells: group.cells, part, surplus, crowding })
+    for cells in group.parts(crowd.cells_per_dot) {
+      share = F64(cells.size) / F64(crowd.paths.length)
+      surplus = F64(cells.count(cell => is_member[cell])) - share * members
+      crowding = Peaks(cells.map(cell => crowding_of(cell, crowd, is_member, jitter)))
+      quotas.push(Quota { cells, share, surplus, crowding })
+    }
   }
 
   Quotas { members: is_member, crowd, jitter, quotas }
 }
 
 // Chooses where the next member to leave comes from, which is wherever the surplus would otherwise
-// be largest. Returns that group's tightest member, or none for the cells that aren't thin.
+// be largest. Returns that part's tightest member, or none for the cells that aren't thin.
 pub fn Quotas.take_turn(edit self) -> Size? {
   claim never panics
   claim @members == old @members
@@ -55,7 +57,7 @@ pub fn Quotas.take_turn(edit self) -> Size? {
   // With one member fewer in all, the surpluses add up to 1.
   var of_the_rest = 1.0
   for edit quota in @quotas {
-    quota.surplus += quota.part
+    quota.surplus += quota.share
     of_the_rest -= quota.surplus
   }
 

@@ -1,4 +1,4 @@
-// Keeps each group of thin cells to its share of one ink's dots, as the dots are added.
+// Keeps each thin part to its share of one ink's dots, as the dots are added.
 //
 // `Quotas` would have to measure nearly every free cell again after each of the first dots. So this
 // takes the best of a few cells that are drawn at random.
@@ -15,9 +15,9 @@ pub type Rations { pub readonly crowd: PathCrowd, rations: List<Ration> }
     every cell in ration.free { cell < @crowd.paths.cells }
   }
 
-// One group's ration. `part` is its part of the usable cells, and `shortfall` is how many fewer
-// dots it has than that part of them all.
-type Ration { free: List<Size>, part: F64, shortfall: F64 }
+// One part's ration. `share` is its share of the usable cells, and `shortfall` is how many fewer
+// dots it has than that share of them all.
+type Ration { free: List<Size>, share: F64, shortfall: F64 }
 
 // `is_own` marks the members of `crowd`.
 pub fn Rations.new(
@@ -34,16 +34,18 @@ pub fn Rations.new(
   dots = F64(is_own.count(is_dot => is_dot))
   var rations = List<Ration>()
   for group in groups {
-    part = F64(group.cells.size) / F64(crowd.paths.length)
-    shortfall = part * dots - F64(group.cells.count(cell => is_own[cell]))
-    rations.push(Ration { free: group.cells.filter(cell => is_free[cell]), part, shortfall })
+    for cells in group.parts(crowd.cells_per_dot) {
+      share = F64(cells.size) / F64(crowd.paths.length)
+      shortfall = share * dots - F64(cells.count(cell => is_own[cell]))
+      rations.push(Ration { free: cells.filter(cell => is_free[cell]), share, shortfall })
+    }
   }
 
   Rations { crowd, rations }
 }
 
 // Chooses where the next dot goes, which is wherever the shortfall would otherwise be largest.
-// Returns a free cell of that group, or none if it's full or it's the turn of the other cells.
+// Returns a free cell of that part, or none if it's full or it's the turn of the other cells.
 pub fn Rations.take_turn(edit self, is_free: [Bool], edit rng: random.Rng) -> Size? {
   proved require is_free.size == @crowd.paths.cells
   claim never panics
@@ -53,7 +55,7 @@ pub fn Rations.take_turn(edit self, is_free: [Bool], edit rng: random.Rng) -> Si
   // With one dot more in all, the shortfalls add up to 1.
   var of_the_rest = 1.0
   for edit ration in @rations {
-    ration.shortfall += ration.part
+    ration.shortfall += ration.share
     of_the_rest -= ration.shortfall
   }
 
@@ -62,7 +64,7 @@ pub fn Rations.take_turn(edit self, is_free: [Bool], edit rng: random.Rng) -> Si
   ration.shortfall -= 1.0
   cell = try ration.draw(@crowd, edit rng)
 
-  // When the other cells run out, their turns are taken in the groups.
+  // When the other cells run out, their turns are taken in the thin parts.
   if is_free[cell] { cell } else { none }
 }
 
@@ -74,7 +76,7 @@ pub fn Rations.add(edit self, cell: Size) {
   @crowd.mark(cell, true)
 }
 
-// Takes the least crowded of a few of the group's free cells off its list.
+// Takes the least crowded of a few of the part's free cells off its list.
 fn Ration.draw(edit self, crowd: PathCrowd, edit rng: random.Rng) -> Size? {
   proved require every cell in @free { cell < crowd.paths.cells }
   claim never panics

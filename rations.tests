@@ -1,9 +1,9 @@
 import random
 import ./paths { Paths }
-import ./plain { Layout, usable_cells }
+import ./plain { Layout, parts_of, usable_cells }
 import ./thin { find_groups }
 
-test "groups keep to their share of an ink's dots, and only give free cells" (
+test "parts keep to their share of an ink's dots, and only give free cells" (
   layout: Layout,
   seed: u8,
 ) {
@@ -14,21 +14,21 @@ test "groups keep to their share of an ink's dots, and only give free cells" (
   var rng = random.new(seed)
   usable = usable_cells(tile)
   paths = Paths(tile, usable, edit rng)
+  dots_at_first = each(5, usable.size)
+  parts = parts_of(groups, usable.size / dots_at_first)
   var is_own = List.filled(tile.usable.size, false), is_free = copy tile.usable
-  var rations = Rations(groups, PathCrowd(tile, paths, [], 5, 2.0), is_own, is_free)
+  var rations = Rations(groups, PathCrowd(tile, paths, [], dots_at_first, 2.0), is_own, is_free)
   for dots in 1..=usable.size {
     dot = rations.take_turn(is_free, edit rng)
-      else usable.first_where(
-        cell => is_free[cell] and groups.all(group => not group.cells.has(cell))
-      )
+      else usable.first_where(cell => is_free[cell] and parts.all(part => not part.has(cell)))
       else panic("only thin cells are left")
     expect is_free[dot]
     rations.add(dot)
     is_own[dot] = true
     is_free[dot] = false
-    for group in groups {
-      share = F64(group.cells.size * dots) / F64(usable.size)
-      expect (F64(group.cells.count(cell => is_own[cell])) - share).abs() < 1.0
+    for part in parts {
+      share = F64(part.size * dots) / F64(usable.size)
+      expect (F64(part.count(cell => is_own[cell])) - share).abs() < 1.0
     }
   }
 }

@@ -1,4 +1,4 @@
-import ./plain { Layout, weight_to_all }
+import ./plain { Layout, parts_of, weight_to_all }
 
 // The sizes of a crowd when it was last measured, and when it next will be. That's done each time
 // that the dots, or the holes if they're fewer, have changed by a quarter, or by 1/32 of the tile.
@@ -89,9 +89,8 @@ fn expect_the_method(tile: Tile, given_radius: F64, seed: Int) {
   for rank, index in mask.order {
     running = running_for(mask, rank)
     spacing = spacing_of(mask, windows, running.dots)
-    thin = scatter.groups
-      .filter(group => F64(group.reach) <= 1.5 * spacing)
-      .map(group => copy group.cells)
+    groups = scatter.groups.filter(group => F64(group.reach) <= 1.5 * spacing)
+    thin = parts_of(groups, mask.size() / running.dots)
     rest = mask.order.filter(cell => not thin.any(part => part.has(cell)))
     part = thin.first_where(cells => cells.has(index)) else rest
     expect (thin + [rest]).all(

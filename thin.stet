@@ -4,6 +4,7 @@
 // always seems about average, and is never as good a gap as those among the dots of a solid area.
 
 import ./boxes { box_area, count_around }
+import ./kinds { kinds_of }
 import ./tile { Tile }
 
 // A box is sparse if under this share of its cells are usable. At 0.9, thick lines that are one
@@ -22,9 +23,55 @@ const most_deviations = 4.0
 const solid_area = 25.0
 const many_boxes = 10.0
 
+// A part needs over this many dots to have its own quota. With fewer, rounding each part's count
+// would do more harm than mixing its kinds does.
+const least_dots = 2
+
 // The cells that are thin in a box that reaches this far to each side, and in no smaller one.
-pub type Group { pub readonly reach: Size, pub readonly cells: List<Size> }
-  claim @cells.size >= 1
+// They're sorted by kind, and `kind_starts` has the position of each kind but the first.
+pub type Group {
+  pub readonly reach: Size,
+  pub readonly cells: List<Size>,
+  pub readonly kind_starts: List<Size>,
+}
+  claim @cells.size >= 1 and every start in @kind_starts { start < @cells.size }
+
+fn Group.new(tile: Tile, reach: Size, cells: [Size]) -> Group {
+  proved require 1 <= reach <= 1 << 32 and cells.size >= 1
+  proved require every cell in cells { cell < tile.usable.size }
+  claim never panics
+  claim every cell in result.cells { cell < tile.usable.size }
+
+  kinds = kinds_of(tile, cells, reach)
+  order = List.filled_by(cells.size, at => at).sorted_by(at => kinds[at])
+  var kind_starts = List<Size>()
+  for at in 1..order.size {
+    if kinds[order[at]] != kinds[order[at - 1]] { kind_starts.push(at) }
+  }
+
+  Group { reach, cells: order.map(at => cells[at]), kind_starts }
+}
+
+// The parts that each get their share, where there's a dot for this many usable cells. Each is a
+// kind, or a run of kinds that would have too few dots alone.
+pub fn Group.parts(self, cells_per_dot: Size) -> List<[Size]> {
+  proved require cells_per_dot <= 1 << 32
+  claim never panics
+  claim every part in result {
+    part.size >= 1 and every cell in part { @cells.has(cell) }
+  }
+
+  var parts = List<[Size]>(), start = 0
+  for next in @kind_starts {
+    if min(next - start, @cells.size - next) > least_dots * cells_per_dot {
+      parts.push(@cells[start..next])
+      start = next
+    }
+  }
+
+  parts.push(@cells[start..])
+  parts
+}
 
 // The groups for the reaches 1, 2, 4 and so on, apart from those that would have no cells. A random
 // scatter that covers the whole tile has none, since one blur suits it, and spaces dots better.
@@ -50,7 +97,7 @@ pub fn find_groups(tile: Tile) -> List<Group> {
       }
     }
 
-    if not cells.is_empty() { groups.push(Group { reach, cells }) }
+    if not cells.is_empty() { groups.push(Group(tile, reach, cells)) }
     reach *= 2
   }
 

@@ -1,5 +1,5 @@
 import random
-import ./plain { Layout, box_around, usable_around, usable_cells }
+import ./plain { Layout, box_around, parts_of, usable_around, usable_cells }
 import ./tile { Cell }
 
 // What's found in boxes that reach this far.
@@ -40,10 +40,48 @@ test "each thin cell is in the group of the smallest box that shows it" (layout:
   }
 }
 
+test "a group's parts have each of its cells once, and enough dots if there are several" (
+  layout: Layout,
+) {
+  cells_per_dot = each(1, 2, 10)
+  for group in find_groups(layout.beside_solid()) {
+    parts = group.parts(cells_per_dot)
+    expect parts.flat_map(part => copy part) == group.cells
+    expect parts.size == 1 or parts.all(part => part.size > 2 * cells_per_dot)
+  }
+}
+
+// Numbers each thin column's part, in a tile whose 40 rows all have these usable columns.
+fn part_numbers(row: Str, cells_per_dot: Size) -> Text {
+  groups = find_groups(columns(row)).filter(group => group.reach <= 4)
+  parts = parts_of(groups, cells_per_dot)
+  var marked = ""
+  for x in 0..row.size {
+    marked.add(
+      if parts.find_where(part => part.has(x)) is some(at) { "{at}" } else { row[x..x + 1] }
+    )
+  }
+
+  marked
+}
+
+test part_numbers {
+  "############...#...##...#.#...", 10       => "############...0...22...1.1..."
+  "############...#...##...#.#...", 20       => "############...0...11...0.0..."
+  "############...#...##...#.#...", 40       => "############...0...00...0.0..."
+
+  // A thick line stays whole.
+  "############....#####....########....", 1 => "############....00000....11111111...."
+}
+
+fn columns(row: Str) -> Tile {
+  everywhere = List.filled_by(row.size * 40, i => Cell { x: i % row.size, y: i / row.size })
+  Tile(row.size, 40, everywhere.filter(cell => row[cell.x] == '.'))
+}
+
 // The columns that are thin, in a tile whose rows all have these usable ones.
 fn thin_columns(row: Str, spacing: F64) -> Text {
-  everywhere = List.filled_by(row.size * 40, i => Cell { x: i % row.size, y: i / row.size })
-  groups = find_groups(Tile(row.size, 40, everywhere.filter(cell => row[cell.x] == '.')))
+  groups = find_groups(columns(row))
   var marked = ""
   for x, shown in row.bytes {
     marked.push(if thin_at(groups, spacing).any(group => group.cells.has(x)) { 't' } else { shown })

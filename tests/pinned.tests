@@ -67,7 +67,7 @@ test "a mask whose usable cells are thinly spread keeps its ranks" {
 test "a mask with both a solid part and a thin one keeps its ranks" {
   cells = List.filled_by(48 * 40, i => Cell { x: i % 48, y: i / 48 })
   tile = Tile(48, 40, cells.filter(cell => cell.x >= 16 and cell.y % 8 != 0))
-  expect checksum(seeded(tile, 1.5, 7)) == 2229036496
+  expect checksum(seeded(tile, 1.5, 7)) == 4051224357
 }
 
 // Otherwise a second mask from the same generator would change, though the first stayed the same.
@@ -89,5 +89,5 @@ test set_checksum {
   40, 31, 40, 2, 200 => 3300849049
   64, 64, 64, 4, 150 => 2568141408
   33, 47, 33, 8, 100 => 100986317
-  48, 40, 16, 3, 150 => 1323573515
+  48, 40, 16, 3, 150 => 648787344
 }

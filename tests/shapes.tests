@@ -148,7 +148,13 @@ test "a solid part and a thin one each get their share, at every level" (
 ) {
   set_time_limit(120s)
   shape = Shape { width, height, solid: 5 + (width - 5) * solid / 16, textures: [texture] }
-  expect_fair_shares(shape, radius, List.filled_by(4, later => seed + later))
+  expect_fair_shares(shape, radius, List.filled_by(12, later => seed + later))
+}
+
+// The 4 seeds from 10 on give the solid part 0.66 of a share of about 5 dots.
+test "a narrow solid part beside thick diagonals gets its share" {
+  shape = Shape { width: 46, height: 38, solid: 5, textures: [:diagonals(8, 3)] }
+  expect_fair_shares(shape, 100, List.filled_by(20, seed => seed))
 }
 
 type WideGap = Int where 5 <= it <= 16
