@@ -62,6 +62,24 @@ test "a grid that has hairlines through it gets its share of holes" {
   expect least <= holes_in_lined_grid(first_row, each(100, 150, 200), coverage) <= most
 }
 
+// slow/large_shapes.stet takes the mean of 20 seeds, at more radii and coverages.
+test "a hairline among scattered cells gets its share of dots and of holes" {
+  set_time_limit(120s)
+  var rng = random.new(1)
+  picks = List.filled_by(256 * 256, _ => rng.below(5) != 0)
+  tile = usable_where(256, 256, (x, y) => {
+    (x < 8 and y < 8) or if x < 100 and 99 <= y <= 101 { y == 100 } else { picks[y * 256 + x] }
+  })
+
+  masks = List.filled_by(3, seed => seeded(tile, 100, seed))
+  expect masks[0].size() == 52_250
+  line = List.filled_by(100, x => x)
+  for (coverage, least, most) in [(0.08, 5.4, 12.0), (0.05, 3.4, 7.5), (0.95, 3.4, 7.5)] {
+    total = masks.sum(mask => line.count(x => mask.is_on(x, 100, coverage) == (coverage < 0.5)))
+    expect least <= F64(total) / 3.0 <= most
+  }
+}
+
 type Thickness = Int where 1 <= it <= 8
 type Gap = Int where 1 <= it <= 16
 type Pitch = Int where 1 <= it <= 4
