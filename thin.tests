@@ -99,6 +99,23 @@ test thin_columns {
   "############...######...", 3.0 => "############...tttttt..."
 }
 
+type Percent = Int where 0 <= it <= 100
+
+test "beside a solid part, however small, each cell in no solid 3 by 3 box is thin" (
+  usable: Percent,
+  seed: u32,
+) {
+  var rng = random.new(seed)
+  everywhere = List.filled_by(48 * 40, i => Cell { x: i % 48, y: i / 48 })
+  reserved = everywhere.filter(cell => (cell.x >= 5 or cell.y >= 5) and rng.below(100) >= usable)
+  tile = Tile(48, 40, reserved)
+  thin = Set.of(thin_at(find_groups(tile), 1.0).flat_map(group => copy group.cells))
+  is_solid = List.filled_by(48 * 40, index => usable_around(tile, index, 3) == 9)
+  for index in usable_cells(tile) {
+    expect thin.has(index) or box_around(tile, index, 3).any(middle => is_solid[middle])
+  }
+}
+
 // Now and then a random layout is far from chance, and then it's treated like any other.
 test "nine in ten random scatters have no thin cells, however dense they are" {
   reserved = each(0.02, 0.1, 0.5, 0.9)
