@@ -18,10 +18,9 @@ const reach_per_spacing = 1.5
 // A layout isn't random if it's this many standard deviations from chance, for some size of box.
 const most_deviations = 4.0
 
-// That can miss a solid part of a small tile. So nor is it random if it has a wholly usable box of
-// this area, unless chance would give it many.
+// That can miss a small solid part and a thin one beside it. So nor is it random if it has a wholly
+// usable box of this area, even one that came by chance.
 const solid_area = 25.0
-const many_boxes = 10.0
 
 // A part needs over this many dots to have its own quota. With fewer, rounding each part's count
 // would do more harm than mixing its kinds does.
@@ -74,7 +73,7 @@ pub fn Group.parts(self, cells_per_dot: Size) -> List<[Size]> {
 }
 
 // The groups for the reaches 1, 2, 4 and so on, apart from those that would have no cells. A random
-// scatter that covers the whole tile has none, since one blur suits it, and spaces dots better.
+// scatter with no solid part has none, since one blur suits it, and spaces dots better.
 pub fn find_groups(tile: Tile) -> List<Group> {
   claim never panics
   claim terminates
@@ -155,9 +154,7 @@ fn looks_random(tile: Tile, survey: Survey) -> Bool {
   by_chance = usable * (survey.area - 1.0) * (usable - 1.0) / (cells - 1.0)
   density = usable / cells
   deviation = density * (1.0 - density) * (2.0 * (survey.area - 1.0) * cells).sqrt()
-  has_solid_part = survey.fullest == survey.area
-    and survey.area == solid_area
-    and cells * density.pow(survey.area) < many_boxes
+  has_solid_part = survey.fullest == survey.area and survey.area == solid_area
   (neighbors - by_chance).abs() <= most_deviations * deviation and not has_solid_part
 }
 
