@@ -80,6 +80,15 @@ test "a hairline among scattered cells gets its share of dots and of holes" {
   }
 }
 
+// slow/large_shapes.stet takes the mean of 20 seeds.
+test "a dashed line of squares gets its share of dots and of holes" {
+  set_time_limit(120s)
+  (side, pitch, coverage, least, most) =
+    each((9, 16, 0.03, 26.0, 58.3), (9, 16, 0.97, 26.0, 58.3), (17, 32, 0.993, 10.8, 24.3))
+  tile = usable_where(256, 256, (x, y) => x < 200 or (220 <= x < 220 + side and y % pitch < side))
+  expect least <= mean_from(200, tile, 150, coverage, 3) <= most
+}
+
 type Thickness = Int where 1 <= it <= 8
 type Gap = Int where 1 <= it <= 16
 type Pitch = Int where 1 <= it <= 4
