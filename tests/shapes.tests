@@ -140,15 +140,15 @@ fn Shape.tile(self) -> Tile {
   usable_where(@width, @height, (x, y) => @part_at(x, y) is not none)
 }
 
-// Checks the dots of each level up to half, and the holes of each level from there on.
 fn expect_fair_shares(shape: Shape, radius: Hundredths, seeds: [Int]) {
-  tile = shape.tile()
-  masks = seeds.map(seed => {
-    cells_in_order(seeded(tile, radius, seed)).map(cell => shape.part_at(cell.x, cell.y))
-  })
+  expect_shares_of(shape.tile(), radius, seeds, cell => shape.part_at(cell.x, cell.y))
+}
 
+// Checks the dots of each level up to half, and the holes of each level from there on.
+fn expect_shares_of(tile: Tile, radius: Hundredths, seeds: [Int], part_of: fn(Cell) -> Int?) {
+  masks = seeds.map(seed => cells_in_order(seeded(tile, radius, seed)).map(cell => part_of(cell)))
   usable = masks[0].size
-  for part in 0..=shape.last_part() {
+  for part in Set.of(masks[0]) {
     cells = masks[0].count(found => found == part)
     for ranked in [masks, masks.map(parts => parts.reversed())] {
       var total = 0
@@ -208,6 +208,28 @@ test "two thin parts that run through each other each get their share, at every 
 ) {
   set_time_limit(120s)
   expect_fair_shares(mix.shape(), radius, List.filled_by(12, later => seed + later))
+}
+
+type DashSide = Int where 1 <= it <= 12
+
+test "a dashed line gets its share at every level, whatever the size of its dashes" (
+  width: DashSide,
+  height: DashSide,
+  gap: Gap,
+  radius: Hundredths,
+  seed: u32,
+) {
+  set_time_limit(120s)
+  tile = usable_where(44, 48, (x, y) => {
+    x < 26 or (29 <= x < 29 + width and y % (height + gap) < height)
+  })
+
+  expect_shares_of(
+    tile,
+    radius,
+    List.filled_by(6, later => seed + later),
+    cell => Int(cell.x >= 26),
+  )
 }
 
 const awkward_shapes: List<Shape> = [
