@@ -9,7 +9,8 @@ import ./blur { Blur, cells_of_row, weights_are_symmetric }
 import ./peaks { Peaks }
 
 // Added to each member's crowding. It's more than any crowding, so the peak is always a member.
-const membership = 20 << 56
+const membership = 27 << 56
+pub const max_tightness = 2 * membership
 
 // Crowding is the sum of what the blurs measure, and a background.
 pub type Crowd {
@@ -99,6 +100,16 @@ pub fn Crowd.tightest(self) -> Size {
   index
 }
 
+// A number that puts the members in order of crowding, and falls as others leave.
+pub fn Crowd.tightness(self, cell: Size) -> Int {
+  proved require cell < @members.size
+  claim never panics
+  claim 0 <= result <= max_tightness
+
+  proof sums_are_limited(@blurs, cell, @members)
+  @peaks.value(cell)
+}
+
 pub fn Crowd.is_tighter(self, member: Size, other: Size) -> Bool {
   proved require @has(member) and @has(other)
   claim result == (@crowding(member) > @crowding(other))
@@ -162,7 +173,7 @@ pub fn add_weights(edit peaks: Peaks, blur: Blur, index: Size, sign: Int) {
   spec before = (old peaks).values()
   proved require blur.across.size * blur.down.size == before.size and index < before.size
   proved require sign is 1 | -1
-  proved require every value in before { value.abs() <= 3 << 60 }
+  proved require every value in before { value.abs() <= 7 << 59 }
   claim never panics
   claim peaks.values().size == (old peaks).values().size
   claim every cell, value in (old peaks).values() {
@@ -224,5 +235,5 @@ pub spec fn are_for(blurs: [Blur], cells: Int) -> Bool {
 }
 
 pub spec fn is_background(background: [Int], cells: Int) -> Bool {
-  background.size == cells and every amount in background { 0 <= amount <= 13 << 56 }
+  background.size == cells and every amount in background { 0 <= amount <= 20 << 56 }
 }

@@ -1,5 +1,7 @@
-// Keeps each thin part to its share of a crowd, as the crowd's members are taken away.
+// Keeps each thin or nearly thin part to its share of a crowd, as the crowd's members are taken
+// away. A thin part's members are measured along the paths, and the others' by the crowd's blur.
 
+import ./crowd { Crowd, max_tightness }
 import ./path_crowd { PathCrowd }
 import ./peaks { Peaks }
 import ./thin { Group, are_in }
@@ -17,30 +19,35 @@ pub type Quotas {
 
 // One part's quota. `share` is its share of the usable cells, and `surplus` is how many more
 // members it has than that share of them all. `crowding` has each cell's when it was last measured.
-type Quota { cells: [Size], share: F64, surplus: F64, crowding: Peaks }
+type Quota { cells: [Size], is_thin: Bool, share: F64, surplus: F64, crowding: Peaks }
   claim @crowding.values().size == @cells.size
-  claim every value in @crowding.values() { 0 <= value <= 1 << 59 }
+  claim every value in @crowding.values() { 0 <= value <= max_tightness }
 
-// `is_member` marks the members of `crowd`.
+// The first `thin` groups are thin. `is_member` marks the members of `blurred` and of `crowd`.
 pub fn Quotas.new(
   groups: [Group],
+  thin: Size,
+  blurred: Crowd,
   take crowd: PathCrowd,
   take is_member: List<Bool>,
   jitter: [u8],
 ) -> Quotas {
+  from groups, crowd, jitter
   proved require crowd.paths.cells == is_member.size and jitter.size == is_member.size
-  proved require are_in(groups, is_member.size)
+  proved require are_in(groups, is_member.size) and blurred.members.size == is_member.size
   claim never panics
   claim result.members == old is_member
 
   members = F64(is_member.count(is_in => is_in))
   var quotas = List<Quota>()
-  for group in groups {
+  for at, group in groups {
+    is_thin = at < thin
     for cells in group.parts(crowd.cells_per_dot) {
       share = F64(cells.size) / F64(crowd.paths.length)
       surplus = F64(cells.count(cell => is_member[cell])) - share * members
-      crowding = Peaks(cells.map(cell => crowding_of(cell, crowd, is_member, jitter)))
-      quotas.push(Quota { cells, share, surplus, crowding })
+      crowding =
+        Peaks(cells.map(cell => crowding_of(cell, is_thin, blurred, crowd, is_member, jitter)))
+      quotas.push(Quota { cells, is_thin, share, surplus, crowding })
     }
   }
 
@@ -48,8 +55,9 @@ pub fn Quotas.new(
 }
 
 // Chooses where the next member to leave comes from, which is wherever the surplus would otherwise
-// be largest. Returns that part's tightest member, or none for the cells that aren't thin.
-pub fn Quotas.take_turn(edit self) -> Size? {
+// be largest. Returns that part's tightest member, or none for the cells that have no quota.
+pub fn Quotas.take_turn(edit self, blurred: Crowd) -> Size? {
+  proved require blurred.members.size == @members.size
   claim never panics
   claim @members == old @members
   claim if result is some(cell) { @members.get(cell) == true }
@@ -64,7 +72,7 @@ pub fn Quotas.take_turn(edit self) -> Size? {
   edit quota = @quotas[try @quotas.find_max_by(other => other.surplus)]
   if quota.surplus <= of_the_rest { return none }
   quota.surplus -= 1.0
-  quota.tightest(@crowd, @members, @jitter)
+  quota.tightest(blurred, @crowd, @members, @jitter)
 }
 
 pub fn Quotas.remove(edit self, member: Size) {
@@ -78,8 +86,15 @@ pub fn Quotas.remove(edit self, member: Size) {
 
 // Crowding only falls as members leave. So a cell needn't be measured again until it seems to be
 // the tightest, and if it hasn't fallen by then, it is.
-fn Quota.tightest(edit self, crowd: PathCrowd, is_member: [Bool], jitter: [u8]) -> Size? {
+fn Quota.tightest(
+  edit self,
+  blurred: Crowd,
+  crowd: PathCrowd,
+  is_member: [Bool],
+  jitter: [u8],
+) -> Size? {
   proved require crowd.paths.cells == is_member.size and jitter.size == is_member.size
+  proved require blurred.members.size == is_member.size
   proved require every cell in @cells { cell < is_member.size }
   claim never panics
   claim @cells == old @cells
@@ -89,7 +104,7 @@ fn Quota.tightest(edit self, crowd: PathCrowd, is_member: [Bool], jitter: [u8]) 
     decreases @crowding.values().sum()
 
     at = @crowding.highest()
-    now = crowding_of(@cells[at], crowd, is_member, jitter)
+    now = crowding_of(@cells[at], @is_thin, blurred, crowd, is_member, jitter)
     fall = @crowding.value(at) - now
     if fall <= 0 {
       return if now > 0 { @cells[at] } else { none }
@@ -100,11 +115,19 @@ fn Quota.tightest(edit self, crowd: PathCrowd, is_member: [Bool], jitter: [u8]) 
 }
 
 // It's 0 for a cell that isn't a member. The jitter only settles ties.
-fn crowding_of(cell: Size, crowd: PathCrowd, is_member: [Bool], jitter: [u8]) -> Int {
+fn crowding_of(
+  cell: Size,
+  is_thin: Bool,
+  blurred: Crowd,
+  crowd: PathCrowd,
+  is_member: [Bool],
+  jitter: [u8],
+) -> Int {
   proved require crowd.paths.cells == is_member.size and jitter.size == is_member.size
-  proved require cell < is_member.size
+  proved require blurred.members.size == is_member.size and cell < is_member.size
   claim never panics
-  claim 0 <= result <= 1 << 59 and (is_member[cell] or result == 0)
+  claim 0 <= result <= max_tightness and (is_member[cell] or result == 0)
 
-  if is_member[cell] { 256 * crowd.crowding(cell) + jitter[cell] } else { 0 }
+  if not is_member[cell] { return 0 }
+  if is_thin { 256 * crowd.crowding(cell) + jitter[cell] } else { blurred.tightness(cell) }
 }

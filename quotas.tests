@@ -1,4 +1,5 @@
 import random
+import ./blur { Blur }
 import ./paths { Paths }
 import ./plain { Layout, parts_of, usable_cells }
 import ./thin { find_groups }
@@ -14,22 +15,29 @@ test "parts keep to their share, and each gives up its tightest member" (layout:
   dots_at_first = each(5, usable.size)
   parts = parts_of(groups, usable.size / dots_at_first)
   jitter = rng.bytes(tile.usable.size)
-  var quotas =
-    Quotas(groups, PathCrowd(tile, paths, usable, dots_at_first, 2.0), tile.usable, jitter)
+  thin = each(0, groups.size)
+  var blurred = Crowd([Blur(tile, 1.5)], tile.usable, jitter.map(amount => Int(amount)))
+  along_paths = PathCrowd(tile, paths, usable, dots_at_first, 2.0)
+  var quotas = Quotas(groups, thin, blurred, along_paths, tile.usable, jitter)
   var members = copy usable
   while not members.is_empty() {
     afresh = PathCrowd(tile, paths, members, dots_at_first, 2.0)
-    chosen = quotas.take_turn()
-    if chosen is some(thin) {
-      part = parts.first_where(found => found.has(thin)) else panic("it isn't thin")
+    chosen = quotas.take_turn(blurred)
+    if chosen is some(member) {
+      part = parts.first_where(found => found.has(member)) else panic("it has no quota")
       rivals = members.filter(cell => part.has(cell))
-      expect rivals.max_by(cell => (afresh.crowding(cell), jitter[cell])) == thin
+      measured = rivals.map(cell => {
+        if thin > 0 { 256 * afresh.crowding(cell) + jitter[cell] } else { blurred.tightness(cell) }
+      })
+
+      expect measured[rivals.find(member) else panic("it isn't a member")] == measured.max()
     }
 
     leaving = chosen
       else members.first_where(cell => parts.all(part => not part.has(cell)))
       else panic("only thin cells are left")
     quotas.remove(leaving)
+    blurred.remove(leaving)
     members.retain(cell => cell != leaving)
     for part in parts {
       share = F64(part.size * members.size) / F64(usable.size)

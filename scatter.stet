@@ -14,7 +14,7 @@ import ./quotas { Quotas }
 import ./rations { Rations }
 import ./spacing { Spacing }
 import ./stage { Stage }
-import ./thin { Group, are_in, find_groups, thin_at }
+import ./thin { Group, are_in, find_groups, held_at, thin_at }
 import ./tile { Tile }
 import ./turn { Turn }
 
@@ -30,7 +30,7 @@ const large_side = 32
 const fine_radius = 0.6
 const fine_strength = 3
 
-// How often half of the first dots are taken away and put back, where some cells are thin.
+// How often half of the first dots are taken away and put back, where there are quotas.
 const rework_rounds = 2
 
 // What stays the same during one run of the method. Each cell's jitter adds far less to its
@@ -56,7 +56,7 @@ pub fn rank_cells(tile: Tile, radius: F64, edit rng: random.Rng) -> Mask {
     mask.place(mask.order[rng.between(rank, mask.size() - 1)], rank)
   }
 
-  if scatter.thin_among(minority(mask, start)).is_empty() {
+  if scatter.held_among(minority(mask, start)).is_empty() {
     scatter.even_out(edit mask, start)
   } else {
     scatter.rework(edit mask, start)
@@ -85,6 +85,14 @@ fn Scatter.thin_among(self, dots: Size) -> [Group] {
   claim are_in(result, @jitter.size)
 
   thin_at(@groups, @spacing.of(dots))
+}
+
+// The groups that have quotas there, of which the thin ones come first.
+fn Scatter.held_among(self, dots: Size) -> [Group] {
+  require dots > 0
+  claim are_in(result, @jitter.size)
+
+  held_at(@groups, @spacing.of(dots))
 }
 
 // Moves the dot in the tightest cluster to the largest gap, until it leaves no smaller a gap
@@ -116,7 +124,7 @@ fn Scatter.even_out(self, edit mask: Mask, level: Size) {
   }
 }
 
-// Evens out a level that has thin cells. `even_out` would move all of their dots to the solid
+// Evens out a level that has quotas. `even_out` would move all of their cells' dots to the solid
 // parts.
 fn Scatter.rework(self, edit mask: Mask, level: Size) {
   proved require level <= mask.size()
@@ -198,10 +206,11 @@ fn Scatter.stage(self, mask: Mask, from: Size, to: Size, leaving: Size) -> Stage
 
   crowd = @crowd(mask, from, to, leaving)
   dots = minority(mask, to - from)
-  thin = @thin_among(dots)
-  if @paths is some(paths) and not thin.is_empty() {
+  (held, thin) = (@held_among(dots), @thin_among(dots).size)
+  if @paths is some(paths) and not held.is_empty() {
     along_paths = PathCrowd(mask.tile, paths, mask.order[from..to], dots, @spacing.of(to - from))
-    return Stage(crowd, Quotas(thin, along_paths, mask.band(from, to).on, @jitter))
+    quotas = Quotas(held, thin, crowd, along_paths, mask.band(from, to).on, @jitter)
+    return Stage(crowd, quotas)
   }
 
   Stage(crowd, none)
@@ -217,7 +226,7 @@ fn Scatter.crowd(self, mask: Mask, from: Size, to: Size, leaving: Size) -> Crowd
   dots = minority(mask, to - from)
   blurs = blurs_for(mask.tile, max(@radius, radius_per_spacing * @spacing.of(dots)))
   var background = @background(mask.tile, blurs, share_halfway(to - from, leaving, mask.size()))
-  put_last(edit background, @thin_among(dots))
+  put_last(edit background, @held_among(dots))
   Crowd(blurs, mask.band(from, to).on, background)
 }
 
@@ -270,17 +279,21 @@ fn share_of(crowding: Int, share: F64) -> Int {
   (F64(crowding) * share).to_int() else panic("crowding is finite")
 }
 
-// Thin members still crowd their neighbors, but they're chosen by their quotas. So every other cell
-// is made more crowded than any of them can be.
-fn put_last(edit background: [Int], thin: [Group]) {
-  proved require are_in(thin, background.size)
+// These groups' members still crowd their neighbors, but they're chosen by their quotas. So every
+// other cell is made more crowded than any of them can be.
+fn put_last(edit background: [Int], held: [Group]) {
+  proved require are_in(held, background.size)
   proved require every amount in background { 0 <= amount < 7 << 56 }
   claim never panics
   claim is_background(background, (old background).size)
 
-  if thin.is_empty() { return }
-  for edit amount in background { amount += max_sum + 1 }
-  for group in thin {
-    for cell in group.cells { background[cell] = 0 }
+  if held.is_empty() { return }
+  var is_held = List.filled(background.size, false)
+  for group in held {
+    for cell in group.cells { is_held[cell] = true }
+  }
+
+  for cell, edit amount in background {
+    if not is_held[cell] { amount += (7 << 56) + max_sum }
   }
 }

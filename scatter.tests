@@ -89,16 +89,17 @@ fn expect_the_method(tile: Tile, given_radius: F64, seed: Int) {
   for rank, index in mask.order {
     running = running_for(mask, rank)
     spacing = spacing_of(mask, windows, running.dots)
-    groups = scatter.groups.filter(group => F64(group.reach) <= 1.5 * spacing)
-    thin = parts_of(groups, mask.size() / running.dots)
-    rest = mask.order.filter(cell => not thin.any(part => part.has(cell)))
-    part = thin.first_where(cells => cells.has(index)) else rest
-    expect (thin + [rest]).all(
+    groups = scatter.groups.filter(group => F64(group.reach) <= 3.0 * spacing)
+    is_thin = groups.any(group => F64(group.reach) <= 1.5 * spacing and group.cells.has(index))
+    held = parts_of(groups, mask.size() / running.dots)
+    rest = mask.order.filter(cell => not held.any(part => part.has(cell)))
+    part = held.first_where(cells => cells.has(index)) else rest
+    expect (held + [rest]).all(
       other => surplus(mask, running, other) <= surplus(mask, running, part)
     )
 
     rivals = running.members.filter(cell => part.has(cell))
-    measured = if scatter.paths is some(paths) and not rest.has(index) {
+    measured = if scatter.paths is some(paths) and is_thin {
       apart = spacing_of(mask, windows, running.measured)
       crowd = PathCrowd(tile, paths, running.members, running.dots, apart)
       rivals.map(cell => 256 * crowd.crowding(cell) + scatter.jitter[cell])

@@ -3,8 +3,8 @@
 import ./crowd { Crowd }
 import ./quotas { Quotas }
 
-// There are quotas if some cells are thin. Then the crowd has to rank those below all of the
-// others.
+// There are quotas if some cells are thin or nearly so. Then the crowd has to rank those below all
+// of the others.
 pub type Stage { pub readonly crowd: Crowd, quotas: Quotas? }
   claim if @quotas is some(quotas) { quotas.members == @crowd.members }
 
@@ -21,9 +21,9 @@ pub fn Stage.remove_next(edit self) -> Size {
   claim (old @crowd).has(result)
   claim @crowd.members == (old @crowd.members).with_item_at(result, false)
 
-  var thin: Size? = none
-  if edit @quotas is some(quotas) { thin = quotas.take_turn() }
-  member = thin else @crowd.tightest()
+  var held: Size? = none
+  if edit @quotas is some(quotas) { held = quotas.take_turn(@crowd) }
+  member = held else @crowd.tightest()
   @crowd.remove(member)
   if edit @quotas is some(quotas) { quotas.remove(member) }
   member

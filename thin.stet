@@ -165,6 +165,14 @@ pub fn thin_at(groups: [Group], spacing: F64) -> [Group] {
   groups[..groups.count(group => F64(group.reach) <= reach_per_spacing * spacing)]
 }
 
+// The groups that are held to their share of a mask's dots: the thin ones, and those up to twice as
+// wide. The blur suits those, but its dots keep off their rims, and a square is then mostly rim.
+pub fn held_at(groups: [Group], spacing: F64) -> [Group] {
+  claim result.size <= groups.size and result == groups[..result.size]
+
+  thin_at(groups, 2.0 * spacing)
+}
+
 // Whether the groups' cells are those of a tile of this size.
 pub spec fn are_in(groups: [Group], size: Int) -> Bool {
   every group in groups {

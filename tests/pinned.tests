@@ -55,7 +55,7 @@ test "an open tile keeps its first and last ranks" {
 
 test "a large mask with a reserved area keeps its ranks" {
   block = List.filled_by(120, i => Cell { x: (42 + i % 12) % 48, y: 5 + i / 12 })
-  expect checksum(seeded(Tile(48, 40, block), 1.5, 7)) == 2426150094
+  expect checksum(seeded(Tile(48, 40, block), 1.5, 7)) == 4198459438
 }
 
 test "a mask whose usable cells are thinly spread keeps its ranks" {
@@ -67,7 +67,7 @@ test "a mask whose usable cells are thinly spread keeps its ranks" {
 test "a mask with both a solid part and a thin one keeps its ranks" {
   cells = List.filled_by(48 * 40, i => Cell { x: i % 48, y: i / 48 })
   tile = Tile(48, 40, cells.filter(cell => cell.x >= 16 and cell.y % 8 != 0))
-  expect checksum(seeded(tile, 1.5, 7)) == 4051224357
+  expect checksum(seeded(tile, 1.5, 7)) == 1036621503
 }
 
 // Otherwise a second mask from the same generator would change, though the first stayed the same.
