@@ -437,3 +437,14 @@ test "none of a set's inks lines the rim of a disc, a hole, thick lines or a sol
     }
   }
 }
+
+// slow/large_shapes.stet takes the mean of 20 seeds, and has a larger tile too.
+test "a set's lightest dots don't line the rims of thick lines" {
+  set_time_limit(120s)
+  tile = usable_where(256, 256, (_, y) => y % 16 < 5)
+  sets = List.filled_by(4, seed => seeded_set(tile, 2, 150, seed).inks([0.005, 0.005]))
+  for ink in 0..2 {
+    expect sets.all(inks => inks[ink].count() == 102)
+    expect sets.sum(inks => inks[ink].cells().count(cell => is_on_rim(tile, cell))) < 4 * 51
+  }
+}
