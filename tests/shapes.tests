@@ -448,3 +448,43 @@ test "a set's lightest dots don't line the rims of thick lines" {
     expect sets.sum(inks => inks[ink].cells().count(cell => is_on_rim(tile, cell))) < 4 * 51
   }
 }
+
+type Bulk = Int where 3 <= it <= 9
+type Rimmed = rows | columns | diagonals | mesh | squares
+
+// About 40 cells each way, of a pattern that has `bulk` usable cells and then `gap` reserved ones.
+fn Rimmed.tile(self, bulk: Bulk, gap: Gap, solid: Int) -> Tile {
+  period = bulk + gap
+  side = period * 40.ceil_div(period)
+  usable_where(side + solid, side, (x, y) => {
+    x >= side or match self {
+      :rows => y % period < bulk
+      :columns => x % period < bulk
+      :diagonals => (x + y) % period < bulk
+      :mesh => x % period < bulk or y % period < bulk
+      :squares => x % period < bulk and y % period < bulk
+    }
+  })
+}
+
+// One ink has too few dots on so small a tile, so this adds up all of the inks of several sets.
+test "however light a set's inks are, they don't line a rim, with or without a solid part" (
+  rimmed: Rimmed,
+  bulk: Bulk,
+  gap: Gap,
+  has_solid_part: Bool,
+  radius: Hundredths,
+  seed: u32,
+) {
+  set_time_limit(120s)
+  tile = rimmed.tile(bulk, gap, if has_solid_part { 8 } else { 0 })
+  rim = usable_cells(tile).count(cell => is_on_rim(tile, cell))
+  sets = List.filled_by(6, later => seeded_set(tile, 3, radius, seed + later))
+  for count in [4, 8, 16, 32].filter(count => count <= sets[0].fair_share()) {
+    dots = sets.flat_map(set => set.together_with_counts([count; 3]).cells())
+    share = F64(dots.size * rim) / F64(sets[0].size())
+
+    // The allowance is for chance, at 1.5 times its standard deviation or more.
+    expect F64(dots.count(cell => is_on_rim(tile, cell))) < 1.25 * share + 1.5 * share.sqrt()
+  }
+}
