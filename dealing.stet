@@ -16,6 +16,9 @@ const jitter_strength = 256
 // dots where it's lowest would line the edges of a thick line.
 const narrowing = 0.6
 
+// How far a dot may be moved in from a rim, as a share of the distance between an ink's dots.
+const depth_per_spacing = 0.25
+
 // The dot that an ink gets after `dots` others has the rank `dots * inks + ink`.
 pub fn deal_cells(tile: Tile, inks: InkCount, radius: F64, edit rng: random.Rng) -> Mask {
   require radius > 0.0
@@ -47,7 +50,7 @@ pub fn deal_cells(tile: Tile, inks: InkCount, radius: F64, edit rng: random.Rng)
         invariant mask.tile == tile and mask.size() == scatter.spacing.usable
         invariant are_left(mask, turn.gaps.is_free, dots * inks + later * adding + dot - dots)
 
-        mask.place(turn.fill_next(edit rng), dot * inks + ink)
+        mask.place(turn.fill_next(tile, edit rng), dot * inks + ink)
       }
 
       is_free = turn.gaps.is_free
@@ -112,14 +115,15 @@ fn Scatter.turn(self, round: Round, tile: Tile, own: [Size], take is_free: List<
   is_taken = List.filled_by(is_free.size, cell => tile.usable[cell] and not is_free[cell])
   dots = max(1, own.size)
   thin = @thin_among(dots)
+  depth = (depth_per_spacing * @spacing.of(dots)).to_int_clamped(0, is_free.size)
   gaps = Gaps(round.of_own, is_free, round.crowding(is_own, is_taken, thin))
   if @paths is some(paths) and not thin.is_empty() {
     along_paths = PathCrowd(tile, paths, own, dots, narrowing * @spacing.of(dots))
     rations = Rations(thin, along_paths, is_own, gaps.is_free)
-    return Turn(gaps, rations)
+    return Turn(gaps, depth, rations)
   }
 
-  Turn(gaps, none)
+  Turn(gaps, depth, none)
 }
 
 // Thin cells are chosen by their rations, so they're made more crowded than any other can become.

@@ -5,12 +5,18 @@
 
 import random
 import ./path_crowd { PathCrowd }
-import ./thin { Group, are_in }
+import ./thin { Group, are_in, number_kinds }
 
-const draws = 32
+const draws = 64
 
-// The crowd's members are the ink's dots.
-pub type Rations { pub readonly crowd: PathCrowd, rations: List<Ration> }
+// The crowd's members are the ink's dots. Cells have the same number in `kinds` if they're of one
+// kind, or aren't thin.
+pub type Rations {
+  pub readonly crowd: PathCrowd,
+  pub readonly kinds: List<Size>,
+  rations: List<Ration>,
+}
+  claim @kinds.size == @crowd.paths.cells
   claim every ration in @rations {
     every cell in ration.free { cell < @crowd.paths.cells }
   }
@@ -41,7 +47,7 @@ pub fn Rations.new(
     }
   }
 
-  Rations { crowd, rations }
+  Rations { crowd, kinds: number_kinds(groups, is_free.size), rations }
 }
 
 // Chooses where the next dot goes, which is wherever the shortfall would otherwise be largest.

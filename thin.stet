@@ -103,6 +103,23 @@ pub fn find_groups(tile: Tile) -> List<Group> {
   if is_random { [] } else { groups }
 }
 
+// Gives each of a tile's cells a number for its kind, or 0 if it's in none of these groups.
+pub fn number_kinds(groups: [Group], size: Size) -> List<Size> {
+  proved require size <= 1 << 32 and are_in(groups, size)
+  claim never panics
+  claim result.size == size
+
+  var numbers = List.filled(size, Size(0))
+  for group in groups {
+    // With no least size, each kind is a part.
+    for kind in group.parts(0) {
+      for cell in kind { numbers[cell] = kind[0] + 1 }
+    }
+  }
+
+  numbers
+}
+
 // For boxes of one size, how many usable cells the one around each cell has, and how many wholly
 // usable ones each cell is in. The extremes are those of the boxes around usable cells.
 type Survey { area: F64, usable: List<F64>, solid_boxes: List<F64>, emptiest: F64, fullest: F64 }

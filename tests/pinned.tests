@@ -89,5 +89,5 @@ test set_checksum {
   40, 31, 40, 2, 200 => 3300849049
   64, 64, 64, 4, 150 => 2568141408
   33, 47, 33, 8, 100 => 100986317
-  48, 40, 16, 3, 150 => 648787344
+  48, 40, 16, 3, 150 => 646893260
 }
