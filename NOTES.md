@@ -21,12 +21,13 @@ None.
 9. On a tile that has both solid and thin usable parts, neither is starved of dots or of holes at
    any level. At any radius from 1 to 2, and averaged over seeds, a thin part has from two thirds to
    one and a half times its share, wherever that's at least 5. Its dots are scattered over it, and
-   the solid part stays even. That covers lines of any thickness, and grids or scatters whose cells
-   are up to 4 apart. Rims, ragged fringes, solid strips under 5 cells wide and tiles with no solid
-   part are outside this promise.
-10. Dots don't line the rim of a reserved area.
-11. Whatever is done for reserved cells, a tile with none keeps its ranks and scores, and is as
-    quick to make. With reserved cells, it takes at most 8 times as long.
+   the solid part stays even. That covers lines of any thickness, squares and dashes, and grids or
+   scatters whose cells are up to 4 apart, also where they run through each other. Any wholly usable
+   5 by 5 box is a solid part. Rims, ragged fringes, solid strips under 5 cells wide and tiles with
+   no solid part are outside this promise.
+10. In no mask or set do dots line the rim of a reserved area, with or without a solid part.
+11. Whatever is done for reserved cells, a tile with none keeps its masks, sets and scores, and is
+    as quick to make. With reserved cells, it takes at most 8 times as long.
 12. An ink set's inks never share a cell or take a reserved one, and each gets exactly its count.
 13. An ink within its fair share has the same cells, whatever the other inks ask for. Beyond it, the
     ink keeps those cells and borrows unused ones, and only the borrowed ones may move. That goes
@@ -36,6 +37,7 @@ None.
     from 0.5% to 10%. When all of the set's inks are equal, at 0.5% to 2% each, they score under 0.2
     together. An ink that's printed alone scores under 0.7 from 10% to 90%. On other tiles, inks are
     well scattered too, and up to its fair share each gives thin parts their share, as in rule 9.
+    Nothing is promised of a nearly solid color's blanks, or of where the very first dot falls.
 16. The same tile, number of inks, radius and random numbers give me the same set. Making it takes
     at most three times as long as making a mask for each ink.
 17. A set's pixels wrap and agree with its patterns, and the work for one doesn't grow with the tile.
@@ -59,18 +61,21 @@ None.
 - Reserved cells count as average ones in the blur. In a solid part, a mask's sparse dots keep about
   half their spacing from the edge of a reserved area.
 - A part counts as thin at the levels where it's narrower than about two or three times the distance
-  between dots. So a thick line is solid in middle tones, and thin in light and dark ones.
+  between dots. So a thick line is solid in middle tones, and thin in light and dark ones. A mask holds
+  it to its share from when it's twice that wide.
+- A set's dot that would fall on a rim may move up to a quarter of the distance between dots inward.
 - A thin part's count is rounded at each level, so one whose share is under half a dot may get none
   from any seed.
-- A coverage that falls halfway between two counts takes the larger.
+- A coverage that falls halfway between two counts takes the larger, unless floating point holds it
+  as slightly less.
 - A mask's inks may add up to 1e-9 over 1, to allow for floating point. It rounds their running
   total, so coverages that add up to 1 leave no usable cell blank.
 - Changing the amount of one of a mask's inks moves the cells of the inks after it.
 - A set rounds each coverage alone. If the counts overfill the tile, cells are taken back one at a
   time from the ink that has most, the last on a tie. If the coverages total 1, to within 1e-9, any
   blank cells go to the ink with the largest coverage, the first on a tie.
-- Rule 7 is for masks. On a tile that's 2 cells wide, one of a set's inks may be whole rows or
-  columns, and so may two inks together on a tile of up to about 6 by 8.
+- Rule 7 is for masks. On a tile that's 2 cells wide, or 3 by 5, one of a set's inks may be whole
+  rows or columns, and so may two inks together on a tile of up to about 6 by 8.
 - On a tile that has reserved cells and a side of over 256, the scores of very sparse patterns are
   approximate. With just two usable cells, one was off by about a tenth.
 - An empty or a full pattern has a clumping score of 0.

@@ -38,7 +38,7 @@ demo/main.stet draws a gray ramp and three inks in the terminal. Build it with `
 | `mask.inks_with_counts(counts)`, `mask.inks(coverages)` | A pattern for each ink. |
 | `mask.is_on(x, y, coverage)`, `mask.ink_at(x, y, coverages)` | The answer for one pixel, without making a pattern. |
 | `pattern.is_on(x, y)`, `pattern.count()`, `pattern.cells()` | What's on in a pattern. |
-| `pattern.clumping()` | A score: near 0 for evenly spaced dots, 1 on average for random ones, and more for clumps. It doesn't see fine, regular stripes. |
+| `pattern.clumping()` | A score: near 0 for evenly spaced dots, 1 on average for random ones, and more for clumps. It doesn't see fine, regular stripes. With reserved cells, a single dot on an outlying cell may score far more, and one scored 22. |
 | `mask.clumping()` | The mean score at 15 evenly spaced coverages. |
 
 A bad size, reserved cell, radius, count or coverage fails with a `Problem` that says why, and so do a mask's inks if they need more than the tile has.
@@ -47,22 +47,23 @@ A bad size, reserved cell, radius, count or coverage fails with a `Problem` that
 
 **Small tiles,** whose shorter side is from 2 to 31 cells, also get a fine blur that keeps dots from touching, so that they don't join up into solid rows or columns. The radius makes less difference there, and on the smallest tiles it may make none. A tile that's one cell wide or high can't avoid lines, and nor can some layouts of reserved cells.
 
-**Reserved cells** may be solid areas, or may leave just a thin grid, a line or a scatter of usable cells.
+**Reserved cells** may be solid areas, or may leave just a thin grid, a line or a scatter of usable cells. Dots don't line their rims, in a mask or in a set. Reserving a tenth or a fifth of the cells at random makes thin parts, and such a mask scored 0.12 to 0.15 in light tones.
 
-**Thin parts** beside a solid one get their share of the dots at every level, or of the holes above half coverage. Averaged over seeds, that's from two thirds to one and a half times the share, wherever it's at least 5, and it's usually within a tenth. The promise covers lines of any thickness, and grids or scatters whose cells are up to 4 apart.
+**Thin parts** beside a solid one get their share of the dots at every level, or of the holes above half coverage. Averaged over seeds, that's from two thirds to one and a half times the share, wherever it's at least 5, and it's usually within a fifth. The promise covers lines of any thickness, squares and dashes, and grids or scatters whose cells are up to 4 apart, also where they run through each other. Any wholly usable 5 by 5 box is a solid part.
+- **What counts as one part:** cells that are about as thick, and have about as many usable cells around them, wherever they are on the tile. The limit of that rule is that two shapes share a quota where their cells look alike, as where they touch or overlap. So do the kinds of cell that would have just a dot or two. It's the quota that's kept, and each shape's share of it is less exact: in my trials of two shapes laid over each other, that was from 0.65 to 1.42 times.
 - Cells that are farther apart are treated in the same way, and got their share in my trials too. But only one such grid is tested, so that isn't promised.
 - A thin part's dots are well scattered, but less even than a solid part's. Scored by itself, a thin part got about 0.2 to 0.3, or up to 0.6 with just a few dots, where a solid one got about 0.1. The radius doesn't change how they're chosen.
 
 Four things are outside that promise: rims, ragged fringes, solid strips under 5 cells wide, and tiles with no solid part.
 - A line that lies along the very edge of a solid area is that area's rim, and sparse dots keep off it. A ragged fringe a few cells deep gets less too, which was 0.61 of its share at worst.
 - A solid strip under 5 cells wide doesn't count as a solid part.
-- With no solid part, thin ones still share the dots, but less exactly. A line through a grid or a scatter had from 0.63 to 1.9 times its share.
+- With no solid part, a thin one may be starved. A line through a grid once got just 0.41 of its share. That one now gets 0.9, but a short hairline in a random scatter got under a tenth.
 
-**If you store seeds:** since thin parts were given their share, a tile with reserved cells may get other ranks from a seed than it did before, even if it has just one reserved block. A tile with no reserved cells keeps its ranks, and every pattern keeps its score.
+**If you store seeds:** a tile with reserved cells may get another mask or set from a seed than it did in earlier versions, including the last, even if it has just one reserved block. A tile with no reserved cells keeps its masks and sets, and every pattern keeps its score.
 
 **A mask's inks** take consecutive runs of ranks, so together they make the pattern for their total. Only that total and the first ink are promised to be even, and the later ones are less so. A light ink that follows a much heavier one is little better than random: after a 30% ink, one of 5% scored 0.2, and one of 0.5% scored 0.9. Changing one ink also moves those after it. So put the most visible ink first, or else the lightest, or use an ink set.
 
-**Time,** at radius 1.5, was 0.02 s for 64 by 64, 0.25 s for 256 by 256, 7 s for 1024 by 1024 and 40 s for 2048 by 2048, with about 50 bytes of memory for each cell. A larger radius takes longer. Reserved cells can make it up to about five times as long, and thin parts take up to about 80 bytes for each cell in all.
+**Time,** at radius 1.5, was 0.02 s for 64 by 64, 0.25 s for 256 by 256, 7 s for 1024 by 1024 and 40 s for 2048 by 2048, with about 50 bytes of memory for each cell. A larger radius takes longer: on 512 by 512, radius 30 took 25 times as long, and 100 took 160 times. Reserved cells can make it up to about five times as long, and thin parts take up to about 100 bytes for each cell in all.
 
 ## Ink sets
 An ink set has from 2 to 8 inks. Each has its own evenly scattered cells, which stay put when the other inks change.
@@ -126,7 +127,7 @@ Console.print("{set.counts_for(scaled)}")  // [2048, 1229, 614, 205]
 | An ink of 60% that borrows, while the others share 30% | | 0.23, 0.33 | 0.27, 0.30 | 0.27, 0.29 | |
 | Each of two inks of 40%, which borrow in a set of 4 or 8 | | 0.23, 0.34 | 0.42, 0.52 | 0.47, 0.56 | 0.30, 0.39 for its second |
 
-These are the worst scores on small tiles, measured in the same way. Patterns of under 4 dots are left out, since one dot scores 1 wherever it is.
+These are the worst scores on small tiles, measured in the same way. Patterns of under 4 dots are left out, since on an open tile one dot scores 1 wherever it is.
 
 | Tile | Each ink up to 10%, with 2, 4 and 8 inks | A mask | One ink alone from 10% to 90%, with 2, 4 and 8 inks | A mask |
 |-|-|-|-|-|
@@ -136,13 +137,17 @@ These are the worst scores on small tiles, measured in the same way. Patterns of
 
 **Thin parts** get their share of each ink, up to its fair share, as they do of a mask and with the same four exceptions.
 
+**Two things aren't even** in a set:
+- A nearly solid color's blanks. Four equal inks that total 99% scored 0.78 together on 256 by 256, where a mask scores 0.09, and at 99.9% they're no better than random. A thin part may get only a quarter of its share of those blanks.
+- The very first dot, which falls near the top of the tile. On 256 by 256, the first ink's was never past row 4 in 100 seeds. That matters if you draw a few samples from each of many seeds.
+
 **A plain mask is the better choice** in these cases:
 - You print one ink at a time. A set's ink is grainier once it borrows, and more so the more inks the set has, so don't ask for more inks than you'll use.
 - Only the total has to be even, as when the inks look alike. A mask's total is even for any amounts, and a set's is only promised for equal, light ones.
-- The tile is under about 16 by 16. On one that's 2 cells wide an ink may be whole rows or columns, and so may two inks together on tiles up to about 6 by 8.
+- The tile is under about 16 by 16. On one that's 2 cells wide, or on 3 by 5, an ink may be whole rows or columns, and so may two inks together on tiles up to about 6 by 8.
 - You need more than 8 inks, or don't know how many.
 
-**Time** to make a set was from 0.2 to 1.1 times that of a mask for each ink. With four inks, it took 3 times as long as one mask: 0.3 s for 256 by 256 and 7 s for 1024 by 1024. It needs about 60 bytes for each cell of an open tile. A million pixels took under 0.1 s, on any tile.
+**Time** to make a set was from 0.2 to 1.1 times that of a mask for each ink. With four inks, it took 3 times as long as one mask: 0.3 s for 256 by 256 and 7 s for 1024 by 1024. It needs about 60 bytes for each cell of an open tile. A million pixels took under 0.1 s, or 0.15 s in dark colors, on any tile.
 
 ## What's proved
 The proofs are about counts, and about which cells may be shared or may move. That the cells are evenly scattered, and that thin parts get their share, is [only tested](#whats-only-tested).
@@ -152,7 +157,7 @@ The proofs are about counts, and about which cells may be shared or may move. Th
 - A request for a count from 0 to the mask's size succeeds, and turns on exactly that many cells, none of them reserved.
 - A coverage turns on the nearest whole number of cells. `mask.is_on` agrees with that pattern.
 - A larger count or coverage includes every cell of a smaller one.
-- Outside thin parts, the search for a cluster or a gap finds the best cell by the blur that it's given. It's only tested that this is the right blur, and that the cell then gets the right rank.
+- Outside thin and nearly thin parts, the search for a cluster or a gap finds the best cell by the blur that it's given. It's only tested that this is the right blur, and that the cell then gets the right rank.
 
 **A mask's inks**
 - They never share a cell.
@@ -179,7 +184,7 @@ The proofs are about counts, and about which cells may be shared or may move. Th
 **Masks and sets alike**
 - A pixel that's a whole number of tiles away from a cell is looked up as that cell.
 - `pattern.cells()` lists each cell that's on just once, in reading order.
-- Making a mask or a set always ends, and can only panic at [one check on the blur](#whats-checked-at-run-time). The proof doesn't say how long it takes, and assumes that there's enough memory.
+- Making a mask or a set always ends, and can only panic at [one check on the blur](#whats-checked-at-run-time). The proof doesn't say how long it takes, and assumes that there's enough memory, and that Stet's sort only looks at the items that it's given.
 - No index is out of range and no sum overflows, in any call.
 
 "Nearest" allows for floating-point rounding, so the proofs let a coverage that's halfway between two counts take either. It's only tested that it takes the larger. A decimal that floating point holds as slightly less may take the smaller: 0.145 of 100 cells gives 14.
@@ -203,13 +208,14 @@ Each of a blur's weights has to be from 0 to the weight at its center, or making
 | Shorter stripes, at five levels from 1/4 to 3/4 | 64 by 64 | Runs of 2, 4 and 6 dots are rarer than by chance, and about as common in rows as in columns. A run may still be long: in 500 seeds, the longest was 18 |
 | Shorter stripes, at half | Sides from 2 to 40, one of them under 32 | No run is over 6 dots |
 | Beside reserved areas | A grid of bars, and drawn blocks | Neither dots nor holes line the rim, and every usable cell is within 1.5 spacings of a dot |
-| Shares, at every level | Sides from 16 to 48, with a solid part and drawn lines, grids or scatters | Over 4 seeds, each part has from 2/3 to 1.5 times its share, wherever that's at least 5 |
+| Shares, at every level | Sides from 16 to 48, with a solid part and drawn lines, grids or scatters | Over 12 seeds, each part has from 2/3 to 1.5 times its share, wherever that's at least 5 |
+| Shares, at every level | Hairlines through a grid, and dashes of up to 12 by 12, beside a solid part | The same, over 12 seeds and 6 |
 | A solid part beside a thin one, at three levels up to 1/25 | 48 by 48, with five kinds of thin part | Its dots are over 0.45 spacings apart, and each of its cells is within 1.6 spacings of one |
 | Thinly spread usable cells, at 3, 5 and 8 dots | 144 cells in a grid, in a line or at random | Over half of a dot's share of the cells are as near to it as the next dot is. The mask scores under 0.4 |
 
-With a few fixed seeds, tests also measure diagonal stripes, tiles that are one cell wide, some long and narrow ones, and each ink's evenness. They measure the shares of nine awkward shapes and of a 320 by 320 one, how a thin part's dots are scattered, and the rims of a disc, a hole and thick lines. On tiles up to 14 by 9, they compare each choice of a cluster or a gap with a slow model. No test measures the evenness of a mask of over 4,096 cells.
+With a few fixed seeds, tests also measure diagonal stripes, tiles that are one cell wide, some long and narrow ones, and each ink's evenness. They measure the shares of eleven awkward shapes, of a 320 by 320 one, and of a hairline in a scatter and large squares on 256 by 256, how a thin part's dots are scattered, and the rims of a disc, a hole and thick lines. On tiles up to 14 by 9, they compare each choice of a cluster or a gap with a slow model. No test measures the evenness of a mask of over 4,096 cells.
 
-**A set's evenness** is tested with a drawn seed, radius and number of inks. The three promised scores are checked on sides from 64 to 80, and with one seed on 256 by 256 and on 64 by 500. On sides from 16 to 48, each ink scores under 0.6 at four counts from 6 dots to its fair share. Thin parts' shares of each ink are checked at every count up to the fair share, on the same kinds of shapes as a mask's, and so are rims.
+**A set's evenness** is tested with a drawn seed, radius and number of inks. The three promised scores are checked on sides from 64 to 80, and with one seed on 256 by 256 and on 64 by 500. On sides from 16 to 48, each ink scores under 0.6 at four counts from 6 dots to its fair share. Thin parts' shares of each ink are checked at every count up to the fair share, on drawn lines, grids and scatters and on the awkward shapes. So are the rims of a disc, a hole and thick lines, and for an ink's first 32 dots, those of drawn lines, meshes and squares. The limit for a rim is 1.25 times its share, with an allowance for chance in the drawn ones. slow/large_shapes.stet checks shares and rims on tiles of up to 512 by 512, over 20 seeds, and has to be run by hand.
 
 **Time** with reserved cells is at most 8 times the open tile's, for five shapes with five layouts each, and two mixes of solid and thin parts on 400 by 400, in test/speed.stet. To keep it so, a very wide blur takes reserved cells in blocks, and is tested to be within 1% of the exact one. In test/ink_speed.stet, making a set takes at most 3 times as long as a mask for each ink, on six tiles, and a million pixels take under 10 seconds, in light colors or dark ones.
 
