@@ -66,7 +66,6 @@ pub fn most_around(tile: Tile, take counts: List<F64>, reach: Size) -> List<F64>
 
   var most = counts, covered = 0
   while covered < reach {
-    invariant most.size == tile.usable.size and covered >= 0
     decreases reach - covered
 
     stride = min(2 * covered + 1, reach - covered)

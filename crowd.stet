@@ -106,7 +106,6 @@ pub fn Crowd.tightness(self, cell: Size) -> Int {
   claim never panics
   claim 0 <= result <= max_tightness
 
-  proof sums_are_limited(@blurs, cell, @members)
   @peaks.value(cell)
 }
 

@@ -234,7 +234,6 @@ pub proof fn no_color_takes_an_inks_own_cells(
   require fewer[ink] <= min(nearest_count(color[ink], set.size()), set.fair_share())
   claim if set.inks_with_counts(fewer)[ink].is_on(x, y) { set.inks(color)[ink].is_on(x, y) }
 
-  a_set_is_asked_alike_by_coverage(set, color, x, y)
   if set.counts_for(color) returns counts {
     a_larger_count_includes_one_within_the_share(set, fewer, counts, ink, x, y)
   }
@@ -326,7 +325,6 @@ proof fn a_light_ink_never_gains(coverages: [F64], ink: Size) {
   require coverages[ink] < 1.0 / F64(coverages.size) - 1e-9
   claim not may_gain(coverages, ink) by {
     if may_gain(coverages, ink) { light_inks_fit(coverages, coverages[ink], coverages.size) }
-    cases coverages.size
   }
 }
 

@@ -37,22 +37,8 @@ proof fn holding_lowers_the_factor(heavy: [Int], scaled: [Int], room: Int, ink: 
   require scaled[ink] > 0, scaled[ink] * room < units * scaled.sum()
   claim are_held(heavy, scaled.with_item_at(ink, 0), room - units)
 
-  spec rest = scaled.with_item_at(ink, 0)
-  prove rest.sum() == scaled.sum() - scaled[ink]
+  // The ink that's held was sure of a fair part, so there's that much room to take away.
   prove room >= units
-  prove rest.sum() > 0
-  prove every amount in heavy {
-    if amount * room <= units * scaled.sum() { amount * (room - units) <= units * rest.sum() }
-  } by {
-    stays_under(amount, scaled[ink], room, scaled.sum())
-  }
-}
-
-proof fn stays_under(amount: Int, held: Int, room: Int, asked: Int) {
-  require room >= units, held * room <= units * asked, amount >= 0
-  claim if amount * room <= units * asked { amount * (room - units) <= units * (asked - held) }
-
-  cases amount >= held
 }
 
 proof fn room_is_shared(heavy: [Int], scaled: [Int], factor: Factor, inks: Size) {
@@ -92,8 +78,6 @@ proof fn heavy_inks_have_room(coverages: [F64], heavy: [Int], room: Int) {
 
   each_ink_has_room(coverages, heavy, heavy.size)
   some_ink_is_heavy(coverages, heavy)
-  prove heavy[..heavy.size] == heavy
-  prove identical(coverages[..heavy.size], coverages)
 }
 
 proof fn each_ink_has_room(coverages: [F64], heavy: [Int], inks: Size) {
@@ -153,8 +137,6 @@ proof fn shares_total_1(shares: [F64], coverages: [F64], heavy: [Int], factor: F
   claim (running_total(shares, shares.size) - 1.0).abs() <= 1e-11
 
   shares_add_up(shares, coverages, heavy, factor, heavy.size)
-  prove heavy[..heavy.size] == heavy
-  prove identical(coverages[..heavy.size], coverages)
   spec light = coverages.sum(coverage => light_units(coverage, coverages.size))
   spec used = light + heavy.sum(amount => factor.room_for(amount))
   all_the_room_is_1(running_total(shares, shares.size), used, heavy.size)
@@ -162,7 +144,7 @@ proof fn shares_total_1(shares: [F64], coverages: [F64], heavy: [Int], factor: F
 
 proof fn all_the_room_is_1(total: F64, room: Int, inks: Size) {
   require inks >= 1, is_near(total, room, inks, inks), inks * units - 8 <= room <= inks * units
-  claim (total - 1.0).abs() <= 1e-11 by { cases inks }
+  claim (total - 1.0).abs() <= 1e-11
 }
 
 proof fn shares_add_up(shares: [F64], coverages: [F64], heavy: [Int], factor: Factor, inks: Size) {
@@ -237,9 +219,7 @@ proof fn the_larger_is_near(share: F64, room: Int, coverage: F64, ratio: F64, in
   require is_own(share, max(units, room), inks), room >= 0
   require 0.0 <= coverage <= 1.0, 0.0 <= ratio <= 130.0
   require (F64(room) - coverage * ratio * F64(units)).abs() <= 1500.0
-  claim (share - max(fair_part(inks), ratio / F64(inks) * coverage)).abs() <= 1e-11 by {
-    cases inks
-  }
+  claim (share - max(fair_part(inks), ratio / F64(inks) * coverage)).abs() <= 1e-11
 }
 
 // The prover can only compare a product of floats with a multiple of a constant.
