@@ -2,6 +2,8 @@ import ./tile { Cell }
 
 // The positions that a dot may take, in a tile that's one row or one column of these cells.
 fn choices(cells: Str, at: Size, depth: Size) -> List<Size> {
+  require at < cells.size
+
   reserved = List.filled_by(cells.size, i => i).filter(i => cells[i] == '.')
   row = Tile(cells.size, 1, reserved.map(x => Cell { x, y: 0 }))
   column = Tile(1, cells.size, reserved.map(y => Cell { x: 0, y }))
