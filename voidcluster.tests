@@ -71,3 +71,31 @@ test "a set has from 2 to 8 inks, and a radius that a mask could have" {
     _
   )
 }
+
+test "each refusal gives its reason" {
+  expect ("{Tile(0, 4).width}" catch e { "{e}" })
+    == "a tile must be at least 1 by 1, and not 0 by 4"
+  expect ("{Tile(65_537, 65_536).width}" catch e { "{e}" })
+    == "a tile of 65537 by 65536 has more than 2^32 cells"
+
+  reserved = [Cell { x: 1, y: 1 }, Cell { x: 3, y: 0 }, Cell { x: 0, y: 2 }]
+  expect ("{Tile(3, 2, reserved).width}" catch e { "{e}" })
+    == "the reserved cell (3, 0) is outside the tile"
+  expect ("{seeded(Tile(4, 4), -1.5, 1).size()}" catch e { "{e}" })
+    == "a blur radius must be finite and above 0, and not -1.5"
+  expect ("{seeded_set(Tile(4, 4), 9, -1.5, 1).size()}" catch e { "{e}" })
+    == "a set must have from 2 to 8 inks, and not 9"
+  expect ("{seeded(Tile(4, 4), 1.5, 1).inks([0.75, 0.5, 0.25]).size}" catch e { "{e}" })
+    == "the inks' coverages add up to 1.25 or more, which is over 1"
+}
+
+test "half of a cell rounds up, unless floating point holds it as less" {
+  mask = seeded(Tile(10, 10), 1.5, 1)
+  expect mask.pattern(0.125).count() == 13 and mask.pattern(0.145).count() == 14
+}
+
+test "a mask rounds its inks' running total, and a set rounds each ink alone" {
+  tile = Tile(10, 10)
+  expect seeded(tile, 1.5, 1).inks([0.125, 0.125]).map(ink => ink.count()) == [13, 12]
+  expect seeded_set(tile, 2, 1.5, 1).inks([0.125, 0.125]).map(ink => ink.count()) == [13, 13]
+}

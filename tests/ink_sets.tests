@@ -170,3 +170,20 @@ test "a dark color leaves a light ink its cells, and a heavier one those of its 
   expect set.inks([0.9, 0.8, 0.05, 0.0])[2].cells() == set.inks([0.4, 0.4, 0.05, 0.0])[2].cells()
   expect set.inks([1.0, 1.0, 0.3, 0.0])[2].cells() == set.inks([0.0, 0.0, 0.25, 0.0])[2].cells()
 }
+
+fn dark_counts(width: Int, height: Int, color: [F64]) -> List<Size> {
+  counts_of(seeded_set(Tile(width, height), color.size, 150, 1).inks(color))
+}
+
+test dark_counts {
+  64, 64, [1.0, 0.3]            => [2867, 1229]
+  64, 64, [1.0, 0.6]            => [2048, 2048]
+  64, 64, [1.0, 0.5, 0.2]       => [1912, 1365, 819]
+  64, 64, [0.25, 1.0, 1.0, 0.0] => [1024, 1536, 1536, 0]
+  7, 5, [1.0; 8]                => [7, 4, 4, 4, 4, 4, 4, 4]
+}
+
+test "an ink of just a fair part has the same cells in a dark color as it has alone" {
+  set = four_inks(64, 64)
+  expect set.inks([0.25, 1.0, 1.0, 0.0])[0].cells() == set.inks([0.25, 0.0, 0.0, 0.0])[0].cells()
+}

@@ -4,7 +4,7 @@
 
 import crc
 import random
-import voidcluster { Cell, Mask, Tile }
+import voidcluster { Cell, Mask, Pattern, Tile }
 import ./ruler { Hundredths, cells_of_ink, seeded_set, usable_where }
 
 fn seeded(tile: Tile, radius: F64, seed: Int) -> Mask {
@@ -90,4 +90,35 @@ test set_checksum {
   64, 64, 64, 4, 150 => 2568141408
   33, 47, 33, 8, 100 => 100986317
   48, 40, 16, 3, 150 => 646893260
+}
+
+fn sum_of(pattern: Pattern) -> Int { pattern.cells().sum(cell => 64 * cell.y + cell.x) }
+
+fn expect_sums(tile: Tile, usable: Int, of_mask: [Int], of_set: [Int]) {
+  mask = seeded(tile, 1.5, 1)
+  expect mask.size() == usable
+  expect [0.03, 0.5, 0.9].map(coverage => sum_of(mask.pattern(coverage))) == of_mask
+  expect seeded_set(tile, 3, 150, 1).inks([0.02, 0.2, 0.5]).map(ink => sum_of(ink)) == of_set
+}
+
+test "a solid part beside lines through a grid keeps its mask and its set" {
+  tile = usable_where(64, 64, (x, y) => x <= 20 or y % 8 == 2 or (x % 4 == 0 and y % 4 == 0))
+  expect_sums(tile, 1848, [109172, 1857789, 3337218], [72358, 740457, 1855034])
+}
+
+test "a solid part beside squares keeps its mask and its set" {
+  tile = usable_where(64, 64, (x, y) => x <= 39 or (47 <= x <= 55 and y % 16 < 9))
+  expect_sums(tile, 2884, [173846, 2900402, 5229289], [120845, 1162283, 2903730])
+}
+
+test "a tile with a random fifth reserved keeps its mask and its set" {
+  var rng = random.new(1)
+  picks = List.filled_by(64 * 64, _ => rng.below(5))
+  tile = usable_where(64, 64, (x, y) => picks[y * 64 + x] != 0)
+  expect_sums(tile, 3278, [194432, 3337613, 6005294], [133522, 1334570, 3349979])
+}
+
+test "a tile of thick lines keeps its mask and its set" {
+  tile = usable_where(64, 64, (_, y) => y % 16 < 5)
+  expect_sums(tile, 1280, [63727, 1078381, 1954953], [46198, 427786, 1087044])
 }
