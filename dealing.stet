@@ -114,12 +114,13 @@ fn Scatter.turn(self, round: Round, tile: Tile, own: [Size], take is_free: List<
   for cell in own { is_own[cell] = true }
   is_taken = List.filled_by(is_free.size, cell => tile.usable[cell] and not is_free[cell])
   dots = max(1, own.size)
-  thin = @thin_among(dots)
+  thin = @parts_among(dots).filter(part => part.is_thin)
   depth = (depth_per_spacing * @spacing.of(dots)).to_int_clamped(0, is_free.size)
   gaps = Gaps(round.of_own, is_free, round.crowding(is_own, is_taken, thin))
   if @paths is some(paths) and not thin.is_empty() {
     along_paths = PathCrowd(tile, paths, own, dots, narrowing * @spacing.of(dots))
-    rations = Rations(thin, along_paths, is_own, gaps.is_free)
+    kinds = number_kinds(@groups, @spacing.of(dots), tile.usable.size)
+    rations = Rations(thin, kinds, along_paths, is_own, gaps.is_free)
     return Turn(gaps, depth, rations)
   }
 
@@ -127,17 +128,17 @@ fn Scatter.turn(self, round: Round, tile: Tile, own: [Size], take is_free: List<
 }
 
 // Thin cells are chosen by their rations, so they're made more crowded than any other can become.
-fn Round.crowding(self, is_own: [Bool], is_taken: [Bool], thin: [Group]) -> List<Int> {
+fn Round.crowding(self, is_own: [Bool], is_taken: [Bool], thin: [Part]) -> List<Int> {
   proved require is_own.size == @background.size and is_taken.size == @background.size
-  proved require are_in(thin, @background.size)
+  proved require are_parts_of(thin, @background.size)
   claim never panics
   claim result.size == @background.size and every amount in result { 0 <= amount <= max_crowding }
 
   (by_own, by_all) = (blur_all(@of_own, is_own), blur_all(@of_all, is_taken))
   var crowding =
     List.filled_by(by_own.size, cell => @background[cell] + by_own[cell] + by_all[cell] / 2)
-  for group in thin {
-    for cell in group.cells { crowding[cell] = max_crowding }
+  for part in thin {
+    for cell in part.cells { crowding[cell] = max_crowding }
   }
 
   crowding

@@ -16,7 +16,6 @@ const path_strength = 16
 // A member's mark is 0xff. Marks and weights are bytes, which makes them much quicker to add up.
 pub type PathCrowd {
   pub readonly paths: read Paths,
-  pub readonly cells_per_dot: Size,
   on_paths: List<List<u8>>,
   on_tile: List<u8>,
   along: Bell,
@@ -26,7 +25,7 @@ pub type PathCrowd {
   claim @on_paths.size == path_count and @along.size == @paths.length
   claim every marks in @on_paths { marks.size == @paths.length }
   claim @on_tile.size == @paths.cells and @across.size * @down.size == @paths.cells
-  claim @paths.cells <= 1 << 32 and @cells_per_dot <= @paths.length
+  claim @paths.cells <= 1 << 32
 
 // `dots` is the number of members, or of other usable cells if they're fewer, and `spacing` is the
 // distance between members.
@@ -45,7 +44,6 @@ pub fn PathCrowd.new(
 
   var crowd = PathCrowd {
     paths,
-    cells_per_dot: paths.length / dots,
     on_paths: List.filled(path_count, List.filled(paths.length, u8(0))),
     on_tile: List.filled(paths.cells, u8(0)),
     along: Bell(paths.length, path_reach * F64(paths.length) / F64(dots)),

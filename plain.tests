@@ -1,5 +1,6 @@
 // Generated tiles, and slow versions of the package's measurements for tests to compare with.
 
+import ./parts { divide }
 import ./thin { Group }
 import ./tile { Cell, Tile }
 
@@ -72,5 +73,5 @@ pub fn usable_around(tile: Tile, index: Int, side: Int) -> Int {
 }
 
 pub fn parts_of(groups: [Group], cells_per_dot: Size) -> List<List<Size>> {
-  groups.flat_map(group => group.parts(cells_per_dot).map(part => copy part))
+  groups.flat_map(group => divide(group, cells_per_dot).map(part => copy part))
 }

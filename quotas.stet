@@ -2,9 +2,9 @@
 // away. A thin part's members are measured along the paths, and the others' by the crowd's blur.
 
 import ./crowd { Crowd, max_tightness }
+import ./parts { Part, are_parts_of }
 import ./path_crowd { PathCrowd }
 import ./peaks { Peaks }
-import ./thin { Group, are_in }
 
 pub type Quotas {
   pub readonly members: List<Bool>,
@@ -23,32 +23,28 @@ type Quota { cells: [Size], is_thin: Bool, share: F64, surplus: F64, crowding: P
   claim @crowding.values().size == @cells.size
   claim every value in @crowding.values() { 0 <= value <= max_tightness }
 
-// The first `thin` groups are thin. `is_member` marks the members of `blurred` and of `crowd`.
+// `is_member` marks the members of `blurred` and of `crowd`.
 pub fn Quotas.new(
-  groups: [Group],
-  thin: Size,
+  take parts: List<Part>,
   blurred: Crowd,
   take crowd: PathCrowd,
   take is_member: List<Bool>,
   jitter: [u8],
 ) -> Quotas {
-  from groups, crowd, jitter
+  from parts, crowd, jitter
   proved require crowd.paths.cells == is_member.size and jitter.size == is_member.size
-  proved require are_in(groups, is_member.size) and blurred.members.size == is_member.size
+  proved require are_parts_of(parts, is_member.size) and blurred.members.size == is_member.size
   claim never panics
   claim result.members == old is_member
 
   members = F64(is_member.count(is_in => is_in))
   var quotas = List<Quota>()
-  for at, group in groups {
-    is_thin = at < thin
-    for cells in group.parts(crowd.cells_per_dot) {
-      share = F64(cells.size) / F64(crowd.paths.length)
-      surplus = F64(cells.count(cell => is_member[cell])) - share * members
-      crowding =
-        Peaks(cells.map(cell => crowding_of(cell, is_thin, blurred, crowd, is_member, jitter)))
-      quotas.push(Quota { cells, is_thin, share, surplus, crowding })
-    }
+  for Part { cells, is_thin } in parts {
+    share = F64(cells.size) / F64(crowd.paths.length)
+    surplus = F64(cells.count(cell => is_member[cell])) - share * members
+    crowding =
+      Peaks(cells.map(cell => crowding_of(cell, is_thin, blurred, crowd, is_member, jitter)))
+    quotas.push(Quota { cells, is_thin, share, surplus, crowding })
   }
 
   Quotas { members: is_member, crowd, jitter, quotas }

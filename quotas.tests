@@ -15,10 +15,11 @@ test "parts keep to their share, and each gives up its tightest member" (layout:
   dots_at_first = each(5, usable.size)
   parts = parts_of(groups, usable.size / dots_at_first)
   jitter = rng.bytes(tile.usable.size)
-  thin = each(0, groups.size)
+  is_thin = each(false, true)
+  held = parts.map(cells => Part { cells, is_thin })
   var blurred = Crowd([Blur(tile, 1.5)], tile.usable, jitter.map(amount => Int(amount)))
   along_paths = PathCrowd(tile, paths, usable, dots_at_first, 2.0)
-  var quotas = Quotas(groups, thin, blurred, along_paths, tile.usable, jitter)
+  var quotas = Quotas(held, blurred, along_paths, tile.usable, jitter)
   var members = copy usable
   while not members.is_empty() {
     afresh = PathCrowd(tile, paths, members, dots_at_first, 2.0)
@@ -27,7 +28,7 @@ test "parts keep to their share, and each gives up its tightest member" (layout:
       part = parts.first_where(found => found.has(member)) else panic("it has no quota")
       rivals = members.filter(cell => part.has(cell))
       measured = rivals.map(cell => {
-        if thin > 0 { 256 * afresh.crowding(cell) + jitter[cell] } else { blurred.tightness(cell) }
+        if is_thin { 256 * afresh.crowding(cell) + jitter[cell] } else { blurred.tightness(cell) }
       })
 
       expect measured[rivals.find(member) else panic("it isn't a member")] == measured.max()

@@ -4,8 +4,8 @@
 // takes the best of a few cells that are drawn at random.
 
 import random
+import ./parts { Part, are_parts_of }
 import ./path_crowd { PathCrowd }
-import ./thin { Group, are_in, number_kinds }
 
 const draws = 64
 
@@ -27,27 +27,26 @@ type Ration { free: List<Size>, share: F64, shortfall: F64 }
 
 // `is_own` marks the members of `crowd`.
 pub fn Rations.new(
-  groups: [Group],
+  parts: [Part],
+  take kinds: List<Size>,
   take crowd: PathCrowd,
   is_own: [Bool],
   is_free: [Bool],
 ) -> Rations {
   proved require is_own.size == crowd.paths.cells and is_free.size == crowd.paths.cells
-  proved require are_in(groups, crowd.paths.cells)
+  proved require are_parts_of(parts, crowd.paths.cells) and kinds.size == crowd.paths.cells
   claim never panics
   claim result.crowd.paths.cells == is_free.size
 
   dots = F64(is_own.count(is_dot => is_dot))
   var rations = List<Ration>()
-  for group in groups {
-    for cells in group.parts(crowd.cells_per_dot) {
-      share = F64(cells.size) / F64(crowd.paths.length)
-      shortfall = share * dots - F64(cells.count(cell => is_own[cell]))
-      rations.push(Ration { free: cells.filter(cell => is_free[cell]), share, shortfall })
-    }
+  for part in parts {
+    share = F64(part.cells.size) / F64(crowd.paths.length)
+    shortfall = share * dots - F64(part.cells.count(cell => is_own[cell]))
+    rations.push(Ration { free: part.cells.filter(cell => is_free[cell]), share, shortfall })
   }
 
-  Rations { crowd, kinds: number_kinds(groups, is_free.size), rations }
+  Rations { crowd, kinds, rations }
 }
 
 // Chooses where the next dot goes, which is wherever the shortfall would otherwise be largest.

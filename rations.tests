@@ -1,7 +1,7 @@
 import random
 import ./paths { Paths }
 import ./plain { Layout, parts_of, usable_cells }
-import ./thin { find_groups }
+import ./thin { find_groups, number_kinds }
 
 test "parts keep to their share of an ink's dots, and only give free cells" (
   layout: Layout,
@@ -17,7 +17,10 @@ test "parts keep to their share of an ink's dots, and only give free cells" (
   dots_at_first = each(5, usable.size)
   parts = parts_of(groups, usable.size / dots_at_first)
   var is_own = List.filled(tile.usable.size, false), is_free = copy tile.usable
-  var rations = Rations(groups, PathCrowd(tile, paths, [], dots_at_first, 2.0), is_own, is_free)
+  thin = parts.map(cells => Part { cells, is_thin: true })
+  kinds = number_kinds(groups, 2.0, tile.usable.size)
+  var rations =
+    Rations(thin, kinds, PathCrowd(tile, paths, [], dots_at_first, 2.0), is_own, is_free)
   for dots in 1..=usable.size {
     dot = rations.take_turn(is_free, edit rng)
       else usable.first_where(cell => is_free[cell] and parts.all(part => not part.has(cell)))

@@ -8,13 +8,14 @@ import ./blur { Blur, add_scaled, weight_at }
 import ./crowd { Crowd, are_for, blur_all, is_background, max_sum }
 import ./gaps { Gaps, max_crowding }
 import ./mask { Mask }
+import ./parts { Part, are_parts_of, held_parts }
 import ./path_crowd { PathCrowd }
 import ./paths { Paths }
 import ./quotas { Quotas }
 import ./rations { Rations }
 import ./spacing { Spacing }
 import ./stage { Stage }
-import ./thin { Group, are_in, find_groups, held_at, thin_at }
+import ./thin { Group, are_in, find_groups, number_kinds }
 import ./tile { Tile }
 import ./turn { Turn }
 
@@ -56,7 +57,7 @@ pub fn rank_cells(tile: Tile, radius: F64, edit rng: random.Rng) -> Mask {
     mask.place(mask.order[rng.between(rank, mask.size() - 1)], rank)
   }
 
-  if scatter.held_among(minority(mask, start)).is_empty() {
+  if scatter.parts_among(minority(mask, start)).is_empty() {
     scatter.even_out(edit mask, start)
   } else {
     scatter.rework(edit mask, start)
@@ -79,24 +80,17 @@ fn Scatter.new(mask: Mask, radius: F64, edit rng: random.Rng) -> Scatter {
   Scatter { radius, spacing: Spacing(mask.tile), jitter, groups, paths }
 }
 
-// The groups that are thin where there are this many dots, or holes if they're fewer.
-fn Scatter.thin_among(self, dots: Size) -> [Group] {
+// The parts that are held where there are this many dots, or holes if they're fewer.
+fn Scatter.parts_among(self, dots: Size) -> List<Part> {
   require dots > 0
-  claim are_in(result, @jitter.size)
+  claim are_parts_of(result, @jitter.size)
 
-  thin_at(@groups, @spacing.of(dots))
-}
-
-// The groups that have quotas there, of which the thin ones come first.
-fn Scatter.held_among(self, dots: Size) -> [Group] {
-  require dots > 0
-  claim are_in(result, @jitter.size)
-
-  held_at(@groups, @spacing.of(dots))
+  held_parts(@groups, @spacing.of(dots), @spacing.usable / dots)
 }
 
 // Moves the dot in the tightest cluster to the largest gap, until it leaves no smaller a gap
-// behind. This ends, since each move lowers the energy of the cells that are off.
+// behind. This ends, since each move lowers the energy of the cells that are off. It's for a level
+// at which no part is held.
 fn Scatter.even_out(self, edit mask: Mask, level: Size) {
   proved require level <= mask.size()
   proved require @jitter.size == mask.tile.usable.size
@@ -104,7 +98,8 @@ fn Scatter.even_out(self, edit mask: Mask, level: Size) {
   claim mask.tile == old mask.tile and mask.size() == (old mask).size()
 
   if level == 0 { return }
-  var on = @crowd(mask, 0, level, leaving: 0), off = @crowd(mask, level, mask.size(), leaving: 0)
+  var on = @crowd(mask, 0, level, leaving: 0, held: [])
+  var off = @crowd(mask, level, mask.size(), leaving: 0, held: [])
   loop {
     invariant mask.tile == old mask.tile and mask.size() == (old mask).size()
     invariant mask.marks_band(on.members, 0, level)
@@ -204,12 +199,12 @@ fn Scatter.stage(self, mask: Mask, from: Size, to: Size, leaving: Size) -> Stage
   claim never panics except [weight_at]
   claim mask.marks_band(result.crowd.members, from, to)
 
-  crowd = @crowd(mask, from, to, leaving)
   dots = minority(mask, to - from)
-  (held, thin) = (@held_among(dots), @thin_among(dots).size)
+  held = @parts_among(dots)
+  crowd = @crowd(mask, from, to, leaving, held)
   if @paths is some(paths) and not held.is_empty() {
     along_paths = PathCrowd(mask.tile, paths, mask.order[from..to], dots, @spacing.of(to - from))
-    quotas = Quotas(held, thin, crowd, along_paths, mask.band(from, to).on, @jitter)
+    quotas = Quotas(held, crowd, along_paths, mask.band(from, to).on, @jitter)
     return Stage(crowd, quotas)
   }
 
@@ -217,16 +212,16 @@ fn Scatter.stage(self, mask: Mask, from: Size, to: Size, leaving: Size) -> Stage
 }
 
 // The cells whose ranks are in from..to, measured for a stage in which `leaving` of them will go.
-fn Scatter.crowd(self, mask: Mask, from: Size, to: Size, leaving: Size) -> Crowd {
+fn Scatter.crowd(self, mask: Mask, from: Size, to: Size, leaving: Size, held: [Part]) -> Crowd {
   proved require from + leaving <= to <= mask.size() and mask.size() >= 1
-  proved require @jitter.size == mask.tile.usable.size
+  proved require @jitter.size == mask.tile.usable.size and are_parts_of(held, @jitter.size)
   claim never panics except [weight_at]
   claim mask.marks_band(result.members, from, to)
 
   dots = minority(mask, to - from)
   blurs = blurs_for(mask.tile, max(@radius, radius_per_spacing * @spacing.of(dots)))
   var background = @background(mask.tile, blurs, share_halfway(to - from, leaving, mask.size()))
-  put_last(edit background, @held_among(dots))
+  put_last(edit background, held)
   Crowd(blurs, mask.band(from, to).on, background)
 }
 
@@ -281,16 +276,16 @@ fn share_of(crowding: Int, share: F64) -> Int {
 
 // These groups' members still crowd their neighbors, but they're chosen by their quotas. So every
 // other cell is made more crowded than any of them can be.
-fn put_last(edit background: [Int], held: [Group]) {
-  proved require are_in(held, background.size)
+fn put_last(edit background: [Int], held: [Part]) {
+  proved require are_parts_of(held, background.size)
   proved require every amount in background { 0 <= amount < 7 << 56 }
   claim never panics
   claim is_background(background, (old background).size)
 
   if held.is_empty() { return }
   var is_held = List.filled(background.size, false)
-  for group in held {
-    for cell in group.cells { is_held[cell] = true }
+  for part in held {
+    for cell in part.cells { is_held[cell] = true }
   }
 
   for cell, edit amount in background {

@@ -5,6 +5,7 @@
 
 import ./boxes { box_area, count_around }
 import ./kinds { kinds_of }
+import ./parts { divide }
 import ./tile { Tile }
 
 // A box is sparse if under this share of its cells are usable. At 0.9, thick lines that are one
@@ -21,10 +22,6 @@ const most_deviations = 4.0
 // That can miss a small solid part and a thin one beside it. So nor is it random if it has a wholly
 // usable box of this area, even one that came by chance.
 const solid_area = 25.0
-
-// A part needs over this many dots to have its own quota. With fewer, rounding each part's count
-// would do more harm than mixing its kinds does.
-const least_dots = 2
 
 // The cells that are thin in a box that reaches this far to each side, and in no smaller one.
 // They're sorted by kind, and `kind_starts` has the position of each kind but the first.
@@ -51,26 +48,13 @@ fn Group.new(tile: Tile, reach: Size, cells: [Size]) -> Group {
   Group { reach, cells: order.map(at => cells[at]), kind_starts }
 }
 
-// The parts that each get their share, where there's a dot for this many usable cells. Each is a
-// kind, or a run of kinds that would have too few dots alone.
-pub fn Group.parts(self, cells_per_dot: Size) -> List<[Size]> {
-  proved require cells_per_dot <= 1 << 32
-  claim never panics
-  claim every part in result {
-    part.size >= 1 and every cell in part { @cells.has(cell) }
-  }
+// Whether the group is thin where dots are this far apart.
+pub fn Group.is_thin_at(self, spacing: F64) -> Bool { F64(@reach) <= reach_per_spacing * spacing }
 
-  var parts = List<[Size]>(), start = 0
-  for next in @kind_starts {
-    if min(next - start, @cells.size - next) > least_dots * cells_per_dot {
-      parts.push(@cells[start..next])
-      start = next
-    }
-  }
-
-  parts.push(@cells[start..])
-  parts
-}
+// Whether a mask holds the group to its share there, as it does if it's thin or up to twice as
+// wide. The blur suits the wider ones, but its dots keep off their rims, and a square is then
+// mostly rim.
+pub fn Group.is_held_at(self, spacing: F64) -> Bool { @is_thin_at(2.0 * spacing) }
 
 // The groups for the reaches 1, 2, 4 and so on, apart from those that would have no cells. A random
 // scatter with no solid part has none, since one blur suits it, and spaces dots better.
@@ -103,16 +87,18 @@ pub fn find_groups(tile: Tile) -> List<Group> {
   if is_random { [] } else { groups }
 }
 
-// Gives each of a tile's cells a number for its kind, or 0 if it's in none of these groups.
-pub fn number_kinds(groups: [Group], size: Size) -> List<Size> {
+// Gives each of a tile's cells a number for its kind, or 0 if it isn't thin at this spacing.
+pub fn number_kinds(groups: [Group], spacing: F64, size: Size) -> List<Size> {
   proved require size <= 1 << 32 and are_in(groups, size)
   claim never panics
   claim result.size == size
 
   var numbers = List.filled(size, Size(0))
   for group in groups {
+    if not group.is_thin_at(spacing) { continue }
+
     // With no least size, each kind is a part.
-    for kind in group.parts(0) {
+    for kind in divide(group, 0) {
       for cell in kind { numbers[cell] = kind[0] + 1 }
     }
   }
@@ -173,21 +159,6 @@ fn looks_random(tile: Tile, survey: Survey) -> Bool {
   deviation = density * (1.0 - density) * (2.0 * (survey.area - 1.0) * cells).sqrt()
   has_solid_part = survey.fullest == survey.area and survey.area == solid_area
   (neighbors - by_chance).abs() <= most_deviations * deviation and not has_solid_part
-}
-
-// The groups that are thin where dots are this far apart.
-pub fn thin_at(groups: [Group], spacing: F64) -> [Group] {
-  claim result.size <= groups.size and result == groups[..result.size]
-
-  groups[..groups.count(group => F64(group.reach) <= reach_per_spacing * spacing)]
-}
-
-// The groups that are held to their share of a mask's dots: the thin ones, and those up to twice as
-// wide. The blur suits those, but its dots keep off their rims, and a square is then mostly rim.
-pub fn held_at(groups: [Group], spacing: F64) -> [Group] {
-  claim result.size <= groups.size and result == groups[..result.size]
-
-  thin_at(groups, 2.0 * spacing)
 }
 
 // Whether the groups' cells are those of a tile of this size.

@@ -45,7 +45,7 @@ test "a group's parts have each of its cells once, and enough dots if there are 
 ) {
   cells_per_dot = each(1, 2, 10)
   for group in find_groups(layout.beside_solid()) {
-    parts = group.parts(cells_per_dot)
+    parts = divide(group, cells_per_dot)
     expect parts.flat_map(part => copy part) == group.cells
     expect parts.size == 1 or parts.all(part => part.size > 2 * cells_per_dot)
   }
@@ -81,10 +81,10 @@ fn columns(row: Str) -> Tile {
 
 // The columns that are thin, in a tile whose rows all have these usable ones.
 fn thin_columns(row: Str, spacing: F64) -> Text {
-  groups = find_groups(columns(row))
+  groups = find_groups(columns(row)).filter(group => group.is_thin_at(spacing))
   var marked = ""
   for x, shown in row.bytes {
-    marked.push(if thin_at(groups, spacing).any(group => group.cells.has(x)) { 't' } else { shown })
+    marked.push(if groups.any(group => group.cells.has(x)) { 't' } else { shown })
   }
 
   marked
@@ -109,7 +109,8 @@ test "beside a solid part, however small, each cell in no solid 3 by 3 box is th
   everywhere = List.filled_by(48 * 40, i => Cell { x: i % 48, y: i / 48 })
   reserved = everywhere.filter(cell => (cell.x >= 5 or cell.y >= 5) and rng.below(100) >= usable)
   tile = Tile(48, 40, reserved)
-  thin = Set.of(thin_at(find_groups(tile), 1.0).flat_map(group => copy group.cells))
+  groups = find_groups(tile).filter(group => group.is_thin_at(1.0))
+  thin = Set.of(groups.flat_map(group => copy group.cells))
   is_solid = List.filled_by(48 * 40, index => usable_around(tile, index, 3) == 9)
   for index in usable_cells(tile) {
     expect thin.has(index) or box_around(tile, index, 3).any(middle => is_solid[middle])
