@@ -120,7 +120,7 @@ fn Scatter.turn(self, round: Round, tile: Tile, own: [Size], take is_free: List<
   if @paths is some(paths) and not thin.is_empty() {
     along_paths = PathCrowd(tile, paths, own, dots, narrowing * @spacing.of(dots))
     kinds = number_kinds(@groups, @spacing.of(dots), tile.usable.size)
-    rations = Rations(thin, kinds, along_paths, is_own, gaps.is_free)
+    rations = Rations(thin, kinds, along_paths, gaps.is_free)
     return Turn(gaps, depth, rations)
   }
 

@@ -55,6 +55,14 @@ pub fn PathCrowd.new(
   crowd
 }
 
+pub fn PathCrowd.count(self) -> Size { @on_tile.count(mark => mark != 0) }
+
+pub fn PathCrowd.has(self, index: Size) -> Bool {
+  proved require index < @paths.cells
+
+  @on_tile[index] != 0
+}
+
 pub fn PathCrowd.mark(edit self, index: Size, is_member: Bool) {
   proved require index < @paths.cells
   claim never panics

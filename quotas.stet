@@ -2,6 +2,7 @@
 // away. A thin part's members are measured along the paths, and the others' by the crowd's blur.
 
 import ./crowd { Crowd, max_tightness }
+import ./ledger { Ledger }
 import ./parts { Part, are_parts_of }
 import ./path_crowd { PathCrowd }
 import ./peaks { Peaks }
@@ -10,16 +11,17 @@ pub type Quotas {
   pub readonly members: List<Bool>,
   crowd: PathCrowd,
   jitter: [u8],
+  ledger: Ledger,
   quotas: List<Quota>,
 }
   claim @crowd.paths.cells == @members.size and @jitter.size == @members.size
+  claim @ledger.size() == @quotas.size
   claim every quota in @quotas {
     every cell in quota.cells { cell < @members.size }
   }
 
-// One part's quota. `share` is its share of the usable cells, and `surplus` is how many more
-// members it has than that share of them all. `crowding` has each cell's when it was last measured.
-type Quota { cells: [Size], is_thin: Bool, share: F64, surplus: F64, crowding: Peaks }
+// `crowding` has each of a part's cells' when it was last measured.
+type Quota { cells: [Size], is_thin: Bool, crowding: Peaks }
   claim @crowding.values().size == @cells.size
   claim every value in @crowding.values() { 0 <= value <= max_tightness }
 
@@ -37,38 +39,26 @@ pub fn Quotas.new(
   claim never panics
   claim result.members == old is_member
 
-  members = F64(is_member.count(is_in => is_in))
+  ledger = Ledger(parts, crowd, :leaves)
   var quotas = List<Quota>()
   for Part { cells, is_thin } in parts {
-    share = F64(cells.size) / F64(crowd.paths.length)
-    surplus = F64(cells.count(cell => is_member[cell])) - share * members
     crowding =
       Peaks(cells.map(cell => crowding_of(cell, is_thin, blurred, crowd, is_member, jitter)))
-    quotas.push(Quota { cells, is_thin, share, surplus, crowding })
+    quotas.push(Quota { cells, is_thin, crowding })
   }
 
-  Quotas { members: is_member, crowd, jitter, quotas }
+  Quotas { members: is_member, crowd, jitter, ledger, quotas }
 }
 
-// Chooses where the next member to leave comes from, which is wherever the surplus would otherwise
-// be largest. Returns that part's tightest member, or none for the cells that have no quota.
-pub fn Quotas.take_turn(edit self, blurred: Crowd) -> Size? {
+// Returns the tightest member of the part whose turn it is, or none if it's the turn of the rest.
+pub fn Quotas.next_cell(edit self, blurred: Crowd) -> Size? {
   proved require blurred.members.size == @members.size
   claim never panics
   claim @members == old @members
   claim if result is some(cell) { @members.get(cell) == true }
 
-  // With one member fewer in all, the surpluses add up to 1.
-  var of_the_rest = 1.0
-  for edit quota in @quotas {
-    quota.surplus += quota.share
-    of_the_rest -= quota.surplus
-  }
-
-  edit quota = @quotas[try @quotas.find_max_by(other => other.surplus)]
-  if quota.surplus <= of_the_rest { return none }
-  quota.surplus -= 1.0
-  quota.tightest(blurred, @crowd, @members, @jitter)
+  at = try @ledger.take_turn()
+  @quotas[at].tightest(blurred, @crowd, @members, @jitter)
 }
 
 pub fn Quotas.remove(edit self, member: Size) {

@@ -23,7 +23,7 @@ test "parts keep to their share, and each gives up its tightest member" (layout:
   var members = copy usable
   while not members.is_empty() {
     afresh = PathCrowd(tile, paths, members, dots_at_first, 2.0)
-    chosen = quotas.take_turn(blurred)
+    chosen = quotas.next_cell(blurred)
     if chosen is some(member) {
       part = parts.first_where(found => found.has(member)) else panic("it has no quota")
       rivals = members.filter(cell => part.has(cell))

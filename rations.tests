@@ -19,10 +19,9 @@ test "parts keep to their share of an ink's dots, and only give free cells" (
   var is_own = List.filled(tile.usable.size, false), is_free = copy tile.usable
   thin = parts.map(cells => Part { cells, is_thin: true })
   kinds = number_kinds(groups, 2.0, tile.usable.size)
-  var rations =
-    Rations(thin, kinds, PathCrowd(tile, paths, [], dots_at_first, 2.0), is_own, is_free)
+  var rations = Rations(thin, kinds, PathCrowd(tile, paths, [], dots_at_first, 2.0), is_free)
   for dots in 1..=usable.size {
-    dot = rations.take_turn(is_free, edit rng)
+    dot = rations.next_cell(is_free, edit rng)
       else usable.first_where(cell => is_free[cell] and parts.all(part => not part.has(cell)))
       else panic("only thin cells are left")
     expect is_free[dot]

@@ -22,7 +22,7 @@ pub fn Stage.remove_next(edit self) -> Size {
   claim @crowd.members == (old @crowd.members).with_item_at(result, false)
 
   var held: Size? = none
-  if edit @quotas is some(quotas) { held = quotas.take_turn(@crowd) }
+  if edit @quotas is some(quotas) { held = quotas.next_cell(@crowd) }
   member = held else @crowd.tightest()
   @crowd.remove(member)
   if edit @quotas is some(quotas) { quotas.remove(member) }

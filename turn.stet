@@ -9,10 +9,10 @@ import ./tile { Tile }
 // There are rations if some cells are thin. Then the gaps have to rank those below all of the
 // others. A dot may be moved up to `depth` cells in from a rim.
 pub type Turn { pub readonly gaps: Gaps, depth: Size, rations: Rations? }
-  claim if @rations is some(rations) { rations.crowd.paths.cells == @gaps.is_free.size }
+  claim if @rations is some(rations) { rations.along_paths.paths.cells == @gaps.is_free.size }
 
 pub fn Turn.new(take gaps: Gaps, depth: Size, take rations: Rations?) -> Turn {
-  proved require if rations is some(given) { given.crowd.paths.cells == gaps.is_free.size }
+  proved require if rations is some(given) { given.along_paths.paths.cells == gaps.is_free.size }
   claim result.gaps.is_free == old gaps.is_free
 
   Turn { gaps, depth, rations }
@@ -25,7 +25,7 @@ pub fn Turn.fill_next(edit self, tile: Tile, edit rng: random.Rng) -> Size {
   claim @gaps.is_free == (old @gaps.is_free).with_item_at(result, false)
 
   var thin: Size? = none
-  if edit @rations is some(rations) { thin = rations.take_turn(@gaps.is_free, edit rng) }
+  if edit @rations is some(rations) { thin = rations.next_cell(@gaps.is_free, edit rng) }
   best = thin else @gaps.largest()
   cell = @off_rim(tile, @off_rim(tile, best, :sideways, edit rng), :upright, edit rng)
   @gaps.fill(cell)
