@@ -96,8 +96,17 @@ pub fn Crowd.tightest(self) -> Size {
     sums_are_limited(@blurs, cell, @members)
   }
 
-  if @peaks.value(index) < membership { panic("the crowd is empty") }
+  if not @is_member(index) { panic("the crowd is empty") }
   index
+}
+
+pub fn Crowd.is_member(self, cell: Size) -> Bool {
+  proved require cell < @members.size
+  claim never panics
+  claim result == @has(cell)
+
+  proof sums_are_limited(@blurs, cell, @members)
+  @peaks.value(cell) >= membership
 }
 
 // A number that puts the members in order of crowding, and falls as others leave.

@@ -1,5 +1,4 @@
-// Keeps each thin or nearly thin part to its share of a crowd, as the crowd's members are taken
-// away. A thin part's members are measured along the paths, and the others' by the crowd's blur.
+// Keeps each held part to its share of a crowd, as the crowd's members are taken away.
 
 import ./crowd { Crowd, max_tightness }
 import ./ledger { Ledger }
@@ -7,113 +6,100 @@ import ./parts { Part, are_parts_of }
 import ./path_crowd { PathCrowd }
 import ./peaks { Peaks }
 
-pub type Quotas {
-  pub readonly members: List<Bool>,
-  crowd: PathCrowd,
-  jitter: [u8],
-  ledger: Ledger,
-  quotas: List<Quota>,
-}
-  claim @crowd.paths.cells == @members.size and @jitter.size == @members.size
+pub type Quotas { gauge: Gauge, ledger: Ledger, quotas: List<Quota> }
   claim @ledger.size() == @quotas.size
   claim every quota in @quotas {
-    every cell in quota.cells { cell < @members.size }
+    every cell in quota.part.cells { cell < @gauge.jitter.size }
   }
 
-// `crowding` has each of a part's cells' when it was last measured.
-type Quota { cells: [Size], is_thin: Bool, crowding: Peaks }
-  claim @crowding.values().size == @cells.size
-  claim every value in @crowding.values() { 0 <= value <= max_tightness }
+// The number of cells in the tile.
+pub spec fn Quotas.cells(self) -> Int { @gauge.jitter.size }
 
-// `is_member` marks the members of `blurred` and of `crowd`.
+// `along_paths` has the same members as the crowd.
 pub fn Quotas.new(
   take parts: List<Part>,
-  blurred: Crowd,
-  take crowd: PathCrowd,
-  take is_member: List<Bool>,
+  crowd: Crowd,
+  take along_paths: PathCrowd,
   jitter: [u8],
 ) -> Quotas {
-  from parts, crowd, jitter
-  proved require crowd.paths.cells == is_member.size and jitter.size == is_member.size
-  proved require are_parts_of(parts, is_member.size) and blurred.members.size == is_member.size
+  from parts, along_paths, jitter
+  proved require crowd.members.size == jitter.size and along_paths.paths.cells == jitter.size
+  proved require are_parts_of(parts, jitter.size)
   claim never panics
-  claim result.members == old is_member
+  claim result.cells() == crowd.members.size
 
-  ledger = Ledger(parts, crowd, :leaves)
+  ledger = Ledger(parts, along_paths, :leaves)
+  gauge = Gauge { along_paths, jitter }
   var quotas = List<Quota>()
-  for Part { cells, is_thin } in parts {
-    crowding =
-      Peaks(cells.map(cell => crowding_of(cell, is_thin, blurred, crowd, is_member, jitter)))
-    quotas.push(Quota { cells, is_thin, crowding })
+  for part in parts {
+    tightness = Peaks(part.cells.map(cell => gauge.tightness(crowd, part, cell)))
+    quotas.push(Quota { part, tightness })
   }
 
-  Quotas { members: is_member, crowd, jitter, ledger, quotas }
+  Quotas { gauge, ledger, quotas }
 }
 
 // Returns the tightest member of the part whose turn it is, or none if it's the turn of the rest.
-pub fn Quotas.next_cell(edit self, blurred: Crowd) -> Size? {
-  proved require blurred.members.size == @members.size
+pub fn Quotas.next_cell(edit self, crowd: Crowd) -> Size? {
+  proved require crowd.members.size == @cells()
   claim never panics
-  claim @members == old @members
-  claim if result is some(cell) { @members.get(cell) == true }
+  claim @cells() == crowd.members.size
+  claim if result is some(cell) { crowd.has(cell) }
 
   at = try @ledger.take_turn()
-  @quotas[at].tightest(blurred, @crowd, @members, @jitter)
+  @quotas[at].tightest(crowd, @gauge)
 }
 
 pub fn Quotas.remove(edit self, member: Size) {
-  proved require member < @members.size
+  proved require member < @cells()
   claim never panics
-  claim @members == (old @members).with_item_at(member, false)
+  claim @cells() == (old self).cells()
 
-  @members[member] = false
-  @crowd.mark(member, false)
+  @gauge.along_paths.mark(member, false)
 }
 
-// Crowding only falls as members leave. So a cell needn't be measured again until it seems to be
+// `tightness` has a number for each of the part's cells, from when that cell was last measured.
+type Quota { part: Part, tightness: Peaks }
+  claim @tightness.values().size == @part.cells.size
+  claim every value in @tightness.values() { 0 <= value <= max_tightness }
+
+// Tightness only falls as members leave. So a cell needn't be measured again until it seems to be
 // the tightest, and if it hasn't fallen by then, it is.
-fn Quota.tightest(
-  edit self,
-  blurred: Crowd,
-  crowd: PathCrowd,
-  is_member: [Bool],
-  jitter: [u8],
-) -> Size? {
-  proved require crowd.paths.cells == is_member.size and jitter.size == is_member.size
-  proved require blurred.members.size == is_member.size
-  proved require every cell in @cells { cell < is_member.size }
+fn Quota.tightest(edit self, crowd: Crowd, gauge: Gauge) -> Size? {
+  proved require crowd.members.size == gauge.jitter.size
+  proved require every cell in @part.cells { cell < crowd.members.size }
   claim never panics
-  claim @cells == old @cells
-  claim if result is some(cell) { is_member.get(cell) == true }
+  claim @part.cells == old @part.cells
+  claim if result is some(cell) { crowd.has(cell) }
 
   loop {
-    decreases @crowding.values().sum()
+    decreases @tightness.values().sum()
 
-    at = @crowding.highest()
-    now = crowding_of(@cells[at], @is_thin, blurred, crowd, is_member, jitter)
-    fall = @crowding.value(at) - now
+    at = @tightness.highest()
+    now = gauge.tightness(crowd, @part, @part.cells[at])
+    fall = @tightness.value(at) - now
     if fall <= 0 {
-      return if now > 0 { @cells[at] } else { none }
+      return if now > 0 { @part.cells[at] } else { none }
     }
 
-    @crowding.add(at, [fall], -1)
+    @tightness.add(at, [fall], -1)
   }
 }
 
-// It's 0 for a cell that isn't a member. The jitter only settles ties.
-fn crowding_of(
-  cell: Size,
-  is_thin: Bool,
-  blurred: Crowd,
-  crowd: PathCrowd,
-  is_member: [Bool],
-  jitter: [u8],
-) -> Int {
-  proved require crowd.paths.cells == is_member.size and jitter.size == is_member.size
-  proved require blurred.members.size == is_member.size and cell < is_member.size
-  claim never panics
-  claim 0 <= result <= max_tightness and (is_member[cell] or result == 0)
+// Measures a thin part's members along the paths, and any other's by the crowd's own blur.
+type Gauge { along_paths: PathCrowd, jitter: [u8] }
+  claim @along_paths.paths.cells == @jitter.size
 
-  if not is_member[cell] { return 0 }
-  if is_thin { 256 * crowd.crowding(cell) + jitter[cell] } else { blurred.tightness(cell) }
+// It's 0 for a cell that isn't a member. The jitter is a byte, so it only settles ties.
+fn Gauge.tightness(self, crowd: Crowd, part: Part, cell: Size) -> Int {
+  proved require crowd.members.size == @jitter.size and cell < @jitter.size
+  claim never panics
+  claim 0 <= result <= max_tightness and (crowd.has(cell) or result == 0)
+
+  if not crowd.is_member(cell) { return 0 }
+  if part.is_thin {
+    256 * @along_paths.crowding(cell) + @jitter[cell]
+  } else {
+    crowd.tightness(cell)
+  }
 }

@@ -17,18 +17,18 @@ test "parts keep to their share, and each gives up its tightest member" (layout:
   jitter = rng.bytes(tile.usable.size)
   is_thin = each(false, true)
   held = parts.map(cells => Part { cells, is_thin })
-  var blurred = Crowd([Blur(tile, 1.5)], tile.usable, jitter.map(amount => Int(amount)))
+  var crowd = Crowd([Blur(tile, 1.5)], tile.usable, jitter.map(amount => Int(amount)))
   along_paths = PathCrowd(tile, paths, usable, dots_at_first, 2.0)
-  var quotas = Quotas(held, blurred, along_paths, tile.usable, jitter)
+  var quotas = Quotas(held, crowd, along_paths, jitter)
   var members = copy usable
   while not members.is_empty() {
     afresh = PathCrowd(tile, paths, members, dots_at_first, 2.0)
-    chosen = quotas.next_cell(blurred)
+    chosen = quotas.next_cell(crowd)
     if chosen is some(member) {
       part = parts.first_where(found => found.has(member)) else panic("it has no quota")
       rivals = members.filter(cell => part.has(cell))
       measured = rivals.map(cell => {
-        if is_thin { 256 * afresh.crowding(cell) + jitter[cell] } else { blurred.tightness(cell) }
+        if is_thin { 256 * afresh.crowding(cell) + jitter[cell] } else { crowd.tightness(cell) }
       })
 
       expect measured[rivals.find(member) else panic("it isn't a member")] == measured.max()
@@ -38,7 +38,7 @@ test "parts keep to their share, and each gives up its tightest member" (layout:
       else members.first_where(cell => parts.all(part => not part.has(cell)))
       else panic("only thin cells are left")
     quotas.remove(leaving)
-    blurred.remove(leaving)
+    crowd.remove(leaving)
     members.retain(cell => cell != leaving)
     for part in parts {
       share = F64(part.size * members.size) / F64(usable.size)

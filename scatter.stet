@@ -204,7 +204,7 @@ fn Scatter.stage(self, mask: Mask, from: Size, to: Size, leaving: Size) -> Stage
   crowd = @crowd(mask, from, to, leaving, held)
   if @paths is some(paths) and not held.is_empty() {
     along_paths = PathCrowd(mask.tile, paths, mask.order[from..to], dots, @spacing.of(to - from))
-    quotas = Quotas(held, crowd, along_paths, mask.band(from, to).on, @jitter)
+    quotas = Quotas(held, crowd, along_paths, @jitter)
     return Stage(crowd, quotas)
   }
 

@@ -3,13 +3,12 @@
 import ./crowd { Crowd }
 import ./quotas { Quotas }
 
-// There are quotas if some cells are thin or nearly so. Then the crowd has to rank those below all
-// of the others.
+// There are quotas if some parts are held. Then the crowd has to rank their cells below the rest.
 pub type Stage { pub readonly crowd: Crowd, quotas: Quotas? }
-  claim if @quotas is some(quotas) { quotas.members == @crowd.members }
+  claim if @quotas is some(quotas) { quotas.cells() == @crowd.members.size }
 
 pub fn Stage.new(take crowd: Crowd, take quotas: Quotas?) -> Stage {
-  proved require if quotas is some(given) { given.members == crowd.members }
+  proved require if quotas is some(given) { given.cells() == crowd.members.size }
   claim result.crowd.members == old crowd.members
 
   Stage { crowd, quotas }
