@@ -117,10 +117,9 @@ fn Scatter.turn(self, round: Round, tile: Tile, own: [Size], take is_free: List<
   thin = @parts_among(dots).filter(part => part.is_thin)
   depth = (depth_per_spacing * @spacing.of(dots)).to_int_clamped(0, is_free.size)
   gaps = Gaps(round.of_own, is_free, round.crowding(is_own, is_taken, thin))
-  if @paths is some(paths) and not thin.is_empty() {
-    along_paths = PathCrowd(tile, paths, own, dots, narrowing * @spacing.of(dots))
-    kinds = number_kinds(@groups, @spacing.of(dots), tile.usable.size)
-    rations = Rations(thin, kinds, along_paths, gaps.is_free)
+  if @thin_cells is some(found) and not thin.is_empty() {
+    along_paths = PathCrowd(tile, found.paths, own, dots, narrowing * @spacing.of(dots))
+    rations = Rations(thin, found.kinds, along_paths, gaps.is_free)
     return Turn(gaps, depth, rations)
   }
 

@@ -1,6 +1,6 @@
 // Divides the groups that are held at one level into parts, each of which gets its share of dots.
 
-import ./thin { Group, are_in }
+import ./kinds { Kinds }
 
 // A part needs over this many dots to have its own share. With fewer, rounding each part's count
 // would do more harm than mixing its kinds does.
@@ -10,13 +10,14 @@ pub data Part { cells: [Size], is_thin: Bool }
 
 // The parts of the groups that are held where dots are this far apart, and there's one for this
 // many usable cells.
-pub fn held_parts(groups: [Group], spacing: F64, cells_per_dot: Size) -> List<Part> {
+pub fn held_parts(kinds: Kinds, spacing: F64, cells_per_dot: Size) -> List<Part> {
   claim never panics
+  claim are_parts_of(result, kinds.cells())
 
   var parts = List<Part>()
-  for group in groups {
+  for group in kinds.groups {
     if not group.is_held_at(spacing) { continue }
-    for cells in divide(group, cells_per_dot) {
+    for cells in divide(group.cells, kinds, cells_per_dot) {
       parts.push(Part { cells, is_thin: group.is_thin_at(spacing) })
     }
   }
@@ -24,24 +25,41 @@ pub fn held_parts(groups: [Group], spacing: F64, cells_per_dot: Size) -> List<Pa
   parts
 }
 
-// The cells of each of a group's parts. Each is a kind, or a run of kinds that would have too few
-// dots alone.
-pub fn divide(group: Group, cells_per_dot: Size) -> List<[Size]> {
+// Divides one group's cells. Each part is a kind, or a run of kinds that would have too few dots
+// alone.
+pub fn divide(cells: [Size], kinds: Kinds, cells_per_dot: Size) -> List<[Size]> {
+  from cells
+  proved require cells.size >= 1 and every cell in cells { cell < kinds.cells() }
   claim never panics
   claim every part in result {
-    part.size >= 1 and every cell in part { group.cells.has(cell) }
+    part.size >= 1 and every cell in part { cells.has(cell) }
   }
 
   var parts = List<[Size]>(), start = 0
-  for next in group.kind_starts {
-    if min(next - start, group.cells.size - next) > least_dots * cells_per_dot {
-      parts.push(group.cells[start..next])
-      start = next
+  for at in 1..cells.size {
+    are_both_enough = min(at - start, cells.size - at) > least_dots * cells_per_dot
+    if are_both_enough and not kinds.are_same(cells[at - 1], cells[at]) {
+      parts.push(cells[start..at])
+      start = at
     }
   }
 
-  parts.push(group.cells[start..])
+  parts.push(cells[start..])
   parts
+}
+
+// Returns, for each cell of a tile of this size, whether it's in one of the parts.
+pub fn mark_cells(parts: [Part], size: Size) -> List<Bool> {
+  proved require are_parts_of(parts, size)
+  claim never panics
+  claim result.size == size
+
+  var is_in_part = List.filled(size, false)
+  for part in parts {
+    for cell in part.cells { is_in_part[cell] = true }
+  }
+
+  is_in_part
 }
 
 // Whether each part has some cells, which are those of a tile of this size.

@@ -1,7 +1,8 @@
 // Generated tiles, and slow versions of the package's measurements for tests to compare with.
 
+import ./kinds { Kinds }
 import ./parts { divide }
-import ./thin { Group }
+import ./thin { find_groups }
 import ./tile { Cell, Tile }
 
 pub type Side = Int where 1 <= it <= 9
@@ -72,6 +73,14 @@ pub fn usable_around(tile: Tile, index: Int, side: Int) -> Int {
   box_around(tile, index, side).count(other => tile.usable[other])
 }
 
-pub fn parts_of(groups: [Group], cells_per_dot: Size) -> List<List<Size>> {
-  groups.flat_map(group => divide(group, cells_per_dot).map(part => copy part))
+pub fn kinds_of(tile: Tile) -> Kinds { Kinds(tile, find_groups(tile)) }
+
+// The parts of the groups that reach no farther than this.
+pub fn parts_of(
+  kinds: Kinds,
+  cells_per_dot: Size,
+  reach: F64 = F64.infinity(),
+) -> List<List<Size>> {
+  groups = kinds.groups.filter(group => F64(group.reach) <= reach)
+  groups.flat_map(group => divide(group.cells, kinds, cells_per_dot).map(part => copy part))
 }

@@ -1,19 +1,18 @@
 import random
 import ./blur { Blur }
 import ./paths { Paths }
-import ./plain { Layout, parts_of, usable_cells }
-import ./thin { find_groups }
+import ./plain { Layout, kinds_of, parts_of, usable_cells }
 
 test "parts keep to their share, and each gives up its tightest member" (layout: Layout, seed: u8) {
   tile = layout.beside_solid()
-  groups = find_groups(tile)
-  if groups.is_empty() { return }
+  kinds = kinds_of(tile)
+  if kinds.groups.is_empty() { return }
 
   var rng = random.new(seed)
   usable = usable_cells(tile)
   paths = Paths(tile, usable, edit rng)
   dots_at_first = each(5, usable.size)
-  parts = parts_of(groups, usable.size / dots_at_first)
+  parts = parts_of(kinds, usable.size / dots_at_first)
   jitter = rng.bytes(tile.usable.size)
   is_thin = each(false, true)
   held = parts.map(cells => Part { cells, is_thin })

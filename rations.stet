@@ -4,21 +4,23 @@
 // takes the best of a few cells that are drawn at random.
 
 import random
+import ./kinds { Kinds }
 import ./ledger { Ledger }
-import ./parts { Part, are_parts_of }
+import ./parts { Part, are_parts_of, mark_cells }
 import ./path_crowd { PathCrowd }
 
 const draws = 64
 
-// The members of `along_paths` are the ink's dots. Cells have the same number in `kinds` if they're
-// of one kind, or aren't thin.
+// The members of `along_paths` are the ink's dots, and `is_thin` marks the parts' cells.
 pub type Rations {
   pub readonly along_paths: PathCrowd,
-  pub readonly kinds: List<Size>,
+  kinds: read Kinds,
+  is_thin: List<Bool>,
   ledger: Ledger,
   rations: List<Ration>,
 }
-  claim @kinds.size == @along_paths.paths.cells and @ledger.size() == @rations.size
+  claim @kinds.cells() == @along_paths.paths.cells and @is_thin.size == @kinds.cells()
+  claim @ledger.size() == @rations.size
   claim every ration in @rations {
     every cell in ration.free { cell < @along_paths.paths.cells }
   }
@@ -28,19 +30,19 @@ type Ration { free: List<Size> }
 
 pub fn Rations.new(
   parts: [Part],
-  take kinds: List<Size>,
+  kinds: Kinds,
   take along_paths: PathCrowd,
   is_free: [Bool],
 ) -> Rations {
-  from along_paths
-  proved require along_paths.paths.cells == is_free.size and kinds.size == is_free.size
+  from kinds, along_paths
+  proved require along_paths.paths.cells == is_free.size and kinds.cells() == is_free.size
   proved require are_parts_of(parts, is_free.size)
   claim never panics
   claim result.along_paths.paths.cells == is_free.size
 
   ledger = Ledger(parts, along_paths, :joins)
   rations = parts.map(part => Ration { free: part.cells.filter(cell => is_free[cell]) })
-  Rations { along_paths, kinds, ledger, rations }
+  Rations { along_paths, kinds, is_thin: mark_cells(parts, is_free.size), ledger, rations }
 }
 
 // Returns a free cell of the part whose turn it is, or none if that's full or it's the turn of the
@@ -56,6 +58,14 @@ pub fn Rations.next_cell(edit self, is_free: [Bool], edit rng: random.Rng) -> Si
 
   // When the rest run out, their turns are taken in the thin parts.
   if is_free[cell] { cell } else { none }
+}
+
+// A dot may only move among its own kind, or among the rest. Otherwise it could take one part's
+// share to another.
+pub fn Rations.allows_move(self, from: Size, to: Size) -> Bool {
+  proved require from < @along_paths.paths.cells and to < @along_paths.paths.cells
+
+  if @is_thin[from] { @is_thin[to] and @kinds.are_same(from, to) } else { not @is_thin[to] }
 }
 
 pub fn Rations.add(edit self, cell: Size) {

@@ -1,24 +1,22 @@
 import random
 import ./paths { Paths }
-import ./plain { Layout, parts_of, usable_cells }
-import ./thin { find_groups, number_kinds }
+import ./plain { Layout, kinds_of, parts_of, usable_cells }
 
 test "parts keep to their share of an ink's dots, and only give free cells" (
   layout: Layout,
   seed: u8,
 ) {
   tile = layout.beside_solid()
-  groups = find_groups(tile)
-  if groups.is_empty() { return }
+  kinds = kinds_of(tile)
+  if kinds.groups.is_empty() { return }
 
   var rng = random.new(seed)
   usable = usable_cells(tile)
   paths = Paths(tile, usable, edit rng)
   dots_at_first = each(5, usable.size)
-  parts = parts_of(groups, usable.size / dots_at_first)
+  parts = parts_of(kinds, usable.size / dots_at_first)
   var is_own = List.filled(tile.usable.size, false), is_free = copy tile.usable
   thin = parts.map(cells => Part { cells, is_thin: true })
-  kinds = number_kinds(groups, 2.0, tile.usable.size)
   var rations = Rations(thin, kinds, PathCrowd(tile, paths, [], dots_at_first, 2.0), is_free)
   for dots in 1..=usable.size {
     dot = rations.next_cell(is_free, edit rng)

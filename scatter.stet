@@ -7,15 +7,16 @@ import ./allotment { InkCount }
 import ./blur { Blur, add_scaled, weight_at }
 import ./crowd { Crowd, are_for, blur_all, is_background, max_sum }
 import ./gaps { Gaps, max_crowding }
+import ./kinds { Kinds }
 import ./mask { Mask }
-import ./parts { Part, are_parts_of, held_parts }
+import ./parts { Part, are_parts_of, held_parts, mark_cells }
 import ./path_crowd { PathCrowd }
 import ./paths { Paths }
 import ./quotas { Quotas }
 import ./rations { Rations }
 import ./spacing { Spacing }
 import ./stage { Stage }
-import ./thin { Group, are_in, find_groups, number_kinds }
+import ./thin { find_groups }
 import ./tile { Tile }
 import ./turn { Turn }
 
@@ -36,10 +37,15 @@ const rework_rounds = 2
 
 // What stays the same during one run of the method. Each cell's jitter adds far less to its
 // crowding than a near neighbor does. Without it, ties would be settled in reading order, which
-// draws stripes. There are only paths if some cells are thin.
-type Scatter { radius: F64, spacing: Spacing, jitter: List<u8>, groups: List<Group>, paths: Paths? }
-  claim @radius > 0.0 and are_in(@groups, @jitter.size)
-  claim if @paths is some(paths) { paths.cells == @jitter.size }
+// draws stripes.
+type Scatter { radius: F64, spacing: Spacing, jitter: List<u8>, thin_cells: ThinCells? }
+  claim @radius > 0.0
+  claim if @thin_cells is some(found) {
+    found.kinds.cells() == @jitter.size and found.paths.cells == @jitter.size
+  }
+
+// What a tile only needs if some of its cells are thin.
+data ThinCells { kinds: Kinds, paths: Paths }
 
 pub fn rank_cells(tile: Tile, radius: F64, edit rng: random.Rng) -> Mask {
   require radius > 0.0
@@ -76,8 +82,13 @@ fn Scatter.new(mask: Mask, radius: F64, edit rng: random.Rng) -> Scatter {
 
   jitter = rng.bytes(mask.tile.usable.size)
   groups = find_groups(mask.tile)
-  paths = if groups.is_empty() { none } else { some(Paths(mask.tile, mask.order, edit rng)) }
-  Scatter { radius, spacing: Spacing(mask.tile), jitter, groups, paths }
+  thin_cells: ThinCells? = if groups.is_empty() {
+    none
+  } else {
+    ThinCells { kinds: Kinds(mask.tile, groups), paths: Paths(mask.tile, mask.order, edit rng) }
+  }
+
+  Scatter { radius, spacing: Spacing(mask.tile), jitter, thin_cells }
 }
 
 // The parts that are held where there are this many dots, or holes if they're fewer.
@@ -85,7 +96,8 @@ fn Scatter.parts_among(self, dots: Size) -> List<Part> {
   require dots > 0
   claim are_parts_of(result, @jitter.size)
 
-  held_parts(@groups, @spacing.of(dots), @spacing.usable / dots)
+  found = @thin_cells else return []
+  held_parts(found.kinds, @spacing.of(dots), @spacing.usable / dots)
 }
 
 // Moves the dot in the tightest cluster to the largest gap, until it leaves no smaller a gap
@@ -202,8 +214,9 @@ fn Scatter.stage(self, mask: Mask, from: Size, to: Size, leaving: Size) -> Stage
   dots = minority(mask, to - from)
   held = @parts_among(dots)
   crowd = @crowd(mask, from, to, leaving, held)
-  if @paths is some(paths) and not held.is_empty() {
-    along_paths = PathCrowd(mask.tile, paths, mask.order[from..to], dots, @spacing.of(to - from))
+  if @thin_cells is some(found) and not held.is_empty() {
+    along_paths =
+      PathCrowd(mask.tile, found.paths, mask.order[from..to], dots, @spacing.of(to - from))
     quotas = Quotas(held, crowd, along_paths, @jitter)
     return Stage(crowd, quotas)
   }
@@ -283,11 +296,7 @@ fn put_last(edit background: [Int], held: [Part]) {
   claim is_background(background, (old background).size)
 
   if held.is_empty() { return }
-  var is_held = List.filled(background.size, false)
-  for part in held {
-    for cell in part.cells { is_held[cell] = true }
-  }
-
+  is_held = mark_cells(held, background.size)
   for cell, edit amount in background {
     if not is_held[cell] { amount += (7 << 56) + max_sum }
   }

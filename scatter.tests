@@ -1,4 +1,4 @@
-import ./plain { Layout, parts_of, weight_to_all }
+import ./plain { Layout, kinds_of, parts_of, weight_to_all }
 
 // The sizes of a crowd when it was last measured, and when it next will be. That's done each time
 // that the dots, or the holes if they're fewer, have changed by a quarter, or by 1/32 of the tile.
@@ -85,13 +85,14 @@ fn expect_the_method(tile: Tile, given_radius: F64, seed: Int) {
   var rng = random.new(seed), same_rng = random.new(seed)
   mask = rank_cells(tile, given_radius, edit rng)
   scatter = Scatter(Mask.in_reading_order(tile), given_radius, edit same_rng)
+  kinds = kinds_of(tile)
   windows = List.filled_by(5, doublings => window_of(mask, 1 << doublings))
   for rank, index in mask.order {
     running = running_for(mask, rank)
     spacing = spacing_of(mask, windows, running.dots)
-    groups = scatter.groups.filter(group => F64(group.reach) <= 3.0 * spacing)
-    is_thin = groups.any(group => F64(group.reach) <= 1.5 * spacing and group.cells.has(index))
-    held = parts_of(groups, mask.size() / running.dots)
+    is_thin =
+      kinds.groups.any(group => F64(group.reach) <= 1.5 * spacing and group.cells.has(index))
+    held = parts_of(kinds, mask.size() / running.dots, reach: 3.0 * spacing)
     rest = mask.order.filter(cell => not held.any(part => part.has(cell)))
     part = held.first_where(cells => cells.has(index)) else rest
     expect (held + [rest]).all(
@@ -99,9 +100,9 @@ fn expect_the_method(tile: Tile, given_radius: F64, seed: Int) {
     )
 
     rivals = running.members.filter(cell => part.has(cell))
-    measured = if scatter.paths is some(paths) and is_thin {
+    measured = if scatter.thin_cells is some(found) and is_thin {
       apart = spacing_of(mask, windows, running.measured)
-      crowd = PathCrowd(tile, paths, running.members, running.dots, apart)
+      crowd = PathCrowd(tile, found.paths, running.members, running.dots, apart)
       rivals.map(cell => 256 * crowd.crowding(cell) + scatter.jitter[cell])
     } else {
       radius = max(given_radius, 0.4 * spacing)
@@ -126,7 +127,7 @@ test "beside a solid part, each rank goes to the tightest cluster or the largest
 test "evening out spreads a solid block of dots over the tile" {
   var mask = Mask.in_reading_order(Tile(20, 1))
   jitter = List.filled(20, u8(0))
-  scatter = Scatter { radius: 1.5, spacing: Spacing(mask.tile), jitter, groups: [], paths: none }
+  scatter = Scatter { radius: 1.5, spacing: Spacing(mask.tile), jitter, thin_cells: none }
   scatter.even_out(edit mask, 4)
   dots = mask.order[..4].sorted()
   expect List.filled_by(4, i => (dots[(i + 1) % 4] - dots[i]).floor_mod(20)).all(gap => gap >= 4)

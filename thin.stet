@@ -4,8 +4,6 @@
 // always seems about average, and is never as good a gap as those among the dots of a solid area.
 
 import ./boxes { box_area, count_around }
-import ./kinds { kinds_of }
-import ./parts { divide }
 import ./tile { Tile }
 
 // A box is sparse if under this share of its cells are usable. At 0.9, thick lines that are one
@@ -24,29 +22,7 @@ const most_deviations = 4.0
 const solid_area = 25.0
 
 // The cells that are thin in a box that reaches this far to each side, and in no smaller one.
-// They're sorted by kind, and `kind_starts` has the position of each kind but the first.
-pub type Group {
-  pub readonly reach: Size,
-  pub readonly cells: List<Size>,
-  pub readonly kind_starts: List<Size>,
-}
-  claim @cells.size >= 1 and every start in @kind_starts { start < @cells.size }
-
-fn Group.new(tile: Tile, reach: Size, cells: [Size]) -> Group {
-  proved require 1 <= reach <= 1 << 32 and cells.size >= 1
-  proved require every cell in cells { cell < tile.usable.size }
-  claim never panics
-  claim every cell in result.cells { cell < tile.usable.size }
-
-  kinds = kinds_of(tile, cells, reach)
-  order = List.filled_by(cells.size, at => at).sorted_by(at => kinds[at])
-  var kind_starts = List<Size>()
-  for at in 1..order.size {
-    if kinds[order[at]] != kinds[order[at - 1]] { kind_starts.push(at) }
-  }
-
-  Group { reach, cells: order.map(at => cells[at]), kind_starts }
-}
+pub data Group { reach: Size, cells: List<Size> }
 
 // Whether the group is thin where dots are this far apart.
 pub fn Group.is_thin_at(self, spacing: F64) -> Bool { F64(@reach) <= reach_per_spacing * spacing }
@@ -80,30 +56,11 @@ pub fn find_groups(tile: Tile) -> List<Group> {
       }
     }
 
-    if not cells.is_empty() { groups.push(Group(tile, reach, cells)) }
+    if not cells.is_empty() { groups.push(Group { reach, cells }) }
     reach *= 2
   }
 
   if is_random { [] } else { groups }
-}
-
-// Gives each of a tile's cells a number for its kind, or 0 if it isn't thin at this spacing.
-pub fn number_kinds(groups: [Group], spacing: F64, size: Size) -> List<Size> {
-  proved require size <= 1 << 32 and are_in(groups, size)
-  claim never panics
-  claim result.size == size
-
-  var numbers = List.filled(size, Size(0))
-  for group in groups {
-    if not group.is_thin_at(spacing) { continue }
-
-    // With no least size, each kind is a part.
-    for kind in divide(group, 0) {
-      for cell in kind { numbers[cell] = kind[0] + 1 }
-    }
-  }
-
-  numbers
 }
 
 // For boxes of one size, how many usable cells the one around each cell has, and how many wholly
@@ -161,9 +118,9 @@ fn looks_random(tile: Tile, survey: Survey) -> Bool {
   (neighbors - by_chance).abs() <= most_deviations * deviation and not has_solid_part
 }
 
-// Whether the groups' cells are those of a tile of this size.
+// Whether these could be the groups of a tile of this size.
 pub spec fn are_in(groups: [Group], size: Int) -> Bool {
   every group in groups {
-    every cell in group.cells { cell < size }
+    1 <= group.reach <= size and group.cells.size >= 1 and every cell in group.cells { cell < size }
   }
 }

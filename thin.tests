@@ -1,5 +1,6 @@
 import random
-import ./plain { Layout, box_around, parts_of, usable_around, usable_cells }
+import ./parts { divide }
+import ./plain { Layout, box_around, kinds_of, parts_of, usable_around, usable_cells }
 import ./tile { Cell }
 
 // What's found in boxes that reach this far.
@@ -44,8 +45,12 @@ test "a group's parts have each of its cells once, and enough dots if there are 
   layout: Layout,
 ) {
   cells_per_dot = each(1, 2, 10)
-  for group in find_groups(layout.beside_solid()) {
-    parts = divide(group, cells_per_dot)
+  tile = layout.beside_solid()
+  kinds = kinds_of(tile)
+  expect kinds.groups.map(group => Group { ..group, cells: group.cells.sorted() })
+    == find_groups(tile)
+  for group in kinds.groups {
+    parts = divide(group.cells, kinds, cells_per_dot)
     expect parts.flat_map(part => copy part) == group.cells
     expect parts.size == 1 or parts.all(part => part.size > 2 * cells_per_dot)
   }
@@ -53,8 +58,7 @@ test "a group's parts have each of its cells once, and enough dots if there are 
 
 // Numbers each thin column's part, in a tile whose 40 rows all have these usable columns.
 fn part_numbers(row: Str, cells_per_dot: Size) -> Text {
-  groups = find_groups(columns(row)).filter(group => group.reach <= 4)
-  parts = parts_of(groups, cells_per_dot)
+  parts = parts_of(kinds_of(columns(row)), cells_per_dot, reach: 4.0)
   var marked = ""
   for x in 0..row.size {
     marked.add(

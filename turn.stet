@@ -33,8 +33,7 @@ pub fn Turn.fill_next(edit self, tile: Tile, edit rng: random.Rng) -> Size {
   cell
 }
 
-// Spreads the dots that would fall on a rim over the cells behind it. A dot stays among its own
-// kind, or it could take one thin part's share to another.
+// Spreads the dots that would fall on a rim over the cells behind it.
 fn Turn.off_rim(self, tile: Tile, cell: Size, direction: Direction, edit rng: random.Rng) -> Size {
   proved require tile.usable.size == @gaps.is_free.size and @gaps.is_free.get(cell) == true
   claim never panics
@@ -43,7 +42,7 @@ fn Turn.off_rim(self, tile: Tile, cell: Size, direction: Direction, edit rng: ra
   if @depth == 0 { return cell }
   choices = inward_from(tile, cell, direction, @depth).filter(other => {
     @gaps.is_free[other]
-      and not (@rations is some(rations) and rations.kinds[other] != rations.kinds[cell])
+      and not (@rations is some(rations) and not rations.allows_move(cell, other))
   })
 
   if choices.size > 1 { choices[rng.below(choices.size)] } else { cell }
