@@ -2,6 +2,21 @@
 //
 // The blur counts a reserved cell as an average one. So a cell with few usable ones around it
 // always seems about average, and is never as good a gap as those among the dots of a solid area.
+// Such cells are given their share in turns of their own. The code uses these words for that:
+//
+// - A cell is *thin* in a box around it if too much of that box is reserved.
+// - A *group* is the cells that are thin in one size of box, and in no smaller one.
+// - A *kind* is the cells of one group that look alike, wherever they are on the tile (kinds.stet).
+//
+// Groups and kinds depend on the tile alone. The others depend on how far apart a level's dots are:
+//
+// - A group is *thin* at a level if its box is small beside that distance. Its cells are then
+//   measured along the paths (path_crowd.stet), and not by the blur.
+// - A group is *held* if it's thin, or would be with dots twice as far apart.
+// - A *part* is one kind of a held group, or several that would have too few dots alone
+//   (parts.stet). It's thin if its group is.
+// - A mask gives turns to each held part (quotas.stet), and a set just to the thin ones
+//   (rations.stet). All other usable cells are *the rest*. A ledger says whose turn it is.
 
 import ./boxes { box_area, count_around }
 import ./tile { Tile }
@@ -17,8 +32,7 @@ const reach_per_spacing = 1.5
 // A layout isn't random if it's this many standard deviations from chance, for some size of box.
 const most_deviations = 4.0
 
-// That can miss a small solid part and a thin one beside it. So nor is it random if it has a wholly
-// usable box of this area, even one that came by chance.
+// A wholly usable 5 by 5 box is a solid area, even if it came by chance.
 const solid_area = 25.0
 
 // The cells that are thin in a box that reaches this far to each side, and in no smaller one.
@@ -27,13 +41,13 @@ pub data Group { reach: Size, cells: List<Size> }
 // Whether the group is thin where dots are this far apart.
 pub fn Group.is_thin_at(self, spacing: F64) -> Bool { F64(@reach) <= reach_per_spacing * spacing }
 
-// Whether a mask holds the group to its share there, as it does if it's thin or up to twice as
-// wide. The blur suits the wider ones, but its dots keep off their rims, and a square is then
-// mostly rim.
+// The blur suits a group that's held and isn't thin. But a mask's dots keep off its rims, and a
+// square is then mostly rim.
 pub fn Group.is_held_at(self, spacing: F64) -> Bool { @is_thin_at(2.0 * spacing) }
 
-// The groups for the reaches 1, 2, 4 and so on, apart from those that would have no cells. A random
-// scatter with no solid part has none, since one blur suits it, and spaces dots better.
+// The groups for the reaches 1, 2, 4 and so on, apart from those that would have no cells. A tile
+// has none if it looks random and has no solid area, since one blur suits it, and spaces dots
+// better. Looking random isn't enough, since that can hide a small solid area and a hairline.
 pub fn find_groups(tile: Tile) -> List<Group> {
   claim never panics
   claim terminates
@@ -42,12 +56,12 @@ pub fn find_groups(tile: Tile) -> List<Group> {
 
   if not (tile.usable.has(true) and tile.usable.has(false)) { return [] }
 
-  var groups = List<Group>(), is_left = copy tile.usable, is_random = true, reach = 1
+  var groups = List<Group>(), is_left = copy tile.usable, one_blur_suits = true, reach = 1
   while 2 * reach + 1 < max(tile.width, tile.height) {
     decreases 2 * max(tile.width, tile.height) - reach
 
     survey = Survey(tile, 2 * reach + 1)
-    is_random = is_random and looks_random(tile, survey)
+    one_blur_suits = one_blur_suits and survey.looks_random(tile) and not survey.has_solid_area()
     var cells = List<Size>()
     for index, edit is_unclaimed in is_left {
       if is_unclaimed and survey.is_thin(index) {
@@ -60,7 +74,7 @@ pub fn find_groups(tile: Tile) -> List<Group> {
     reach *= 2
   }
 
-  if is_random { [] } else { groups }
+  if one_blur_suits { [] } else { groups }
 }
 
 // For boxes of one size, how many usable cells the one around each cell has, and how many wholly
@@ -97,25 +111,25 @@ fn Survey.is_thin(self, index: Size) -> Bool {
     and @solid_boxes[index] == 0.0
 }
 
-// Whether the usable cells have about as many usable neighbors as they would in random places, and
-// make up no solid part.
-fn looks_random(tile: Tile, survey: Survey) -> Bool {
-  proved require survey.usable.size == tile.usable.size
+fn Survey.has_solid_area(self) -> Bool { @area == solid_area and @fullest == @area }
+
+// Whether the usable cells have about as many usable neighbors as they would in random places.
+fn Survey.looks_random(self, tile: Tile) -> Bool {
+  proved require @usable.size == tile.usable.size
   claim never panics
 
   var usable = 0.0, neighbors = 0.0
-  for index, count in survey.usable {
+  for index, count in @usable {
     if not tile.usable[index] { continue }
     usable += 1.0
     neighbors += count - 1.0
   }
 
   cells = F64(tile.usable.size)
-  by_chance = usable * (survey.area - 1.0) * (usable - 1.0) / (cells - 1.0)
+  by_chance = usable * (@area - 1.0) * (usable - 1.0) / (cells - 1.0)
   density = usable / cells
-  deviation = density * (1.0 - density) * (2.0 * (survey.area - 1.0) * cells).sqrt()
-  has_solid_part = survey.fullest == survey.area and survey.area == solid_area
-  (neighbors - by_chance).abs() <= most_deviations * deviation and not has_solid_part
+  deviation = density * (1.0 - density) * (2.0 * (@area - 1.0) * cells).sqrt()
+  (neighbors - by_chance).abs() <= most_deviations * deviation
 }
 
 // Whether these could be the groups of a tile of this size.
