@@ -3,7 +3,18 @@
 // The inks grow together from nothing, in rounds. Each has a turn in a round, in which it fills the
 // largest gaps between its own dots that no other ink has taken.
 
-part of scatter
+import random
+import ./allotment { InkCount }
+import ./blur { Blur, weight_at }
+import ./crowd { are_for, blur_all }
+import ./gaps { Gaps, max_crowding }
+import ./mask { Mask }
+import ./parts { Part, are_parts_of }
+import ./path_crowd { PathCrowd }
+import ./rations { Rations }
+import ./scatter { Scatter, blurs_for, radius_per_spacing, share_halfway, stage_length }
+import ./tile { Tile }
+import ./turn { Turn }
 
 // The narrowest blur of an ink's own dots, as a share of the distance between them.
 const own_radius_per_spacing = 0.5
@@ -35,9 +46,8 @@ pub fn deal_cells(tile: Tile, inks: InkCount, radius: F64, edit rng: random.Rng)
     invariant 0 <= dots and 0 <= first < inks and are_left(mask, is_free, dots * inks)
     decreases share - dots
 
-    // These are the limits of a mask's stage, for the same reasons.
-    adding = min(min(max(1, dots).ceil_div(4), share.ceil_div(32)), share - dots)
-    round = scatter.round(mask, inks, dots, adding)
+    adding = min(stage_length(dots, share), share - dots)
+    round = start_round(scatter, mask, inks, dots, adding)
     for later in 0..inks {
       invariant mask.tile == tile and mask.size() == scatter.spacing.usable
       invariant are_left(mask, is_free, dots * inks + later * adding)
@@ -45,7 +55,7 @@ pub fn deal_cells(tile: Tile, inks: InkCount, radius: F64, edit rng: random.Rng)
       ink = (first + later) % inks
       prove dots * inks + ink < mask.size()
       own = List.filled_by(dots, dot => mask.order[dot * inks + ink])
-      var turn = scatter.turn(round, tile, own, is_free)
+      var turn = start_turn(scatter, round, tile, own, is_free)
       for dot in dots..dots + adding {
         invariant mask.tile == tile and mask.size() == scatter.spacing.usable
         invariant are_left(mask, turn.gaps.is_free, dots * inks + later * adding + dot - dots)
@@ -78,35 +88,42 @@ type Round { of_own: List<Blur>, of_all: List<Blur>, background: List<Int> }
   claim every amount in @background { 0 <= amount <= 11 << 56 }
 
 // A round in which each ink has this many dots at first, and gains `adding` more.
-fn Scatter.round(self, mask: Mask, inks: InkCount, dots: Size, adding: Size) -> Round {
+fn start_round(scatter: Scatter, mask: Mask, inks: InkCount, dots: Size, adding: Size) -> Round {
   proved require adding >= 1 and (dots + adding) * inks <= mask.size()
-  proved require @jitter.size == mask.tile.usable.size and @spacing.usable == mask.size()
+  proved require scatter.jitter.size == mask.tile.usable.size
+    and scatter.spacing.usable == mask.size()
   claim never panics except [weight_at]
   claim result.background.size == mask.tile.usable.size
 
   // The spacing of a single dot would give a flat blur, and then its second could land beside it.
-  own_radius = max(@radius, own_radius_per_spacing * @spacing.of(dots + 2))
-  prove max(1, dots) * inks <= @spacing.usable
-  all_spacing = @spacing.of(max(1, dots) * inks)
-  prove @radius / F64(inks).sqrt() >= 0.0
-  all_radius = max(@radius / F64(inks).sqrt(), radius_per_spacing * all_spacing)
+  own_radius = max(scatter.radius, own_radius_per_spacing * scatter.spacing.of(dots + 2))
+  prove max(1, dots) * inks <= scatter.spacing.usable
+  all_spacing = scatter.spacing.of(max(1, dots) * inks)
+  prove scatter.radius / F64(inks).sqrt() >= 0.0
+  all_radius = max(scatter.radius / F64(inks).sqrt(), radius_per_spacing * all_spacing)
   (of_own, of_all) = (blurs_for(mask.tile, own_radius), blurs_for(mask.tile, all_radius))
 
   own_share = share_halfway(dots + adding, adding, mask.size())
   all_share = share_halfway((dots + adding) * inks, adding * inks, mask.size())
-  var background = @background(mask.tile, of_own, own_share)
-  for cell, amount in @background(mask.tile, of_all, all_share) {
-    background[cell] += amount / 2 + jitter_strength * @jitter[cell]
+  var background = scatter.background(mask.tile, of_own, own_share)
+  for cell, amount in scatter.background(mask.tile, of_all, all_share) {
+    background[cell] += amount / 2 + jitter_strength * scatter.jitter[cell]
   }
 
   Round { of_own, of_all, background }
 }
 
 // The turn of the ink that has these dots.
-fn Scatter.turn(self, round: Round, tile: Tile, own: [Size], take is_free: List<Bool>) -> Turn {
-  from self
+fn start_turn(
+  scatter: Scatter,
+  round: Round,
+  tile: Tile,
+  own: [Size],
+  take is_free: List<Bool>,
+) -> Turn {
+  from scatter
   proved require round.background.size == is_free.size and tile.usable.size == is_free.size
-  proved require @jitter.size == is_free.size and every cell in own { cell < is_free.size }
+  proved require scatter.jitter.size == is_free.size and every cell in own { cell < is_free.size }
   claim never panics
   claim result.gaps.is_free == old is_free
 
@@ -114,11 +131,11 @@ fn Scatter.turn(self, round: Round, tile: Tile, own: [Size], take is_free: List<
   for cell in own { is_own[cell] = true }
   is_taken = List.filled_by(is_free.size, cell => tile.usable[cell] and not is_free[cell])
   dots = max(1, own.size)
-  thin = @parts_among(dots).filter(part => part.is_thin)
-  depth = (depth_per_spacing * @spacing.of(dots)).to_int_clamped(0, is_free.size)
+  thin = scatter.parts_among(dots).filter(part => part.is_thin)
+  depth = (depth_per_spacing * scatter.spacing.of(dots)).to_int_clamped(0, is_free.size)
   gaps = Gaps(round.of_own, is_free, round.crowding(is_own, is_taken, thin))
-  if @thin_cells is some(found) and not thin.is_empty() {
-    along_paths = PathCrowd(tile, found.paths, own, dots, narrowing * @spacing.of(dots))
+  if scatter.thin_cells is some(found) and not thin.is_empty() {
+    along_paths = PathCrowd(tile, found.paths, own, dots, narrowing * scatter.spacing.of(dots))
     rations = Rations(thin, found.kinds, along_paths, gaps.is_free)
     return Turn(gaps, depth, rations)
   }

@@ -8,11 +8,12 @@ must only panic explicitly
 import random
 import ./allotment
 import ./blur { weight_at }
+import ./dealing
 import ./ink_set
 import ./mask
 import ./pattern
 import ./problem
-import ./scatter
+import ./ranking
 import ./tile
 
 pub type Cell = tile.Cell
@@ -33,7 +34,7 @@ pub fn generate(tile: Tile, radius: F64, edit rng: random.Rng) -> Mask fails Pro
   claim never panics except [weight_at]
 
   if not (radius.is_finite() and radius > 0.0) { fail :bad_radius(radius) }
-  scatter.rank_cells(tile, radius, edit rng)
+  ranking.rank_cells(tile, radius, edit rng)
 }
 
 // Gives each of 2 to 8 inks its own evenly scattered cells. The radius is as for a mask. The same
@@ -47,5 +48,5 @@ pub fn generate_ink_set(tile: Tile, inks: Int, radius: F64, edit rng: random.Rng
 
   if not (2 <= inks <= 8) { fail :bad_ink_count(inks) }
   if not (radius.is_finite() and radius > 0.0) { fail :bad_radius(radius) }
-  InkSet.of(scatter.deal_cells(tile, inks, radius, edit rng), inks)
+  InkSet.of(dealing.deal_cells(tile, inks, radius, edit rng), inks)
 }
