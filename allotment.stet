@@ -7,16 +7,17 @@
 part proofs/allotment
 
 import ./problem { Problem }
+import ./tile { max_cells }
 
 pub type InkCount = Int where 2 <= it <= 8
 
 // `size` is the number of ranks.
 pub type Allotment { pub readonly counts: [Int], pub readonly size: Size }
-  claim 2 <= @counts.size <= 8 and @size <= 1 << 32
+  claim 2 <= @counts.size <= 8 and @size <= max_cells
   claim can_fit(@counts, @size)
 
 pub fn Allotment.new(counts: [Int], inks: InkCount, size: Size) -> Allotment fails Problem {
-  proved require size <= 1 << 32
+  proved require size <= max_cells
   claim succeeds == (counts.size == inks and can_fit(counts, size))
   claim if succeeds { result.counts == counts and result.size == size }
 

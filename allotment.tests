@@ -47,7 +47,7 @@ test "each rank has the ink that it would get one at a time" (
 }
 
 test "the ranks of the largest tile are found without counting them" {
-  size = 1 << 32
+  size = max_cells
   counts: List<Int> = [size - 7, 1, 1, 1, 1, 1, 1, 0]
   allotment = Allotment(counts, 8, size)
   expect [0, 6, 7, 9, size - 1].map(rank => allotment.ink_with(rank)) == [0, 6, none, 0, 0]

@@ -5,23 +5,32 @@
 
 part reserved, proofs/blur
 
-import ./tile { Tile }
+import ./tile { Tile, max_cells }
 
 // The weight at no distance, along one axis. Weights round to 0 beyond about 4.2 radii.
 const peak = 4096
 
 // Multiplies the weight between any two cells. With more, a huge tile's sums could overflow.
-pub type Strength = Int where 1 <= it <= 3
+pub type Strength = Int where 1 <= it <= max_strength
+
+const max_strength = 3
+
+// The largest weight between two cells, and the most that one cell's weights can add up to.
+pub const max_weight = max_strength * peak * peak
+pub const max_blurred = max_cells * max_weight
+
+// Half of what an Int can hold, so any two numbers under it can be added.
+pub const safe_limit = 1 << 62
 
 pub type Blur { pub readonly across: Axis, pub readonly down: Axis }
-  claim @across.size * @down.size <= 1 << 32
+  claim @across.size * @down.size <= max_cells
   claim every weight in @across.weights { weight <= peak }
 
 // The weights along an axis of `size` cells. They start `before` cells ahead of the center, and
 // reach no cell twice.
 pub type Axis { pub readonly size: Size, before: Size, pub readonly weights: List<Int> }
   claim @before < @weights.size <= @size
-  claim every weight in @weights { 0 <= weight <= 3 * peak }
+  claim every weight in @weights { 0 <= weight <= max_strength * peak }
 
   // They're the same on both sides. If there's one left over, it's for the opposite cell.
   claim @weights.size == 2 * @before + 1 or @weights.size == 2 * @before + 2 == @size
@@ -71,22 +80,22 @@ fn wrapped_gaussian(distance: Size, size: Size, radius: F64) -> F64 {
 
 // The sum of one cell's weights to every cell.
 pub fn Blur.total_weight(self) -> Int {
-  claim 0 <= result <= 3 << 56
+  claim 0 <= result <= max_blurred
 
   proof sum_bounds(@across.weights, weight => weight, 0, peak)
-  proof sum_bounds(@down.weights, weight => weight, 0, 3 * peak)
+  proof sum_bounds(@down.weights, weight => weight, 0, max_strength * peak)
   across = @across.weights.sum()
   down = @down.weights.sum()
-  proof product_is_limited(across, down, @across.size * peak, @down.size * 3 * peak)
+  proof product_is_limited(across, down, @across.size * peak, @down.size * max_strength * peak)
   across * down
 }
 
 pub fn Axis.sum_of_squares(self) -> Int {
-  proved require @size <= 1 << 32
+  proved require @size <= max_cells
 
   var sum = 0
   for done, weight in @weights {
-    invariant 0 <= sum <= done * 9 * peak * peak
+    invariant 0 <= sum <= done * max_strength * max_weight
 
     sum += weight * weight
   }
@@ -138,10 +147,11 @@ pub fn Blur.apply(self, marked: [Bool]) -> List<Int> {
   sums
 }
 
-// Adds, to each cell's sum, its weights to the marked cells.
+// Adds, to each cell's sum, its weights to the marked cells. A sum that starts at up to a quarter
+// of the safe limit stays under the half that `add_row` allows.
 pub fn Blur.add_to(self, edit sums: [Int], marked: [Bool]) {
   require marked.size == @across.size * @down.size, sums.size == marked.size
-  proved require every sum in sums { 0 <= sum <= 1 << 60 }
+  proved require every sum in sums { 0 <= sum <= safe_limit / 4 }
   claim never panics
   claim every cell, sum in old sums { sums[cell] == sum + @sum_at(cell, marked, marked.size) }
 
@@ -169,7 +179,7 @@ pub fn Blur.add_to(self, edit sums: [Int], marked: [Bool]) {
 // Sets each of a row's sums to its weights to the marked positions.
 fn Axis.blur_row(self, edit row: [Int], marks: [Bool]) {
   require row.size == @size, marks.size == @size
-  proved require @size <= 1 << 32
+  proved require @size <= max_cells
   claim never panics
   claim every position, sum in row { sum == @sum_at(position, marks, @size) }
 
@@ -184,11 +194,12 @@ fn Axis.blur_row(self, edit row: [Int], marks: [Bool]) {
   }
 }
 
-// Spreads the sums of the row at `y` over the rows in its reach.
+// Spreads the sums of the row at `y` over the rows in its reach. That adds far less than half of
+// the safe limit.
 fn Blur.add_row(self, edit sums: [Int], row: [Int], y: Size) {
   require sums.size == @across.size * @down.size, row.size == @across.size, y < @down.size
-  proved require (every sum in sums { 0 <= sum <= 1 << 61 })
-    and every sum in row { 0 <= sum <= 1 << 46 }
+  proved require (every sum in sums { 0 <= sum <= safe_limit / 2 })
+    and every sum in row { 0 <= sum <= max_cells * max_strength * peak }
   claim never panics
   claim every cell, sum in old sums {
     sums[cell] == sum + row[cell % row.size] * @down.weight(y, cell / row.size)
@@ -225,13 +236,13 @@ pub fn add_scaled(edit sums: [Int], amounts: [Int], factor: Int) {
 // Whether each product and each new sum is well within an Int.
 pub spec fn can_add_scaled(sums: [Int], amounts: [Int], factor: Int) -> Bool {
   amounts.size <= sums.size and every i, amount in amounts {
-    (amount * factor).abs() < 1 << 62 and (sums[i] + amount * factor).abs() < 1 << 62
+    (amount * factor).abs() < safe_limit and (sums[i] + amount * factor).abs() < safe_limit
   }
 }
 
 // The weight between two cells.
 pub spec fn Blur.weight(self, from: Int, to: Int) -> Int {
-  claim 0 <= result <= 3 << 24
+  claim 0 <= result <= max_weight
 
   width = @across.size
   @across.weight(from % width, to % width) * @down.weight(from / width, to / width)
@@ -239,7 +250,7 @@ pub spec fn Blur.weight(self, from: Int, to: Int) -> Int {
 
 // The sum of a cell's weights to those of the first `count` cells that are marked.
 pub spec fn Blur.sum_at(self, cell: Int, marked: [Bool], count: Int) -> Int {
-  claim 0 <= result <= max(0, count) * (3 << 24)
+  claim 0 <= result <= max(0, count) * max_weight
 
   if count <= 0 { return 0 }
   last = count - 1
@@ -247,7 +258,7 @@ pub spec fn Blur.sum_at(self, cell: Int, marked: [Bool], count: Int) -> Int {
 }
 
 pub spec fn Axis.weight(self, center: Int, position: Int) -> Int {
-  claim 0 <= result <= 3 * peak
+  claim 0 <= result <= max_strength * peak
 
   @weights.get(@offset(center, position)) else 0
 }

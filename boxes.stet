@@ -1,7 +1,7 @@
 // Counts the marked cells in a box around each of a tile's cells, in a time that doesn't depend on
 // the box's size.
 
-import ./tile { Tile }
+import ./tile { Tile, max_cells }
 
 // A box is a square, apart from being no wider or higher than the tile.
 pub fn box_area(tile: Tile, side: Size) -> F64 {
@@ -42,7 +42,7 @@ fn add_row(edit columns: [F64], tile: Tile, marked: [Bool], y: Int, amount: F64)
 
 // Appends, for each column, the sum of the `width` columns around it.
 fn slide_along(edit counts: List<F64>, columns: [F64], width: Size) {
-  proved require 1 <= width <= columns.size and counts.size + columns.size <= 1 << 32
+  proved require 1 <= width <= columns.size and counts.size + columns.size <= max_cells
   claim never panics
   claim counts.size == old counts.size + columns.size
 

@@ -5,12 +5,11 @@
 
 part proofs/crowd
 
-import ./blur { Blur, cells_of_row, weights_are_symmetric }
+import ./blur { Blur, cells_of_row, max_weight, weights_are_symmetric }
+import ./bounds {
+  max_adjustable, max_blurs, max_crowd_background, max_sum, max_tightness, membership,
+}
 import ./peaks { Peaks }
-
-// Added to each member's crowding. It's more than any crowding, so the peak is always a member.
-const membership = 27 << 56
-pub const max_tightness = 2 * membership
 
 // Crowding is the sum of what the blurs measure, and a background.
 pub type Crowd {
@@ -152,13 +151,13 @@ fn Crowd.change(edit self, index: Size, sign: Int) {
   claim @blurs == old @blurs and @background == old @background
 
   spec before = @peaks.values()
-  prove every cell in 0..before.size { 0 <= before[cell] <= 2 * membership } by {
+  prove every cell in 0..before.size { 0 <= before[cell] <= max_tightness } by {
     sums_are_limited(@blurs, cell, @members)
   }
 
   for done, blur in @blurs {
     invariant @peaks.values().size == before.size
-    invariant every value in @peaks.values() { value.abs() <= 2 * membership + done * (3 << 24) }
+    invariant every value in @peaks.values() { value.abs() <= max_tightness + done * max_weight }
     invariant every cell, value in before {
       @peaks.values()[cell] == value + sign * weight_in(@blurs[..done], index, cell)
     }
@@ -181,7 +180,7 @@ pub fn add_weights(edit peaks: Peaks, blur: Blur, index: Size, sign: Int) {
   spec before = (old peaks).values()
   proved require blur.across.size * blur.down.size == before.size and index < before.size
   proved require sign is 1 | -1
-  proved require every value in before { value.abs() <= 7 << 59 }
+  proved require every value in before { value.abs() <= max_adjustable }
   claim never panics
   claim peaks.values().size == (old peaks).values().size
   claim every cell, value in (old peaks).values() {
@@ -234,14 +233,12 @@ pub spec fn Crowd.energy(self) -> Int {
     + @blurs.sum(blur => pairs_in(blur, @members, @members.size))
 }
 
-// The most that two blurs can add up to in one cell.
-pub const max_sum = 6 << 56
-
 // Whether these are one or two blurs for a tile of this many cells.
 pub spec fn are_for(blurs: [Blur], cells: Int) -> Bool {
-  1 <= blurs.size <= 2 and every blur in blurs { blur.across.size * blur.down.size == cells }
+  1 <= blurs.size <= max_blurs
+    and every blur in blurs { blur.across.size * blur.down.size == cells }
 }
 
 pub spec fn is_background(background: [Int], cells: Int) -> Bool {
-  background.size == cells and every amount in background { 0 <= amount <= 20 << 56 }
+  background.size == cells and every amount in background { 0 <= amount <= max_crowd_background }
 }

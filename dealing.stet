@@ -6,8 +6,9 @@
 import random
 import ./allotment { InkCount }
 import ./blur { Blur, weight_at }
+import ./bounds { max_crowding, max_round_background }
 import ./crowd { are_for, blur_all }
-import ./gaps { Gaps, max_crowding }
+import ./gaps { Gaps }
 import ./mask { Mask }
 import ./parts { Part, are_parts_of }
 import ./path_crowd { PathCrowd }
@@ -85,7 +86,7 @@ spec fn are_left(mask: Mask, is_free: [Bool], taken: Int) -> Bool {
 // dots to keep the inks even together. The second blur counts half as much.
 type Round { of_own: List<Blur>, of_all: List<Blur>, background: List<Int> }
   claim are_for(@of_own, @background.size) and are_for(@of_all, @background.size)
-  claim every amount in @background { 0 <= amount <= 11 << 56 }
+  claim every amount in @background { 0 <= amount <= max_round_background }
 
 // A round in which each ink has this many dots at first, and gains `adding` more.
 fn start_round(scatter: Scatter, mask: Mask, inks: InkCount, dots: Size, adding: Size) -> Round {

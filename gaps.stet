@@ -3,15 +3,13 @@
 // A `Crowd` would have to blur the free cells. That's slow while the dots are few, since the blur
 // is wide then.
 
-import ./blur { Blur }
+import ./blur { Blur, max_weight }
+import ./bounds { full_room, max_blurs, max_crowding }
 import ./crowd { add_weights, are_for }
 import ./peaks { Peaks }
 
-pub const max_crowding = 26 << 56
-
-// The most that one dot can take from a cell's room, and a room that outlasts a tile full of dots.
-const max_loss = 6 << 24
-const full_room = 33 << 56
+// The most that one dot can take from a cell's room.
+const max_loss = max_blurs * max_weight
 
 pub type Gaps { blurs: List<Blur>, room: Peaks, pub readonly is_free: List<Bool> }
   claim are_for(@blurs, @is_free.size) and @room.values().size == @is_free.size
@@ -60,7 +58,7 @@ pub fn Gaps.fill(edit self, cell: Size) {
   for done, blur in @blurs {
     invariant @room.values().size == before.size
     invariant every other, room in before {
-      room - done * (3 << 24) <= @room.values()[other] <= room
+      room - done * max_weight <= @room.values()[other] <= room
     }
 
     add_weights(edit @room, blur, cell, -1)

@@ -9,9 +9,10 @@ import ./coverage { nearest_count }
 import ./dark { are_coverages, fair_part, reduce }
 import ./mask { can_share, rounding_allowance, running_total }
 import ./problem { Problem }
+import ./tile { max_cells }
 
 pub fn counts_for(coverages: [F64], size: Size) -> List<Int> fails Problem {
-  proved require 1 <= coverages.size <= 8 and size <= 1 << 32
+  proved require 1 <= coverages.size <= 8 and size <= max_cells
   claim never panics
   claim succeeds == are_coverages(coverages)
   claim if succeeds { result.size == coverages.size and can_fit(result, size) }
@@ -65,7 +66,7 @@ fn checked_total(coverages: [F64]) -> F64 fails Problem {
 }
 
 fn round_to_fit(coverages: [F64], size: Size, should_fill: Bool) -> List<Int> {
-  proved require 1 <= coverages.size <= 8 and size <= 1 << 32 and are_coverages(coverages)
+  proved require 1 <= coverages.size <= 8 and size <= max_cells and are_coverages(coverages)
   claim result.size == coverages.size and every ink, count in result {
     count >= min(nearest_count(coverages[ink], size), size / coverages.size)
   }
@@ -82,7 +83,7 @@ fn round_to_fit(coverages: [F64], size: Size, should_fill: Bool) -> List<Int> {
 
 // Each rounding adds half a cell at most, so this takes just a few turns on a tile of any size.
 fn take_back(edit counts: [Int], size: Size) {
-  proved require 1 <= counts.size <= 8 and size <= 1 << 32
+  proved require 1 <= counts.size <= 8 and size <= max_cells
   proved require every count in counts { 0 <= count <= size }
   claim never panics
   claim counts.sum() == min((old counts).sum(), size)
@@ -126,7 +127,7 @@ pub spec fn may_gain(coverages: [F64], ink: Size) -> Bool {
 }
 
 proof fn a_fair_part_has_the_fair_share(inks: Size, size: Size) {
-  require 1 <= inks <= 8, size <= 1 << 32
+  require 1 <= inks <= 8, size <= max_cells
   claim every coverage: F64 {
     if fair_part(inks) <= coverage <= 1.0 { nearest_count(coverage, size) >= size / inks }
   } by {

@@ -25,12 +25,12 @@ test "a color is reduced only if it totals more than 1e-9 over 1" {
 }
 
 test "on the largest tile, a total that's just over 1 still fits" {
-  half = 1 << 31
-  expect counts_for([0.5 + 0.9e-9, 0.5], 1 << 32) == [half, half]
+  half = max_cells / 2
+  expect counts_for([0.5 + 0.9e-9, 0.5], max_cells) == [half, half]
 }
 
 test "on the largest tile, eight full inks get an eighth each" {
-  expect counts_for([1.0; 8], 1 << 32) == List.filled(8, 1 << 29)
+  expect counts_for([1.0; 8], max_cells) == List.filled(8, max_cells / 8)
 }
 
 test "each coverage has to be from 0 to 1" {
@@ -101,8 +101,8 @@ test "a dark color gets the counts of its exactly reduced one, with the same tie
   reduced = exact.tops.map(top => F64(top) / F64(exact.bottom))
 
   // These sizes put an ink halfway between two counts, if any can.
-  halfway = exact.tops.map(top => min(exact.bottom / top.gcd(exact.bottom) / 2, 1 << 32))
-  for size in halfway + [9, 100, 4096, 1 << 32] {
+  halfway = exact.tops.map(top => min(exact.bottom / top.gcd(exact.bottom) / 2, max_cells))
+  for size in halfway + [9, 100, 4096, max_cells] {
     expect counts_for(dark, size) == counts_for(reduced, size)
   }
 }

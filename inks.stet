@@ -109,7 +109,7 @@ fn Mask.counts_for(self, coverages: [F64]) -> List<Int> fails Problem {
 // Rounding both ends of an ink's run of ranks moves each by half a cell at most.
 proof fn one_more_ink(total: F64, coverage: F64, size: Size) {
   require 0.0 <= total <= 1.0 + 1e-9, 0.0 <= coverage <= 1.0, total + coverage <= 1.0 + 1e-9
-  require size <= 1 << 32
+  require size <= max_cells
 
   spec before = nearest_count(min(total, 1.0), size)
   spec after = nearest_count(min(total + coverage, 1.0), size)
@@ -136,7 +136,7 @@ pub spec fn can_share(coverages: [F64]) -> Bool {
 
 // How many cells the first few inks have between them.
 pub spec fn cells_for(coverages: [F64], inks: Int, size: Size) -> Int {
-  require inks <= coverages.size, size <= 1 << 32
+  require inks <= coverages.size, size <= max_cells
 
   total = running_total(coverages, inks)
   if total >= 0.0 { nearest_count(min(total, 1.0), size) } else { 0 }

@@ -6,7 +6,7 @@
 
 import ./boxes { box_area, count_around, most_around }
 import ./thin { Group, are_in }
-import ./tile { Tile }
+import ./tile { Tile, max_cells }
 
 // Boxes are about as full if their odds of a cell being usable are within one step of this ratio.
 // That tells 1, 2 and 3 usable cells apart, and 1, 2 and 3 reserved ones.
@@ -53,7 +53,7 @@ fn sort_and_number<Look: Ordered + Copy>(
   looks: [Look],
   edit numbers: [u32],
 ) -> List<Size> {
-  proved require 1 <= cells.size == looks.size and numbers.size <= 1 << 32
+  proved require 1 <= cells.size == looks.size and numbers.size <= max_cells
   proved require every cell in cells { cell < numbers.size }
   claim never panics
   claim result.size == cells.size and every cell in result { cell < numbers.size }
@@ -91,7 +91,7 @@ fn fine_looks(tile: Tile, cells: [Size]) -> List<FineLook> {
 // A thicker group's cell goes by the fullest box that it's inside. The cells' own boxes would split
 // a thick line into bands, and a share for each band would put dots too close together.
 fn thick_looks(tile: Tile, cells: [Size], reach: Size) -> List<F64> {
-  proved require 1 <= reach <= 1 << 32 and every cell in cells { cell < tile.usable.size }
+  proved require 1 <= reach <= max_cells and every cell in cells { cell < tile.usable.size }
   claim never panics
   claim result.size == cells.size
 

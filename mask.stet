@@ -8,7 +8,7 @@ part inks
 import ./coverage { darker_has_no_fewer, nearest_count }
 import ./pattern { Pattern }
 import ./problem { Problem }
-import ./tile { Cell, Tile }
+import ./tile { Cell, Tile, max_cells }
 
 // `order` has the cell of each rank, and `ranks` has the rank of each cell.
 pub type Mask {

@@ -4,7 +4,7 @@
 // from one evenly spaced dot to the next, so it only parts close pairs that the paths' folds hide.
 
 import ./paths { Paths, path_count }
-import ./tile { Tile }
+import ./tile { Tile, max_cells }
 
 // How far the blurs reach, as multiples of the distance between dots. On a path that's in steps.
 const path_reach = 1.5
@@ -12,6 +12,9 @@ const narrow_reach = 0.9
 
 // This gives the paths together half the weight of the narrow blur, at no distance.
 const path_strength = 16
+
+// The most that a byte for each cell of a loop can add up to.
+const max_around = 255 * max_cells
 
 // A member's mark is 0xff. Marks and weights are bytes, which makes them much quicker to add up.
 pub type PathCrowd {
@@ -25,7 +28,7 @@ pub type PathCrowd {
   claim @on_paths.size == path_count and @along.size == @paths.length
   claim every marks in @on_paths { marks.size == @paths.length }
   claim @on_tile.size == @paths.cells and @across.size * @down.size == @paths.cells
-  claim @paths.cells <= 1 << 32
+  claim @paths.cells <= max_cells
 
 // `dots` is the number of members, or of other usable cells if they're fewer, and `spacing` is the
 // distance between members.
@@ -76,11 +79,11 @@ pub fn PathCrowd.mark(edit self, index: Size, is_member: Bool) {
 pub fn PathCrowd.crowding(self, index: Size) -> Int {
   proved require index < @paths.cells
   claim never panics
-  claim 0 <= result <= 1 << 50
+  claim 0 <= result <= (path_strength * path_count + 255) * max_around
 
   var on_paths = 0
   for path, position in @paths.positions[index] {
-    invariant 0 <= on_paths <= path * (1 << 40)
+    invariant 0 <= on_paths <= path * max_around
 
     on_paths += @along.sum_around(position, @on_paths[path])
   }
@@ -100,12 +103,12 @@ pub fn PathCrowd.crowding(self, index: Size) -> Int {
 
 // The weights of a blur around a loop of `size` cells, with a cell's own in their middle.
 type Bell { size: Size, weights: List<u8> }
-  claim 1 <= @weights.size <= @size <= 1 << 32
+  claim 1 <= @weights.size <= @size <= max_cells
 
 // It's close to a Gaussian whose radius is a third of the reach, and takes far less time to work
 // out. It stops short of meeting itself.
 fn Bell.new(size: Size, reach: F64) -> Bell {
-  proved require 1 <= size <= 1 << 32
+  proved require 1 <= size <= max_cells
   claim never panics
   claim result.size == size
 
@@ -132,7 +135,7 @@ fn Bell.sum_around(self, center: Size, marks: [u8]) -> Int {
 }
 
 fn sum_marked(weights: [u8], marks: [u8]) -> Int {
-  proved require weights.size <= marks.size <= 1 << 32
+  proved require weights.size <= marks.size <= max_cells
   claim never panics
   claim 0 <= result <= 255 * weights.size
 

@@ -6,7 +6,7 @@
 // up, which fold in different places.
 
 import random
-import ./tile { Tile }
+import ./tile { Tile, max_cells }
 
 // With 4, a thin part's clumping score is up to a third higher.
 pub const path_count = 8
@@ -17,7 +17,7 @@ pub type Paths {
   pub readonly length: Size,
   pub readonly positions: List<[u32; path_count]>,
 }
-  claim 1 <= @length <= 1 << 32 and @positions.size == @cells
+  claim 1 <= @length <= max_cells and @positions.size == @cells
   claim every cell in @positions {
     every position in cell { position < @length }
   }

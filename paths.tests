@@ -15,7 +15,7 @@ test "the curve visits each cell of its square once, a step at a time" {
 }
 
 test "the curve reaches the far end of the longest tile" {
-  expect along_curve((1 << 32) - 1, 0, 32) == u64.max_value()
+  expect along_curve(max_cells - 1, 0, 32) == u64.max_value()
 }
 
 test "each path visits each usable cell once" (layout: Layout, seed: u8) {

@@ -11,7 +11,7 @@ import ./ink_counts { is_solid, may_gain }
 import ./ink_set { InkSet }
 import ./mask { Mask, can_share, cells_for, running_total }
 import ./pattern { Pattern }
-import ./tile { Cell, Tile }
+import ./tile { Cell, Tile, max_cells }
 
 pub proof fn just_the_given_cells_are_reserved(
   width: Int,
@@ -313,7 +313,7 @@ pub proof fn no_color_changes_a_light_count(set: InkSet, coverages: [F64], ink: 
 
 // 0 and -0 are equal, though they're different floats.
 proof fn equal_coverages_round_alike(coverage: F64, other: F64, size: Size) {
-  require 0.0 <= coverage <= 1.0, coverage == other, size <= 1 << 32
+  require 0.0 <= coverage <= 1.0, coverage == other, size <= max_cells
   claim nearest_count(coverage, size) == nearest_count(other, size)
 
   darker_has_no_fewer(coverage, other, size)

@@ -1,6 +1,7 @@
 // Keeps each held part to its share of a crowd, as the crowd's members are taken away.
 
-import ./crowd { Crowd, max_tightness }
+import ./bounds { max_tightness }
+import ./crowd { Crowd }
 import ./ledger { Ledger }
 import ./parts { Part, are_parts_of }
 import ./path_crowd { PathCrowd }

@@ -2,7 +2,8 @@
 
 import random
 import ./blur { weight_at }
-import ./crowd { Crowd, is_background, max_sum }
+import ./bounds { lead, max_background }
+import ./crowd { Crowd, is_background }
 import ./mask { Mask }
 import ./parts { Part, are_parts_of, mark_cells }
 import ./path_crowd { PathCrowd }
@@ -185,13 +186,13 @@ fn measure_crowd(
 // other cell is made more crowded than any of them can be.
 fn put_last(edit background: [Int], held: [Part]) {
   proved require are_parts_of(held, background.size)
-  proved require every amount in background { 0 <= amount < 7 << 56 }
+  proved require every amount in background { 0 <= amount <= max_background }
   claim never panics
   claim is_background(background, (old background).size)
 
   if held.is_empty() { return }
   is_held = mark_cells(held, background.size)
   for cell, edit amount in background {
-    if not is_held[cell] { amount += (7 << 56) + max_sum }
+    if not is_held[cell] { amount += lead }
   }
 }

@@ -14,7 +14,7 @@ const most_exact_weights = 256
 pub fn Blur.of_reserved(self, tile: Tile) -> List<Int> {
   proved require tile.usable.size == @across.size * @down.size
   claim never panics
-  claim result.size == tile.usable.size and every sum in result { 0 <= sum <= 3 << 56 }
+  claim result.size == tile.usable.size and every sum in result { 0 <= sum <= max_blurred }
 
   // Blurring whichever cells are fewer is quicker, and has less error.
   if 2 * tile.usable.count(is_usable => is_usable) >= tile.usable.size {
@@ -30,13 +30,13 @@ pub fn Blur.of_reserved(self, tile: Tile) -> List<Int> {
 fn Blur.apply_in_blocks(self, marked: [Bool]) -> List<Int> {
   proved require marked.size == @across.size * @down.size
   claim never panics
-  claim result.size == marked.size and every sum in result { 0 <= sum <= 3 << 56 }
+  claim result.size == marked.size and every sum in result { 0 <= sum <= max_blurred }
 
   width = @across.size
   var sums = List.filled(marked.size, 0), row = List.filled(width, 0)
   var top = 0
   while top < @down.size {
-    invariant every sum in sums { 0 <= sum <= top * width * (3 << 24) }
+    invariant every sum in sums { 0 <= sum <= top * width * max_weight }
     decreases @down.size - top
 
     bottom = min(top + @down.block_size(), @down.size)
@@ -54,7 +54,7 @@ fn Blur.apply_in_blocks(self, marked: [Bool]) -> List<Int> {
 
 // Sets each of a row's sums to its weights to the blocks in a band of several rows.
 fn Axis.blur_band(self, edit row: [Int], band: [Bool], height: Size) {
-  proved require row.size == @size and band.size == height * @size and band.size <= 1 << 32
+  proved require row.size == @size and band.size == height * @size and band.size <= max_cells
   proved require every weight in @weights { weight <= peak }
   claim never panics
   claim every sum in row { 0 <= sum <= band.size * peak }

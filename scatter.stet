@@ -2,15 +2,16 @@
 // cells are measured at each level, and how often that's done afresh.
 
 import random
-import ./blur { Blur, add_scaled, weight_at }
-import ./crowd { are_for, max_sum }
+import ./blur { Blur, add_scaled, max_blurred, weight_at }
+import ./bounds { max_background, max_from_reserved, max_share, max_sum }
+import ./crowd { are_for }
 import ./kinds { Kinds }
 import ./mask { Mask }
 import ./parts { Part, are_parts_of, held_parts }
 import ./paths { Paths }
 import ./spacing { Spacing }
 import ./thin { find_groups }
-import ./tile { Tile }
+import ./tile { Tile, max_cells }
 
 // The narrowest blur, as a share of the distance between dots. Sparse dots would be out of reach of
 // a fixed blur, and so be placed no better than at random.
@@ -76,8 +77,8 @@ pub fn stage_length(dots: Size, size: Size) -> Size {
 
 // The share of the usable cells that are members, once half of those that are leaving have gone.
 pub fn share_halfway(members: Size, leaving: Size, usable: Size) -> F64 {
-  require leaving <= members <= usable, 1 <= usable <= 1 << 32
-  claim 0.0 <= result <= 1.001
+  require leaving <= members <= usable, 1 <= usable <= max_cells
+  claim 0.0 <= result <= max_share
 
   (F64(members) - F64(leaving) / 2.0) / F64(usable)
 }
@@ -99,14 +100,14 @@ pub fn blurs_for(tile: Tile, radius: F64) -> List<Blur> {
 // A reserved cell counts as this share of a member, as an average cell does. If it counted as
 // nothing, the cells around it would seem to be in a gap, and dots would line its edge.
 pub fn Scatter.background(self, tile: Tile, blurs: [Blur], share: F64) -> List<Int> {
-  proved require are_for(blurs, tile.usable.size) and 0.0 <= share <= 1.001
+  proved require are_for(blurs, tile.usable.size) and 0.0 <= share <= max_share
   proved require @jitter.size == tile.usable.size
   claim never panics
-  claim result.size == tile.usable.size and every amount in result { 0 <= amount < 7 << 56 }
+  claim result.size == tile.usable.size and every amount in result { 0 <= amount <= max_background }
 
   var background = List.filled(tile.usable.size, 0)
   for done, blur in blurs {
-    invariant every crowding in background { 0 <= crowding <= done * (3 << 56) }
+    invariant every crowding in background { 0 <= crowding <= done * max_blurred }
 
     add_scaled(edit background, blur.of_reserved(tile), 1)
   }
@@ -116,9 +117,9 @@ pub fn Scatter.background(self, tile: Tile, blurs: [Blur], share: F64) -> List<I
 }
 
 fn share_of(crowding: Int, share: F64) -> Int {
-  proved require 0 <= crowding <= max_sum and 0.0 <= share <= 1.001
+  proved require 0 <= crowding <= max_sum and 0.0 <= share <= max_share
   claim never panics
-  claim 0 <= result <= 13 << 55
+  claim 0 <= result <= max_from_reserved
 
   (F64(crowding) * share).to_int() else panic("crowding is finite")
 }

@@ -4,8 +4,9 @@
 
 import ./problem { Problem }
 
-// Up to this size, the sum of a blur's weights over the whole tile fits in an Int.
-const max_cells = 1 << 32
+// Up to this size, a blur's sums over the whole tile fit in an Int (bounds.stet), and an index fits
+// in a u32.
+pub const max_cells = 1 << 32
 
 pub data Cell { x: Int, y: Int }
 
@@ -21,6 +22,7 @@ pub type Tile {
 
 // Reserved cells are never switched on. They may come in any order, and may repeat.
 pub fn Tile.new(width: Int, height: Int, reserved: [Cell] = []) -> Tile fails Problem {
+  // The limit is written out, so that a change to `max_cells` can't change the promise.
   claim succeeds
     == (width >= 1
       and height >= 1

@@ -4,7 +4,7 @@ part of blur
 
 // The sum of a position's weights to those of a row's first `count` positions that are marked.
 spec fn Axis.sum_at(self, position: Int, marks: [Bool], count: Int) -> Int {
-  claim 0 <= result <= max(0, count) * 3 * peak
+  claim 0 <= result <= max(0, count) * max_strength * peak
   claim marks.has(true) or result == 0
 
   if count <= 0 { return 0 }
