@@ -18,9 +18,15 @@ pub const max_share = 1.001
 pub const max_from_reserved = max_sum + max_sum / 100
 pub const max_background = max_from_reserved + 255
 
-// A mask gives the rest a lead that's more than a held cell's background and sum together.
-pub const lead = max_background + max_sum + 1
-pub const max_crowd_background = max_background + lead
+// `set_aside` gives the rest this lead over scores of up to `most`. The blurs can't make it up.
+pub fn lead_over(most: Int) -> Int {
+  proved require 0 <= most < safe_limit
+
+  most + max_sum + 1
+}
+
+// A mask's scores are its backgrounds.
+pub const max_crowd_background = max_background + lead_over(max_background)
 
 // A crowd adds this to each member's crowding. It's more than any crowding, so the peak is always a
 // member.
@@ -32,9 +38,13 @@ pub const max_tightness = 2 * membership
 pub const max_round_background = 2 * max_background
 pub const max_crowding = max_round_background + max_sum + max_sum / 2
 
-// The room of a cell that isn't crowded at all. The most crowded has enough to outlast a tile full
-// of dots, so the peak is always a free cell.
-pub const full_room = max_crowding + max_sum + 1
+// A set's scores are its cells' room, which is how far under that their crowding is.
+pub const max_room = max_crowding + lead_over(max_crowding)
+
+// The gaps add this to each free cell's room. It outlasts a tile full of dots, so the peak is
+// always a free cell.
+pub const spare_room = max_sum + 1
+pub const full_room = max_room + spare_room
 
 // A weight can safely be added to a number of this size, or taken from it.
 pub const max_adjustable = safe_limit - max_weight - 1

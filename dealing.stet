@@ -6,11 +6,11 @@
 import random
 import ./allotment { InkCount }
 import ./blur { Blur, weight_at }
-import ./bounds { max_crowding, max_round_background }
+import ./bounds { max_crowding, max_room, max_round_background }
 import ./crowd { are_for, blur_all }
 import ./gaps { Gaps }
 import ./mask { Mask }
-import ./parts { Part, are_parts_of }
+import ./parts { Part, are_parts_of, set_aside }
 import ./path_crowd { PathCrowd }
 import ./rations { Rations }
 import ./scatter { Scatter, blurs_for, radius_per_spacing, share_halfway, stage_length }
@@ -134,7 +134,7 @@ fn start_turn(
   dots = max(1, own.size)
   thin = scatter.parts_among(dots).filter(part => part.is_thin)
   depth = (depth_per_spacing * scatter.spacing.of(dots)).to_int_clamped(0, is_free.size)
-  gaps = Gaps(round.of_own, is_free, round.crowding(is_own, is_taken, thin))
+  gaps = Gaps(round.of_own, is_free, round.room(is_own, is_taken, thin))
   if scatter.thin_cells is some(found) and not thin.is_empty() {
     along_paths = PathCrowd(tile, found.paths, own, dots, narrowing * scatter.spacing.of(dots))
     rations = Rations(thin, found.kinds, along_paths, gaps.is_free)
@@ -144,19 +144,24 @@ fn start_turn(
   Turn(gaps, depth, none)
 }
 
-// Thin cells are chosen by their rations, so they're made more crowded than any other can become.
-fn Round.crowding(self, is_own: [Bool], is_taken: [Bool], thin: [Part]) -> List<Int> {
+// How much room each cell has for an ink's next dot.
+fn Round.room(self, is_own: [Bool], is_taken: [Bool], thin: [Part]) -> List<Int> {
   proved require is_own.size == @background.size and is_taken.size == @background.size
   proved require are_parts_of(thin, @background.size)
   claim never panics
-  claim result.size == @background.size and every amount in result { 0 <= amount <= max_crowding }
+  claim result.size == @background.size and every amount in result { 0 <= amount <= max_room }
 
   (by_own, by_all) = (blur_all(@of_own, is_own), blur_all(@of_all, is_taken))
-  var crowding =
-    List.filled_by(by_own.size, cell => @background[cell] + by_own[cell] + by_all[cell] / 2)
+  var room = List.filled_by(by_own.size, cell => {
+    max_crowding - (@background[cell] + by_own[cell] + by_all[cell] / 2)
+  })
+
+  // The blurs misjudge thin cells, so those start each turn level. That shows once the rest run
+  // out.
   for part in thin {
-    for cell in part.cells { crowding[cell] = max_crowding }
+    for cell in part.cells { room[cell] = max_crowding }
   }
 
-  crowding
+  set_aside(thin, edit room, max_crowding)
+  room
 }

@@ -4,7 +4,7 @@
 // is wide then.
 
 import ./blur { Blur, max_weight }
-import ./bounds { full_room, max_blurs, max_crowding }
+import ./bounds { full_room, max_blurs, max_room, spare_room }
 import ./crowd { add_weights, are_for }
 import ./peaks { Peaks }
 
@@ -24,20 +24,19 @@ spec fn is_in_range(room: Int, is_free: Bool, dots_to_come: Int) -> Bool {
   if is_free { 0 < least and room <= full_room } else { -full_room <= least and room <= 0 }
 }
 
-// `crowding` is each cell's before any more dots are added, and `blurs` say what each of those
-// adds.
-pub fn Gaps.new(take blurs: List<Blur>, take is_free: List<Bool>, crowding: [Int]) -> Gaps {
-  proved require are_for(blurs, is_free.size) and crowding.size == is_free.size
-  proved require every amount in crowding { 0 <= amount <= max_crowding }
+// `room` is each cell's before any more dots are added, and `blurs` say what each of those takes.
+pub fn Gaps.new(take blurs: List<Blur>, take is_free: List<Bool>, room: [Int]) -> Gaps {
+  proved require are_for(blurs, is_free.size) and room.size == is_free.size
+  proved require every amount in room { 0 <= amount <= max_room }
   claim never panics
   claim result.is_free == old is_free
 
-  room =
-    List.filled_by(is_free.size, cell => if is_free[cell] { full_room - crowding[cell] } else { 0 })
-  Gaps { blurs, room: Peaks(room), is_free }
+  padded =
+    List.filled_by(room.size, cell => if is_free[cell] { room[cell] + spare_room } else { 0 })
+  Gaps { blurs, room: Peaks(padded), is_free }
 }
 
-// The least crowded free cell. There has to be at least one.
+// The free cell that has most room. There has to be at least one.
 pub fn Gaps.largest(self) -> Size {
   proved require @is_free.has(true)
   claim never panics

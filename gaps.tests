@@ -8,7 +8,8 @@ test "the largest gap is the free cell that a fresh count finds least crowded" (
   tile = layout.tile()
   radii: List<F64> = each([1.5], [4.0, 0.6])
   at_first = List.filled_by(tile.usable.size, cell => Int(picks.get(cell) else 0) << 16)
-  var gaps = Gaps(radii.map(radius => Blur(tile, radius)), tile.usable, at_first)
+  room = at_first.map(crowding => max_room - crowding)
+  var gaps = Gaps(radii.map(radius => Blur(tile, radius)), tile.usable, room)
   var is_dot = List.filled(tile.usable.size, false), free = usable_cells(tile)
   while not free.is_empty() {
     best = free.min_by(cell => {
@@ -26,7 +27,7 @@ test "the largest gap is the free cell that a fresh count finds least crowded" (
 
 test "a free cell is found however crowded it is" {
   tile = Tile(3, 1)
-  var gaps = Gaps([Blur(tile, 9.0, 3)], [false, true, true], [0, 0, max_crowding])
+  var gaps = Gaps([Blur(tile, 9.0, 3)], [false, true, true], [max_room, max_room, 0])
   gaps.fill(1)
   expect gaps.largest() == 2
 }

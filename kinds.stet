@@ -20,7 +20,7 @@ pub type Kinds { pub readonly groups: List<Group>, numbers: List<u32> }
 // The number of cells in the tile.
 pub spec fn Kinds.cells(self) -> Int { @numbers.size }
 
-pub fn Kinds.new(tile: Tile, groups: [Group]) -> Kinds {
+pub fn Kinds.new(tile: Tile, take groups: List<Group>) -> Kinds {
   proved require are_in(groups, tile.usable.size)
   claim never panics
   claim terminates
@@ -45,6 +45,15 @@ pub fn Kinds.are_same(self, cell: Size, other: Size) -> Bool {
   proved require cell < @cells() and other < @cells()
 
   @numbers[cell] == @numbers[other]
+}
+
+// Where the kind that begins at `start` ends, among a group's cells.
+pub fn Kinds.end_of_kind(self, cells: [Size], start: Size) -> Size {
+  proved require start < cells.size and every cell in cells { cell < @cells() }
+  claim never panics
+  claim start < result <= cells.size
+
+  start + 1 + cells[start + 1..].partition_point(cell => @are_same(cell, cells[start]))
 }
 
 // Returns a group's cells in the order of their looks. Those that look the same are one kind.

@@ -1,5 +1,6 @@
 // Divides the groups that are held at one level into parts, each of which gets its share of dots.
 
+import ./bounds { lead_over, max_crowding }
 import ./kinds { Kinds }
 
 // A part needs over this many dots to have its own share. With fewer, rounding each part's count
@@ -35,17 +36,33 @@ pub fn divide(cells: [Size], kinds: Kinds, cells_per_dot: Size) -> List<[Size]> 
     part.size >= 1 and every cell in part { cells.has(cell) }
   }
 
-  var parts = List<[Size]>(), start = 0
-  for at in 1..cells.size {
-    are_both_enough = min(at - start, cells.size - at) > least_dots * cells_per_dot
-    if are_both_enough and not kinds.are_same(cells[at - 1], cells[at]) {
-      parts.push(cells[start..at])
-      start = at
+  var parts = List<[Size]>(), start = 0, end = 0
+  while end < cells.size {
+    decreases cells.size - end
+
+    end = kinds.end_of_kind(cells, end)
+    if min(end - start, cells.size - end) > least_dots * cells_per_dot {
+      parts.push(cells[start..end])
+      start = end
     }
   }
 
   parts.push(cells[start..])
   parts
+}
+
+// Keeps a search for the highest score off the parts' cells, which have turns of their own, for as
+// long as any of the rest are left. No score may be over `most`.
+pub fn set_aside(parts: [Part], edit scores: [Int], most: Int) {
+  proved require are_parts_of(parts, scores.size) and 0 <= most <= max_crowding
+  proved require every score in scores { 0 <= score <= most }
+  claim never panics
+  claim every score in scores { 0 <= score <= most + lead_over(most) }
+
+  if parts.is_empty() { return }
+  for cell, is_in_part in mark_cells(parts, scores.size) {
+    scores[cell] += if is_in_part { 0 } else { lead_over(most) }
+  }
 }
 
 // Returns, for each cell of a tile of this size, whether it's in one of the parts.

@@ -2,10 +2,10 @@
 
 import random
 import ./blur { weight_at }
-import ./bounds { lead, max_background }
-import ./crowd { Crowd, is_background }
+import ./bounds { max_background }
+import ./crowd { Crowd }
 import ./mask { Mask }
-import ./parts { Part, are_parts_of, mark_cells }
+import ./parts { Part, are_parts_of, set_aside }
 import ./path_crowd { PathCrowd }
 import ./quotas { Quotas }
 import ./scatter { Scatter, blurs_for, radius_per_spacing, share_halfway, stage_length }
@@ -178,21 +178,6 @@ fn measure_crowd(
   blurs = blurs_for(mask.tile, max(scatter.radius, radius_per_spacing * scatter.spacing.of(dots)))
   var background =
     scatter.background(mask.tile, blurs, share_halfway(to - from, leaving, mask.size()))
-  put_last(edit background, held)
+  set_aside(held, edit background, max_background)
   Crowd(blurs, mask.band(from, to).on, background)
-}
-
-// These groups' members still crowd their neighbors, but they're chosen by their quotas. So every
-// other cell is made more crowded than any of them can be.
-fn put_last(edit background: [Int], held: [Part]) {
-  proved require are_parts_of(held, background.size)
-  proved require every amount in background { 0 <= amount <= max_background }
-  claim never panics
-  claim is_background(background, (old background).size)
-
-  if held.is_empty() { return }
-  is_held = mark_cells(held, background.size)
-  for cell, edit amount in background {
-    if not is_held[cell] { amount += lead }
-  }
 }

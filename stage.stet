@@ -3,7 +3,7 @@
 import ./crowd { Crowd }
 import ./quotas { Quotas }
 
-// There are quotas if some parts are held. Then the crowd has to rank their cells below the rest.
+// There are quotas if some parts are held. Then the crowd's background has to set those aside.
 pub type Stage { pub readonly crowd: Crowd, quotas: Quotas? }
   claim if @quotas is some(quotas) { quotas.cells() == @crowd.members.size }
 

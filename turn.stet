@@ -6,8 +6,8 @@ import ./rations { Rations }
 import ./rims { Direction, inward_from }
 import ./tile { Tile }
 
-// There are rations if some cells are thin. Then the gaps have to rank those below all of the
-// others. A dot may be moved up to `depth` cells in from a rim.
+// There are rations if some parts are thin. Then the gaps' room has to set those aside. A dot may
+// be moved up to `depth` cells in from a rim.
 pub type Turn { pub readonly gaps: Gaps, depth: Size, rations: Rations? }
   claim if @rations is some(rations) { rations.along_paths.paths.cells == @gaps.is_free.size }
 

@@ -90,6 +90,9 @@ test set_checksum {
   64, 64, 64, 4, 150 => 2568141408
   33, 47, 33, 8, 100 => 100986317
   48, 40, 16, 3, 150 => 646893260
+
+  // Here the solid part runs out of free cells, so its last turns are taken in the thin rows.
+  48, 40, 6, 8, 150  => 513341998
 }
 
 fn sum_of(pattern: Pattern) -> Int { pattern.cells().sum(cell => 64 * cell.y + cell.x) }
