@@ -1,6 +1,14 @@
-// Turns a coverage, which is a share of the usable cells, into a whole number of cells.
+// The rules on coverages, for masks and sets alike. A coverage is a fraction of the usable cells,
+// and a color has one for each ink.
 
+part proofs/coverage
+
+import ./problem { Problem }
 import ./tile { max_cells }
+
+// A total counts as 1 if it's within this much of 1. Coverages such as 0.33, 0.56 and 0.11 add up
+// to just over 1 in floating point.
+pub const rounding_allowance = 1e-9
 
 // Rounds to the nearest cell, and a half upward.
 pub fn nearest_count(coverage: F64, size: Size) -> Size {
@@ -11,20 +19,48 @@ pub fn nearest_count(coverage: F64, size: Size) -> Size {
   (coverage * F64(size) + 0.5).to_int() else panic("the count is finite")
 }
 
-// Each rounding keeps the order. The prover needs a lemma to see that for the addition.
-pub proof fn darker_has_no_fewer(lighter: F64, darker: F64, size: Size) {
-  require 0.0 <= lighter <= darker <= 1.0, size <= max_cells
-  claim nearest_count(lighter, size) <= nearest_count(darker, size)
+// What each ink would have if they shared the tile equally.
+pub fn fair_part(inks: Size) -> F64 { 1.0 / F64(inks) }
 
-  adding_half_keeps_order(lighter * F64(size), darker * F64(size))
+pub fn checked_total(coverages: [F64]) -> F64 fails Problem {
+  claim succeeds == are_coverages(coverages)
+  claim if succeeds { identical(result, running_total(coverages, coverages.size)) }
+
+  var total = 0.0
+  for coverage in coverages {
+    if not (0.0 <= coverage <= 1.0) { fail :bad_coverage(coverage) }
+    total += coverage
+  }
+
+  total
 }
 
-proof fn adding_half_keeps_order(a: F64, b: F64) {
-  require 0.0 <= a <= b <= 1e17
-  claim 0.0 <= a + 0.5 <= b + 0.5 <= 1e18
+// Whether each is from 0 to 1.
+pub spec fn are_coverages(coverages: [F64]) -> Bool {
+  every coverage in coverages { 0.0 <= coverage <= 1.0 }
 }
 
-pub proof fn nearly_all_is_all(coverage: F64, size: Size) {
-  require 1.0 - 1e-11 <= coverage <= 1.0, size <= max_cells
-  claim nearest_count(coverage, size) == size
+// The coverages of the first few inks, added up in floating point.
+pub spec fn running_total(coverages: [F64], inks: Int) -> F64 {
+  require inks <= coverages.size
+
+  if inks <= 0 { 0.0 } else { running_total(coverages, inks - 1) + coverages[inks - 1] }
+}
+
+// Whether each coverage is from 0 to 1, and their total never counts as over 1. These are the
+// colors that a mask accepts.
+pub spec fn can_share(coverages: [F64]) -> Bool {
+  every ink, coverage in coverages {
+    0.0 <= coverage <= 1.0 and running_total(coverages, ink + 1) <= 1.0 + rounding_allowance
+  }
+}
+
+// Whether the total counts as 1 or more.
+pub spec fn is_solid(coverages: [F64]) -> Bool {
+  running_total(coverages, coverages.size) >= 1.0 - rounding_allowance
+}
+
+// Whether the total counts as over 1.
+pub spec fn is_dark(coverages: [F64]) -> Bool {
+  running_total(coverages, coverages.size) > 1.0 + rounding_allowance
 }

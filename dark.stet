@@ -1,11 +1,12 @@
 // Reduces a dark color, whose coverages total over 1, until they total 1.
 //
 // An ink that asks for at most a fair part keeps its coverage. The heavier ones are multiplied by
-// one factor, except that none goes below a fair part.
+// one factor, except that none goes below a fair part. Below, `reduced` is the whole result, and
+// `printed` is one ink's coverage in it.
 
 part proofs/dark
 
-import ./mask { can_share, running_total }
+import ./coverage { are_coverages, fair_part, is_dark, light_inks_fit, running_total }
 
 // A decimal of up to six places is a whole number of these units, and so is a level of an 8-bit or
 // 16-bit picture. Eight full inks have under 2^53 of them, so any sum is exact in floating point.
@@ -23,22 +24,20 @@ pub fn reduce(coverages: [F64]) -> List<F64> {
   room = inks * units - coverages.sum(coverage => light_units(coverage, inks))
   proof heavy_inks_have_room(coverages, heavy, room)
   factor = Factor(heavy, room)
-  var shares = List<F64>()
+  var reduced = List<F64>()
   for ink, coverage in coverages {
-    invariant shares.size == ink
-    invariant every done in 0..ink { factor.gives(shares[done], coverages[done], inks) }
+    invariant reduced.size == ink
+    invariant every done in 0..ink { factor.gives(reduced[done], coverages[done], inks) }
 
     prove factor.room_for(heavy[ink]) <= room
-    shares.push(factor.apply(coverage, inks))
+    reduced.push(factor.apply(coverage, inks))
   }
 
-  proof shares_total_1(shares, coverages, heavy, factor, room)
-  proof shares_have_one_factor(shares, coverages, factor)
-  prove are_reduced(shares, coverages, factor.value(inks))
-  shares
+  proof the_color_totals_1(reduced, coverages, heavy, factor, room)
+  proof heavy_inks_have_one_factor(reduced, coverages, factor)
+  prove are_reduced(reduced, coverages, factor.value(inks))
+  reduced
 }
-
-pub fn fair_part(inks: Size) -> F64 { 1.0 / F64(inks) }
 
 // Working with the coverages themselves would lose ties. It turns 0.6 and 1 into
 // 0.37499999999999994 and 0.625, and on 900 cells the first then rounds down, where 0.375 doesn't.
@@ -117,29 +116,19 @@ fn coverage_for(room: Int, fraction: F64, inks: Size) -> F64 {
 
   whole = F64(inks * units)
   rough = F64(room) / whole
-  share = rough + ((-rough).mul_add(whole, F64(room)) + fraction) / whole
-  share.clamp(fair_part(inks), 1.0)
-}
-
-// Whether each is from 0 to 1.
-pub spec fn are_coverages(coverages: [F64]) -> Bool {
-  every coverage in coverages { 0.0 <= coverage <= 1.0 }
-}
-
-// Whether the coverages total more than 1e-9 over 1.
-pub spec fn is_dark(coverages: [F64]) -> Bool {
-  running_total(coverages, coverages.size) > 1.0 + 1e-9
+  nearest = rough + ((-rough).mul_add(whole, F64(room)) + fraction) / whole
+  nearest.clamp(fair_part(inks), 1.0)
 }
 
 // Whether each light ink keeps its coverage, and each heavy one is multiplied by the factor, to
 // within floating-point rounding, but not to below a fair part.
-pub spec fn are_reduced(shares: [F64], coverages: [F64], factor: F64) -> Bool {
-  shares.size == coverages.size and 1 <= coverages.size <= 8 and every ink, coverage in coverages {
-    is_reduced(shares[ink], coverage, fair_part(coverages.size), factor)
+pub spec fn are_reduced(reduced: [F64], coverages: [F64], factor: F64) -> Bool {
+  reduced.size == coverages.size and 1 <= coverages.size <= 8 and every ink, coverage in coverages {
+    is_reduced(reduced[ink], coverage, fair_part(coverages.size), factor)
   }
 }
 
-pub spec fn is_reduced(share: F64, coverage: F64, fair: F64, factor: F64) -> Bool {
-  if coverage <= fair { return share == coverage }
-  share >= fair and (share - max(fair, factor * coverage)).abs() <= 1e-11
+pub spec fn is_reduced(printed: F64, coverage: F64, fair: F64, factor: F64) -> Bool {
+  if coverage <= fair { return printed == coverage }
+  printed >= fair and (printed - max(fair, factor * coverage)).abs() <= 1e-11
 }

@@ -6,7 +6,7 @@ test "a dark color becomes just the numbers that a user would write" {
   expect reduce([1.0, 1e-300, 1.0]) == [0.5, 1e-300, 0.5]
 }
 
-test "equal inks get exactly equal shares" {
+test "equal inks get exactly equal coverages" {
   (inks, coverage) = (each(2..=8), each(0.7, 0.9, 4.0 / 7.0, 1.0))
   expect reduce(List.filled(inks, coverage)) == List.filled(inks, 1.0 / F64(inks))
 }

@@ -5,9 +5,11 @@
 // color is reduced first.
 
 import ./allotment { can_fit }
-import ./coverage { nearest_count }
-import ./dark { are_coverages, fair_part, reduce }
-import ./mask { can_share, rounding_allowance, running_total }
+import ./coverage {
+  a_fair_part_has_the_fair_share, are_coverages, can_share, checked_total, is_solid, nearest_count,
+  rounding_allowance,
+}
+import ./dark { reduce }
 import ./problem { Problem }
 import ./tile { max_cells }
 
@@ -50,19 +52,6 @@ pub fn counts_for(coverages: [F64], size: Size) -> List<Int> fails Problem {
   }
 
   round_to_fit(coverages, size, should_fill: total >= 1.0 - rounding_allowance)
-}
-
-fn checked_total(coverages: [F64]) -> F64 fails Problem {
-  claim succeeds == are_coverages(coverages)
-  claim if succeeds { identical(result, running_total(coverages, coverages.size)) }
-
-  var total = 0.0
-  for coverage in coverages {
-    if not (0.0 <= coverage <= 1.0) { fail :bad_coverage(coverage) }
-    total += coverage
-  }
-
-  total
 }
 
 fn round_to_fit(coverages: [F64], size: Size, should_fill: Bool) -> List<Int> {
@@ -114,23 +103,9 @@ fn last_with_most(counts: [Int]) -> Size {
   last
 }
 
-// Whether the coverages total 1 or more, to within 1e-9.
-pub spec fn is_solid(coverages: [F64]) -> Bool {
-  running_total(coverages, coverages.size) >= 1.0 - 1e-9
-}
-
 // Whether an ink may be given the cells that rounding leaves blank.
 pub spec fn may_gain(coverages: [F64], ink: Size) -> Bool {
   require ink < coverages.size
 
   is_solid(coverages) and every other in coverages { other <= coverages[ink] }
-}
-
-proof fn a_fair_part_has_the_fair_share(inks: Size, size: Size) {
-  require 1 <= inks <= 8, size <= max_cells
-  claim every coverage: F64 {
-    if fair_part(inks) <= coverage <= 1.0 { nearest_count(coverage, size) >= size / inks }
-  } by {
-    cases inks
-  }
 }

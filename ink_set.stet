@@ -1,7 +1,7 @@
 // Several inks on one tile, each of which has its own evenly scattered cells.
 
 import ./allotment { Allotment, InkCount, can_fit }
-import ./dark { are_coverages }
+import ./coverage { are_coverages }
 import ./ink_counts
 import ./mask { Mask, are_disjoint }
 import ./pattern { Pattern }

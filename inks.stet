@@ -67,9 +67,6 @@ pub fn Mask.ink_at(self, x: Int, y: Int, coverages: [F64]) -> Size? fails Proble
   none
 }
 
-// Coverages such as 0.33, 0.56 and 0.11 add up to just over 1 in floating point.
-internal const rounding_allowance = 1e-9
-
 // It's the running total that's rounded. Rounding each ink alone could overfill the tile, or leave
 // holes in one that should be solid.
 fn Mask.counts_for(self, coverages: [F64]) -> List<Int> fails Problem {
@@ -85,11 +82,11 @@ fn Mask.counts_for(self, coverages: [F64]) -> List<Int> fails Problem {
 
   var counts = List<Int>(), total = 0.0, taken = 0
   for ink, coverage in coverages {
-    invariant counts.size == ink and 0.0 <= total <= 1.0 + 1e-9
+    invariant counts.size == ink and 0.0 <= total <= 1.0 + rounding_allowance
     invariant identical(total, running_total(coverages, ink))
     invariant taken == counts.sum() and taken == nearest_count(min(total, 1.0), @size())
     invariant every i in 0..ink {
-      0.0 <= coverages[i] <= 1.0 and running_total(coverages, i + 1) <= 1.0 + 1e-9
+      0.0 <= coverages[i] <= 1.0 and running_total(coverages, i + 1) <= 1.0 + rounding_allowance
     }
 
     if not (0.0 <= coverage <= 1.0) { fail :bad_coverage(coverage) }
@@ -108,7 +105,9 @@ fn Mask.counts_for(self, coverages: [F64]) -> List<Int> fails Problem {
 
 // Rounding both ends of an ink's run of ranks moves each by half a cell at most.
 proof fn one_more_ink(total: F64, coverage: F64, size: Size) {
-  require 0.0 <= total <= 1.0 + 1e-9, 0.0 <= coverage <= 1.0, total + coverage <= 1.0 + 1e-9
+  require 0.0 <= total <= 1.0 + rounding_allowance,
+    0.0 <= coverage <= 1.0,
+    total + coverage <= 1.0 + rounding_allowance
   require size <= max_cells
 
   spec before = nearest_count(min(total, 1.0), size)
@@ -118,20 +117,6 @@ proof fn one_more_ink(total: F64, coverage: F64, size: Size) {
 
   prove total <= total + coverage
   darker_has_no_fewer(min(total, 1.0), min(total + coverage, 1.0), size)
-}
-
-// The coverages of the first few inks, added up in floating point.
-pub spec fn running_total(coverages: [F64], inks: Int) -> F64 {
-  require inks <= coverages.size
-
-  if inks <= 0 { 0.0 } else { running_total(coverages, inks - 1) + coverages[inks - 1] }
-}
-
-// Whether each coverage is from 0 to 1, and they never add up to more than 1e-9 over 1.
-pub spec fn can_share(coverages: [F64]) -> Bool {
-  every ink, coverage in coverages {
-    0.0 <= coverage <= 1.0 and running_total(coverages, ink + 1) <= 1.0 + 1e-9
-  }
 }
 
 // How many cells the first few inks have between them.
@@ -145,7 +130,8 @@ pub spec fn cells_for(coverages: [F64], inks: Int, size: Size) -> Int {
 // Whether a count is within one cell of a coverage. The last term is for coverages that add up to
 // just over 1, which can't all have their share.
 pub spec fn is_near_share(count: Int, coverage: F64, size: Size) -> Bool {
-  0 <= count <= size and (F64(count) - coverage * F64(size)).abs() <= 1.0001 + 1e-9 * F64(size)
+  0 <= count <= size
+    and (F64(count) - coverage * F64(size)).abs() <= 1.0001 + rounding_allowance * F64(size)
 }
 
 // Whether no cell is on in two of the patterns.

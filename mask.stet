@@ -5,7 +5,9 @@
 
 part inks
 
-import ./coverage { darker_has_no_fewer, nearest_count }
+import ./coverage {
+  can_share, darker_has_no_fewer, nearest_count, rounding_allowance, running_total,
+}
 import ./pattern { Pattern }
 import ./problem { Problem }
 import ./tile { Cell, Tile, max_cells }

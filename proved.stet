@@ -3,15 +3,20 @@
 import ./allotment {
   Allotment, full_counts_give_every_rank, own_ranks_come_first, raising_keeps_ranks,
 }
-import ./coverage { darker_has_no_fewer, nearest_count, nearly_all_is_all }
-import ./dark {
-  are_coverages, fair_part, is_dark, just_dark_colors_are_too_much, light_inks_fit, reduce,
+import ./coverage {
+  are_coverages, can_share, darker_has_no_fewer, equal_coverages_round_alike, fair_part, is_dark,
+  is_solid, just_dark_colors_are_too_much, light_inks_fit, nearest_count, nearly_all_is_all,
+  rounding_allowance, running_total,
 }
-import ./ink_counts { is_solid, may_gain }
+import ./dark { reduce }
+import ./ink_counts { may_gain }
 import ./ink_set { InkSet }
-import ./mask { Mask, can_share, cells_for, running_total }
+import ./mask { Mask, cells_for }
 import ./pattern { Pattern }
 import ./tile { Cell, Tile, max_cells }
+
+// The claims share this constant with the code, so this is what holds them to the promised number.
+pub proof fn the_allowance_is_a_billionth() { claim rounding_allowance == 1e-9 }
 
 pub proof fn just_the_given_cells_are_reserved(
   width: Int,
@@ -207,7 +212,7 @@ pub proof fn a_light_coverage_stays_put(
   require nearest_count(color[ink], set.size()) <= set.fair_share()
 
   // An ink that asks for a whole fair part may be given the cells that rounding leaves blank.
-  require color[ink] < 1.0 / F64(set.ink_count) - 1e-9
+  require color[ink] < 1.0 / F64(set.ink_count) - rounding_allowance
 
   claim set.inks(color)[ink].is_on(x, y) == set.inks(other)[ink].is_on(x, y)
 
@@ -291,7 +296,8 @@ pub proof fn no_color_changes_a_light_count(set: InkSet, coverages: [F64], ink: 
 
   spec rounded = nearest_count(coverages[ink], set.size())
 
-  require rounded <= set.fair_share(), coverages[ink] < 1.0 / F64(set.ink_count) - 1e-9
+  require rounded <= set.fair_share(),
+    coverages[ink] < 1.0 / F64(set.ink_count) - rounding_allowance
 
   claim set.counts_for(coverages)[ink] == rounded
 
@@ -311,18 +317,9 @@ pub proof fn no_color_changes_a_light_count(set: InkSet, coverages: [F64], ink: 
   }
 }
 
-// 0 and -0 are equal, though they're different floats.
-proof fn equal_coverages_round_alike(coverage: F64, other: F64, size: Size) {
-  require 0.0 <= coverage <= 1.0, coverage == other, size <= max_cells
-  claim nearest_count(coverage, size) == nearest_count(other, size)
-
-  darker_has_no_fewer(coverage, other, size)
-  darker_has_no_fewer(other, coverage, size)
-}
-
 proof fn a_light_ink_never_gains(coverages: [F64], ink: Size) {
   require 2 <= coverages.size <= 8, are_coverages(coverages), ink < coverages.size
-  require coverages[ink] < 1.0 / F64(coverages.size) - 1e-9
+  require coverages[ink] < 1.0 / F64(coverages.size) - rounding_allowance
   claim not may_gain(coverages, ink) by {
     if may_gain(coverages, ink) { light_inks_fit(coverages, coverages[ink], coverages.size) }
   }
