@@ -12,11 +12,18 @@ import ./coverage { are_coverages, fair_part, is_dark, light_inks_fit, running_t
 // 16-bit picture. Eight full inks have under 2^53 of them, so any sum is exact in floating point.
 const units = 1_000_000 * 65_535 * 16_384
 
+// A heavy ink asks for more than an eighth, so for more than this however that's rounded.
+const least_heavy = units / 16
+
+// Each reduced coverage, and their total, is within this much of the exact one. Only claims use
+// it.
+const reduction_error = 1e-11
+
 pub fn reduce(coverages: [F64]) -> List<F64> {
   proved require 1 <= coverages.size <= 8 and are_coverages(coverages) and is_dark(coverages)
   claim never panics
   claim result.size == coverages.size and are_coverages(result)
-  claim (running_total(result, result.size) - 1.0).abs() <= 1e-11
+  claim (running_total(result, result.size) - 1.0).abs() <= reduction_error
   claim any factor: F64 { are_reduced(result, coverages, factor) }
 
   inks = coverages.size
@@ -66,7 +73,7 @@ fn light_units(coverage: F64, inks: Size) -> Int {
 
 // The inks that are multiplied ask for `asked` units between them, and share `room`.
 type Factor { room: Int, asked: Int }
-  claim units <= @room <= 8 * units and units / 16 <= @asked <= 8 * units
+  claim units <= @room <= 8 * units and least_heavy <= @asked <= 8 * units
 
 // Holding one ink at a fair part leaves less room for the rest, so they're then tried again.
 fn Factor.new(heavy: [Int], room: Int) -> Factor {
@@ -130,5 +137,5 @@ pub spec fn are_reduced(reduced: [F64], coverages: [F64], factor: F64) -> Bool {
 
 pub spec fn is_reduced(printed: F64, coverage: F64, fair: F64, factor: F64) -> Bool {
   if coverage <= fair { return printed == coverage }
-  printed >= fair and (printed - max(fair, factor * coverage)).abs() <= 1e-11
+  printed >= fair and (printed - max(fair, factor * coverage)).abs() <= reduction_error
 }

@@ -2,8 +2,33 @@
 
 part of dark
 
+// These errors are measured in room, of which a tile has under 2^53, so one rounding costs at
+// most 1. Each has a margin, and is still far under `reduction_error`, which is over 10,000 in
+// room.
+
+// One ink's room is off by up to 8 from rounding its coverage to units, and by a few roundings
+// more.
+const own_error = 40.0
+
+// Each ink adds that to the total's error, and the rounding of a sum that's only known to be
+// under 9.
+const error_per_ink = 25.0 * own_error
+
+// A factor's room over what's asked is at most 128, before it's rounded.
+const max_ratio = F64(8 * units / least_heavy) + 2.0
+
+// A product of two amounts is within 8 times `units` of the multiple that it's compared with, and
+// each of the two is rounded by up to `units` more.
+const product_error = 18.0 * F64(units)
+
+// A heavy ink's room comes from comparing two such products, and dividing by what's asked.
+const quotient_error = 3.0 * product_error / F64(least_heavy)
+
+// The ink's units are within 1 of its coverage, and the ratio multiplies that.
+const scaled_error = quotient_error + 4.0 * max_ratio
+
 spec fn are_heavy(heavy: [Int]) -> Bool {
-  every amount in heavy { amount == 0 or units / 16 <= amount <= units }
+  every amount in heavy { amount == 0 or least_heavy <= amount <= units }
 }
 
 // The room that a heavy ink is sure of.
@@ -105,7 +130,7 @@ spec fn is_near(total: F64, room: Int, of_inks: Size, inks: Int) -> Bool {
   0 <= inks <= of_inks <= 8
     and 0 <= room <= 8 * units * inks
     and 0.0 <= total <= 1.01 * F64(inks)
-    and (total * F64(of_inks * units) - F64(room)).abs() <= 1000.0 * F64(inks)
+    and (total * F64(of_inks * units) - F64(room)).abs() <= error_per_ink * F64(inks)
 }
 
 proof fn the_color_totals_1(
@@ -118,7 +143,7 @@ proof fn the_color_totals_1(
   require are_heavy_of(heavy, coverages), reduced.size == heavy.size
   require every ink, coverage in coverages { factor.gives(reduced[ink], coverage, heavy.size) }
   require is_left(room, coverages), factor.fills(heavy, room)
-  claim (running_total(reduced, reduced.size) - 1.0).abs() <= 1e-11
+  claim (running_total(reduced, reduced.size) - 1.0).abs() <= reduction_error
 
   reduced_inks_add_up(reduced, coverages, heavy, factor, heavy.size)
   spec light = coverages.sum(coverage => light_units(coverage, coverages.size))
@@ -128,7 +153,7 @@ proof fn the_color_totals_1(
 
 proof fn all_the_room_is_1(total: F64, room: Int, inks: Size) {
   require inks >= 1, is_near(total, room, inks, inks), inks * units - 8 <= room <= inks * units
-  claim (total - 1.0).abs() <= 1e-11
+  claim (total - 1.0).abs() <= reduction_error
 }
 
 proof fn reduced_inks_add_up(
@@ -173,7 +198,7 @@ spec fn is_own(printed: F64, room: Int, inks: Size) -> Bool {
   1 <= inks <= 8
     and 0 <= room <= 8 * units
     and 0.0 <= printed <= 1.0
-    and (printed * F64(inks * units) - F64(room)).abs() <= 40.0
+    and (printed * F64(inks * units) - F64(room)).abs() <= own_error
 }
 
 proof fn one_more_reduced_ink(
@@ -204,7 +229,7 @@ proof fn heavy_inks_have_one_factor(reduced: [F64], coverages: [F64], factor: Fa
 
 proof fn room_gives_the_factor(factor: Factor, printed: F64, coverage: F64, inks: Size) {
   require factor.gives(printed, coverage, inks), coverage > fair_part(inks)
-  claim (printed - max(fair_part(inks), factor.value(inks) * coverage)).abs() <= 1e-11
+  claim (printed - max(fair_part(inks), factor.value(inks) * coverage)).abs() <= reduction_error
 
   spec amount = units_in(coverage)
   spec room = amount * factor.room / factor.asked
@@ -213,22 +238,22 @@ proof fn room_gives_the_factor(factor: Factor, printed: F64, coverage: F64, inks
   is_near_product(amount, factor.room, product)
   is_near_product(room, factor.asked, product)
   spec ratio = F64(factor.room) / F64(factor.asked)
-  prove (F64(room) - F64(amount) * ratio).abs() <= 1000.0
-  prove 0.0 <= ratio <= 130.0
-  prove (F64(room) - coverage * ratio * F64(units)).abs() <= 1500.0
+  prove (F64(room) - F64(amount) * ratio).abs() <= quotient_error
+  prove 0.0 <= ratio <= max_ratio
+  prove (F64(room) - coverage * ratio * F64(units)).abs() <= scaled_error
   the_larger_is_near(printed, room, coverage, ratio, inks)
 }
 
 proof fn the_larger_is_near(printed: F64, room: Int, coverage: F64, ratio: F64, inks: Size) {
   require is_own(printed, max(units, room), inks), room >= 0
-  require 0.0 <= coverage <= 1.0, 0.0 <= ratio <= 130.0
-  require (F64(room) - coverage * ratio * F64(units)).abs() <= 1500.0
-  claim (printed - max(fair_part(inks), ratio / F64(inks) * coverage)).abs() <= 1e-11
+  require 0.0 <= coverage <= 1.0, 0.0 <= ratio <= max_ratio
+  require (F64(room) - coverage * ratio * F64(units)).abs() <= scaled_error
+  claim (printed - max(fair_part(inks), ratio / F64(inks) * coverage)).abs() <= reduction_error
 }
 
 // The prover can only compare a product of floats with a multiple of a constant.
 proof fn is_near_product(a: Int, b: Int, product: Int) {
   require 0 <= a <= 8 * units, 0 <= b <= 8 * units, 0 <= product <= 8 * units
   require (product - 8) * units <= a * b <= (product + 1) * units
-  claim (F64(a) * F64(b) - F64(product) * F64(units)).abs() <= 2e16
+  claim (F64(a) * F64(b) - F64(product) * F64(units)).abs() <= product_error
 }
