@@ -1,4 +1,5 @@
 import ./plain { Layout }
+import ./tests/samples { Pitch, all_cells, usable_cells, usable_where }
 import ./tile { Cell }
 
 fn score_where(is_on: fn(Int, Int) -> Bool) -> F64 {
@@ -47,24 +48,20 @@ test "holes score as dots in their places would" (layout: Layout, picks: List<u8
 }
 
 test "on every eighth cell of every eighth row, a grid scores near 0 and a block far above 1" {
-  cells = List.filled_by(64 * 64, i => Cell { x: i % 64, y: i / 64 })
-  tile = Tile(64, 64, cells.filter(cell => cell.x % 8 != 0 or cell.y % 8 != 0))
+  cells = all_cells(64, 64)
+  tile = usable_where(64, 64, (x, y) => x % 8 == 0 and y % 8 == 0)
   grid = cells.map(cell => cell.x % 16 == 0 and cell.y % 16 == 0)
   block = cells.map(cell => not tile.is_reserved(cell.x, cell.y) and cell.x < 32 and cell.y < 32)
   expect score(tile, grid) < 0.1
   expect score(tile, block) > 3.0
 }
 
-type Pitch = Int where 1 <= it <= 8
-
 test "on a grid of any pitch, a pattern's score says whether it's even or a clump" (
   across: Pitch,
   down: Pitch,
 ) {
-  width = 12 * across
-  cells = List.filled_by(width * 12 * down, i => Cell { x: i % width, y: i / width })
-  tile = Tile(width, 12 * down, cells.filter(cell => cell.x % across != 0 or cell.y % down != 0))
-  usable = cells.filter(cell => not tile.is_reserved(cell.x, cell.y))
+  tile = usable_where(12 * across, 12 * down, (x, y) => x % across == 0 and y % down == 0)
+  (cells, usable) = (all_cells(tile.width, tile.height), usable_cells(tile))
 
   // Each row has one dot, five columns on from the last, so it's even however the grid is
   // stretched.

@@ -1,4 +1,4 @@
-import ./plain { Layout, usable_cells, weight_to_all }
+import ./plain { Layout, usable_indexes, weight_to_all }
 import ./tile { Tile }
 
 test "the largest gap is the free cell that a fresh count finds least crowded" (
@@ -10,7 +10,7 @@ test "the largest gap is the free cell that a fresh count finds least crowded" (
   at_first = List.filled_by(tile.usable.size, cell => Int(picks.get(cell) else 0) << 16)
   room = at_first.map(crowding => max_room - crowding)
   var gaps = Gaps(radii.map(radius => Blur(tile, radius)), tile.usable, room)
-  var is_dot = List.filled(tile.usable.size, false), free = usable_cells(tile)
+  var is_dot = List.filled(tile.usable.size, false), free = usable_indexes(tile)
   while not free.is_empty() {
     best = free.min_by(cell => {
       at_first[cell] + radii.sum(radius => weight_to_all(tile, radius, cell, is_dot))

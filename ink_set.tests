@@ -1,4 +1,5 @@
 import ./plain { Layout }
+import ./tests/samples { includes }
 
 fn in_reading_order(tile: Tile, inks: InkCount) -> InkSet {
   InkSet.of(Mask.in_reading_order(tile), inks)
@@ -12,10 +13,6 @@ fn counts_from(picks: [u8], first: u8, inks: InkCount, most: Size) -> List<Int> 
   }
 
   counts
-}
-
-fn includes(larger: Pattern, smaller: Pattern) -> Bool {
-  smaller.cells().all(cell => larger.is_on(cell.x, cell.y))
 }
 
 test "each ink gets its count, and each pixel has the one ink whose pattern has it" (

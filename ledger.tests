@@ -1,6 +1,6 @@
 import random
 import ./paths { Paths }
-import ./plain { usable_cells }
+import ./plain { usable_indexes }
 import ./tile { Tile }
 
 // Who has each turn on a tile of 8 cells, with a dot for the rest. Part 0 is the first cell, and
@@ -8,7 +8,7 @@ import ./tile { Tile }
 fn turns(members: List<Size>, change: Change, count: Size) -> Text {
   tile = Tile(8, 1)
   var rng = random.new(1)
-  cells = usable_cells(tile)
+  cells = usable_indexes(tile)
   paths = Paths(tile, cells, edit rng)
   parts = [Part { cells: cells[..1], is_thin: true }, Part { cells: cells[1..5], is_thin: true }]
   var ledger = Ledger(parts, PathCrowd(tile, paths, members, 1, 1.0), change)

@@ -1,5 +1,5 @@
 import random
-import ./plain { Layout, usable_cells }
+import ./plain { Layout, usable_indexes }
 
 // The weight between two positions on a loop.
 fn weight(a: Int, b: Int, size: Int, reach: F64) -> F64 {
@@ -14,7 +14,7 @@ test "crowding is a blur along each path, and a narrow one across the tile" (
   seed: u8,
 ) {
   tile = layout.tile()
-  usable = usable_cells(tile)
+  usable = usable_indexes(tile)
   if usable.is_empty() { return }
   var rng = random.new(seed)
   paths = Paths(tile, usable, edit rng)

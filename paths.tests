@@ -1,4 +1,4 @@
-import ./plain { Layout, usable_cells }
+import ./plain { Layout, usable_indexes }
 
 test "the curve visits each cell of its square once, a step at a time" {
   levels = each(0..=5)
@@ -20,7 +20,7 @@ test "the curve reaches the far end of the longest tile" {
 
 test "each path visits each usable cell once" (layout: Layout, seed: u8) {
   tile = layout.tile()
-  usable = usable_cells(tile)
+  usable = usable_indexes(tile)
   if usable.is_empty() { return }
   var rng = random.new(seed)
   paths = Paths(tile, usable, edit rng)

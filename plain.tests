@@ -5,10 +5,10 @@ import ./parts { divide }
 import ./thin { find_groups }
 import ./tile { Cell, Tile }
 
-pub type Side = Int where 1 <= it <= 9
+pub type TinySide = Int where 1 <= it <= 9
 
 // A small tile. Each pick reserves one cell.
-pub data Layout { width: Side, height: Side, picks: List<u8> }
+pub data Layout { width: TinySide, height: TinySide, picks: List<u8> }
 
 pub fn Layout.cells(self, picks: [u8]) -> List<Cell> {
   picks.map(pick => Cell { x: Int(pick) % @width, y: Int(pick) / @width % @height })
@@ -23,7 +23,7 @@ pub fn Layout.beside_solid(self) -> Tile {
   Tile(@width + 5, @height, @cells(@picks)) catch e { panic("{e}") }
 }
 
-pub fn usable_cells(tile: Tile) -> List<Size> {
+pub fn usable_indexes(tile: Tile) -> List<Size> {
   List.filled_by(tile.usable.size, i => Size(i)).filter(i => tile.usable[i])
 }
 

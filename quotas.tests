@@ -1,7 +1,7 @@
 import random
 import ./blur { Blur }
 import ./paths { Paths }
-import ./plain { Layout, kinds_of, parts_of, usable_cells }
+import ./plain { Layout, kinds_of, parts_of, usable_indexes }
 
 test "parts keep to their share, and each gives up its tightest member" (layout: Layout, seed: u8) {
   tile = layout.beside_solid()
@@ -9,7 +9,7 @@ test "parts keep to their share, and each gives up its tightest member" (layout:
   if kinds.groups.is_empty() { return }
 
   var rng = random.new(seed)
-  usable = usable_cells(tile)
+  usable = usable_indexes(tile)
   paths = Paths(tile, usable, edit rng)
   dots_at_first = each(5, usable.size)
   parts = parts_of(kinds, usable.size / dots_at_first)

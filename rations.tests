@@ -1,6 +1,6 @@
 import random
 import ./paths { Paths }
-import ./plain { Layout, kinds_of, parts_of, usable_cells }
+import ./plain { Layout, kinds_of, parts_of, usable_indexes }
 
 test "parts keep to their share of an ink's dots, and only give free cells" (
   layout: Layout,
@@ -11,7 +11,7 @@ test "parts keep to their share of an ink's dots, and only give free cells" (
   if kinds.groups.is_empty() { return }
 
   var rng = random.new(seed)
-  usable = usable_cells(tile)
+  usable = usable_indexes(tile)
   paths = Paths(tile, usable, edit rng)
   dots_at_first = each(5, usable.size)
   parts = parts_of(kinds, usable.size / dots_at_first)

@@ -1,6 +1,6 @@
 import random
 import ./plain { Layout, weight_to_all }
-import ./tile { Cell }
+import ./tests/samples { usable_where }
 
 test "on a small tile, each sum is exactly its weights to the reserved cells" (layout: Layout) {
   tile = layout.tile()
@@ -12,12 +12,8 @@ test "on a small tile, each sum is exactly its weights to the reserved cells" (l
 
 // Reserves each of the first cells in reading order by chance, and none after them.
 fn partly_reserved(width: Int, height: Int, first: Int, chance: F64, seed: Int) -> Tile {
-  var rng = random.new(seed), reserved = List<Cell>()
-  for i in 0..first {
-    if rng.chance(chance) { reserved.push(Cell { x: i % width, y: i / width }) }
-  }
-
-  Tile(width, height, reserved)
+  var rng = random.new(seed)
+  usable_where(width, height, (x, y) => y * width + x >= first or not rng.chance(chance))
 }
 
 test "the sums are exact for a side of up to 256, or a radius of up to 30" {

@@ -1,12 +1,11 @@
-import ./tile { Cell }
+import ./tests/samples { usable_where }
 
 // The positions that a dot may take, in a tile that's one row or one column of these cells.
 fn choices(cells: Str, at: Size, depth: Size) -> List<Size> {
   require at < cells.size
 
-  reserved = List.filled_by(cells.size, i => i).filter(i => cells[i] == '.')
-  row = Tile(cells.size, 1, reserved.map(x => Cell { x, y: 0 }))
-  column = Tile(1, cells.size, reserved.map(y => Cell { x: 0, y }))
+  row = usable_where(cells.size, 1, (x, _) => cells[x] != '.')
+  column = usable_where(1, cells.size, (_, y) => cells[y] != '.')
   expect inward_from(row, at, :upright, depth) == [at]
   expect inward_from(column, at, :upright, depth) == inward_from(row, at, :sideways, depth)
   inward_from(row, at, :sideways, depth)

@@ -1,7 +1,7 @@
 import random
 import ./parts { divide }
-import ./plain { Layout, box_around, kinds_of, parts_of, usable_around, usable_cells }
-import ./tile { Cell }
+import ./plain { Layout, box_around, kinds_of, parts_of, usable_around, usable_indexes }
+import ./tests/samples { usable_where }
 
 // What's found in boxes that reach this far.
 data Finding { reach: Int, thin: List<Size>, looks_random: Bool }
@@ -10,9 +10,9 @@ fn finding(tile: Tile, reach: Int) -> Finding {
   side = 2 * reach + 1
   area = box_around(tile, 0, side).size
   counts = List.filled_by(tile.usable.size, i => usable_around(tile, i, side))
-  rising = usable_cells(tile).map(index => counts[index]).sorted()
+  rising = usable_indexes(tile).map(index => counts[index]).sorted()
   (least, most) = (rising.first() else 0, rising.last() else 0)
-  thin = usable_cells(tile).filter(index => {
+  thin = usable_indexes(tile).filter(index => {
     100 * least < 95 * most
       and 100 * counts[index] < 95 * area
       and box_around(tile, index, side).all(middle => counts[middle] < area)
@@ -78,10 +78,7 @@ test part_numbers {
   "############....#####....########....", 1 => "############....00000....11111111...."
 }
 
-fn columns(row: Str) -> Tile {
-  everywhere = List.filled_by(row.size * 40, i => Cell { x: i % row.size, y: i / row.size })
-  Tile(row.size, 40, everywhere.filter(cell => row[cell.x] == '.'))
-}
+fn columns(row: Str) -> Tile { usable_where(row.size, 40, (x, _) => row[x] != '.') }
 
 // The columns that are thin, in a tile whose rows all have these usable ones.
 fn thin_columns(row: Str, spacing: F64) -> Text {
@@ -110,13 +107,11 @@ test "beside a solid part, however small, each cell in no solid 3 by 3 box is th
   seed: u32,
 ) {
   var rng = random.new(seed)
-  everywhere = List.filled_by(48 * 40, i => Cell { x: i % 48, y: i / 48 })
-  reserved = everywhere.filter(cell => (cell.x >= 5 or cell.y >= 5) and rng.below(100) >= usable)
-  tile = Tile(48, 40, reserved)
+  tile = usable_where(48, 40, (x, y) => (x < 5 and y < 5) or rng.below(100) < usable)
   groups = find_groups(tile).filter(group => group.is_thin_at(1.0))
   thin = Set.of(groups.flat_map(group => copy group.cells))
   is_solid = List.filled_by(48 * 40, index => usable_around(tile, index, 3) == 9)
-  for index in usable_cells(tile) {
+  for index in usable_indexes(tile) {
     expect thin.has(index) or box_around(tile, index, 3).any(middle => is_solid[middle])
   }
 }
@@ -124,8 +119,7 @@ test "beside a solid part, however small, each cell in no solid 3 by 3 box is th
 // Now and then a random layout is far from chance, and then it's treated like any other.
 test "nine in ten random scatters have no thin cells, if they're too sparse to have a solid part" {
   reserved = each(0.4, 0.5, 0.7, 0.9)
-  everywhere = List.filled_by(48 * 40, i => Cell { x: i % 48, y: i / 48 })
   var rng = random.new(1)
-  tiles = List.filled_by(50, _ => Tile(48, 40, everywhere.filter(_ => rng.chance(reserved))))
+  tiles = List.filled_by(50, _ => usable_where(48, 40, (_, _) => not rng.chance(reserved)))
   expect tiles.count(tile => find_groups(tile).is_empty()) >= 45
 }

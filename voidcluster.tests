@@ -1,9 +1,5 @@
 import ./plain { Layout }
-
-fn seeded(tile: Tile, radius: F64, seed: Int) -> Mask {
-  var rng = random.new(seed)
-  generate(tile, radius, edit rng)
-}
+import ./tests/samples { seeded, seeded_set }
 
 test "each usable cell gets its own rank, and none is skipped" (layout: Layout, seed: u8) {
   mask = seeded(layout.tile(), each(1e-300, 1.5, 1e300), seed)
@@ -45,11 +41,6 @@ test "a generated mask scores far better than chance, and one in reading order f
 
 test "a radius that's wide for its tile doesn't gather the dots" {
   expect seeded(Tile(16, 16), 4.0, each(1, 2, 3)).clumping() < 1.0
-}
-
-fn seeded_set(tile: Tile, inks: Int, radius: F64, seed: Int) -> InkSet {
-  var rng = random.new(seed)
-  generate_ink_set(tile, inks, radius, edit rng)
 }
 
 test "a set's inks can share out any tile" (layout: Layout, inks: InkCount, seed: u8) {

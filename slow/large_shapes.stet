@@ -3,19 +3,12 @@
 
 import random
 import voidcluster { Cell, Mask, Tile }
+import ../tests/samples { seeded, seeded_set, usable_where }
 
 const seeds = 20
 
-fn usable_where(side: Int, is_usable: fn(Int, Int) -> Bool) -> Tile {
-  everywhere = List.filled_by(side * side, i => Cell { x: i % side, y: i / side })
-  Tile(side, side, everywhere.filter(cell => not is_usable(cell.x, cell.y)))
-}
-
 fn masks_for(tile: Tile, radius: F64) -> List<Mask> {
-  List.filled_by(seeds, seed => {
-    var rng = random.new(seed)
-    voidcluster.generate(tile, radius, edit rng)
-  })
+  List.filled_by(seeds, seed => seeded(tile, radius, seed))
 }
 
 // The mean number of dots in a part, or of holes above half coverage.
@@ -37,7 +30,7 @@ fn check(name: Str, mean: F64, is_right: fn(F64) -> Bool) {
 fn check_hairline(radius: F64) {
   var rng = random.new(1)
   picks = List.filled_by(256 * 256, _ => rng.below(5) != 0)
-  tile = usable_where(256, (x, y) => {
+  tile = usable_where(256, 256, (x, y) => {
     (x < 8 and y < 8) or if x < 100 and 99 <= y <= 101 { y == 100 } else { picks[y * 256 + x] }
   })
 
@@ -49,7 +42,7 @@ fn check_hairline(radius: F64) {
 }
 
 fn check_squares(side: Int, pitch: Int, coverages: [F64], least: F64, most: F64) {
-  tile = usable_where(256, (x, y) => x < 200 or (220 <= x < 220 + side and y % pitch < side))
+  tile = usable_where(256, 256, (x, y) => x < 200 or (220 <= x < 220 + side and y % pitch < side))
   masks = masks_for(tile, 1.5)
   for coverage in coverages {
     mean = mean_in(masks, coverage, cell => cell.x >= 200)
@@ -58,11 +51,8 @@ fn check_squares(side: Int, pitch: Int, coverages: [F64], least: F64, most: F64)
 }
 
 fn check_rims(side: Int, thickness: Int, pitch: Int, coverage: F64, dots: Int, limit: F64) {
-  tile = usable_where(side, (_, y) => y % pitch < thickness)
-  sets = List.filled_by(seeds, seed => {
-    var rng = random.new(seed)
-    voidcluster.generate_ink_set(tile, 2, 1.5, edit rng).inks([coverage, coverage])
-  })
+  tile = usable_where(side, side, (_, y) => y % pitch < thickness)
+  sets = List.filled_by(seeds, seed => seeded_set(tile, 2, 1.5, seed).inks([coverage, coverage]))
 
   for ink in 0..2 {
     if sets.any(inks => inks[ink].count() != dots) { panic("an ink hasn't {dots} dots") }

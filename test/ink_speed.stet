@@ -1,20 +1,14 @@
 // Checks how long it takes to make an ink set, and to halftone a picture with one.
 
-import random
-import voidcluster { Cell, Tile }
-
-fn usable_where(width: Int, height: Int, is_usable: fn(Int, Int) -> Bool) -> Tile {
-  everywhere = List.filled_by(width * height, i => Cell { x: i % width, y: i / width })
-  Tile(width, height, everywhere.filter(cell => not is_usable(cell.x, cell.y)))
-}
+import voidcluster { Tile }
+import ../tests/samples { seeded, seeded_set, usable_where }
 
 // The time to make a set, over the time to make a mask for each of its inks.
 fn slowdown(tile: Tile, inks: Int) -> F64 {
-  var rng = random.new(1)
   start = Clock.monotonic()
-  _ = voidcluster.generate(tile, 1.5, edit rng)
+  _ = seeded(tile, 1.5, 1)
   between = Clock.monotonic()
-  _ = voidcluster.generate_ink_set(tile, inks, 1.5, edit rng)
+  _ = seeded_set(tile, inks, 1.5, 1)
   (Clock.monotonic() - between).float_seconds() / (between - start).float_seconds() / F64(inks)
 }
 
@@ -39,8 +33,7 @@ fn check_making() {
 
 fn check_halftoning() {
   start = Clock.monotonic()
-  var rng = random.new(1)
-  set = voidcluster.generate_ink_set(Tile(256, 256), 4, 1.5, edit rng)
+  set = seeded_set(Tile(256, 256), 4, 1.5, 1)
   third = set.inks([0.0, 0.0, 0.05, 0.0])[2]
   for y in 0..1000 {
     for x in 0..1000 {
@@ -56,8 +49,7 @@ fn check_halftoning() {
 
 fn check_dark_halftoning() {
   start = Clock.monotonic()
-  var rng = random.new(1)
-  set = voidcluster.generate_ink_set(Tile(256, 256), 4, 1.5, edit rng)
+  set = seeded_set(Tile(256, 256), 4, 1.5, 1)
   for y in 0..1000 {
     for x in 0..1000 {
       ink = set.ink_at(x, y, [F64(x) / 999.0, F64(y) / 999.0, 0.0, 1.0])

@@ -2,7 +2,8 @@
 // tile's. It compares two times, so it doesn't depend on the machine's speed.
 
 import random
-import voidcluster { Cell, Tile }
+import voidcluster { Tile }
+import ../tests/samples { seeded, usable_where }
 
 // They take up to 5 times as long. Time that grew faster than the tile would be far over this.
 const most_slowdown = 8.0
@@ -30,22 +31,17 @@ fn is_reserved(layout: Layout, along: Int, aside: Int, edit rng: random.Rng) -> 
 }
 
 fn laid_out(width: Int, height: Int, layout: Layout) -> Tile {
-  var rng = random.new(1), reserved = List<Cell>()
-  for y in 0..height {
-    for x in 0..width {
-      (along, aside) = if width >= height { (x, y) } else { (y, x) }
-      if is_reserved(layout, along, aside, edit rng) { reserved.push(Cell { x, y }) }
-    }
-  }
-
-  Tile(width, height, reserved)
+  var rng = random.new(1)
+  usable_where(width, height, (x, y) => {
+    (along, aside) = if width >= height { (x, y) } else { (y, x) }
+    not is_reserved(layout, along, aside, edit rng)
+  })
 }
 
 // The sparsest patterns have the widest blurs, so they're the slowest to score.
 fn seconds_for(tile: Tile) -> F64 {
   start = Clock.monotonic()
-  var rng = random.new(1)
-  mask = voidcluster.generate(tile, 1.5, edit rng)
+  mask = seeded(tile, 1.5, 1)
   for count in 1..=min(4, mask.size()) {
     if not mask.pattern_with_count(count).clumping().is_finite() { panic("a score isn't finite") }
   }

@@ -1,7 +1,8 @@
 // Measures generated masks with a ruler, which shares nothing with the blur that made them.
 
 import voidcluster { Cell, Mask, Tile }
-import ./ruler { Hundredths, Side, cells_in_order, distance, seeded }
+import ./ruler { Hundredths, MediumSide, cells_in_order, distance, in_cells }
+import ./samples { seeded, usable_where }
 
 // One light level, or one dark level's holes. Both distances are shares of the spacing, which is
 // how far apart that many dots would be in a square grid.
@@ -39,18 +40,18 @@ fn light_and_dark_levels(mask: Mask) -> List<Level> {
 
 test "no two dots are close and no gap is wide, at any light or dark level" {
   (width, height) = each((48, 48), (61, 29))
-  for level in light_and_dark_levels(seeded(Tile(width, height), 150, each(1, 2, 3))) {
+  for level in light_and_dark_levels(seeded(Tile(width, height), 1.5, each(1, 2, 3))) {
     expect level.closest_pair > 0.4 and level.widest_gap < 1.2
   }
 }
 
 test "at any radius from 1 to 2, no gap is wide and the sparsest dots are far apart" (
-  width: Side,
-  height: Side,
+  width: MediumSide,
+  height: MediumSide,
   radius: Hundredths,
   seed: u32,
 ) {
-  for level in light_and_dark_levels(seeded(Tile(width, height), radius, seed)) {
+  for level in light_and_dark_levels(seeded(Tile(width, height), in_cells(radius), seed)) {
     expect level.widest_gap < 1.25
     if level.coverage <= 0.04 { expect level.closest_pair > 0.5 }
   }
@@ -81,22 +82,22 @@ fn expect_few_pairs_and_no_clumps(mask: Mask, radius: Hundredths) {
 }
 
 test "at any radius from 1 to 2, few dots are in close pairs, and none is in a clump of three" (
-  width: Side,
-  height: Side,
+  width: MediumSide,
+  height: MediumSide,
   radius: Hundredths,
   seed: u32,
 ) {
-  expect_few_pairs_and_no_clumps(seeded(Tile(width, height), radius, seed), radius)
+  expect_few_pairs_and_no_clumps(seeded(Tile(width, height), in_cells(radius), seed), radius)
 }
 
 test "the masks that had the closest dots in 500 seeds have few pairs and no clumps" {
   (radius, seed) = each((150, 149), (175, 248), (200, 452))
-  expect_few_pairs_and_no_clumps(seeded(Tile(48, 48), radius, seed), radius)
+  expect_few_pairs_and_no_clumps(seeded(Tile(48, 48), in_cells(radius), seed), radius)
 }
 
 test "rows, columns and diagonals form no stripes, at any level" {
   side = 48
-  cells = cells_in_order(seeded(Tile(side, side), each(100, 150, 200), each(1, 2, 3)))
+  cells = cells_in_order(seeded(Tile(side, side), each(1.0, 1.5, 2.0), each(1, 2, 3)))
   (across, down) = each((1, 0), (0, 1), (1, 1), (1, -1))
   var lines = List.filled(side, 0)
   for rank, cell in cells {
@@ -115,7 +116,7 @@ test "rows, columns and diagonals form no stripes, at any level" {
 
 test "dots in a tile that's one cell wide are evenly spaced" {
   (width, height) = each((400, 1), (1, 400))
-  mask = seeded(Tile(width, height), each(100, 150, 200), each(1, 2, 3))
+  mask = seeded(Tile(width, height), each(1.0, 1.5, 2.0), each(1, 2, 3))
   for count in 2..=80 {
     dots = mask.pattern_with_count(count).cells().map(cell => cell.x + cell.y)
     gaps = List.filled_by(count, i => (dots[(i + 1) % count] - dots[i]).floor_mod(400))
@@ -124,10 +125,7 @@ test "dots in a tile that's one cell wide are evenly spaced" {
 }
 
 // A grid of reserved bars, which leaves squares that are 12 cells wide.
-fn barred_tile() -> Tile {
-  everywhere = List.filled_by(64 * 64, i => Cell { x: i % 64, y: i / 64 })
-  Tile(64, 64, everywhere.filter(cell => cell.x % 16 < 4 or cell.y % 16 < 4))
-}
+fn barred_tile() -> Tile { usable_where(64, 64, (x, y) => x % 16 >= 4 and y % 16 >= 4) }
 
 // How much darker than the coverage the rims of the barred tile's squares are.
 fn excess_on_rim(mask: Mask, coverage: F64) -> F64 {
@@ -136,7 +134,7 @@ fn excess_on_rim(mask: Mask, coverage: F64) -> F64 {
 }
 
 test "the cells beside a reserved area get about their share of the dots" {
-  mask = seeded(barred_tile(), 150, each(1, 2, 3))
+  mask = seeded(barred_tile(), 1.5, each(1, 2, 3))
   for tenths in 1..10 {
     excess = excess_on_rim(mask, F64(tenths) / 10.0)
 
@@ -155,7 +153,7 @@ test "at any radius from 1 to 2, neither dots nor holes line a reserved area" (
   radius: Hundredths,
   seed: u32,
 ) {
-  mask = seeded(barred_tile(), radius, seed)
+  mask = seeded(barred_tile(), in_cells(radius), seed)
   for tenths in 1..10 {
     excess = excess_on_rim(mask, F64(tenths) / 10.0)
 
@@ -182,7 +180,7 @@ test "at any radius from 1 to 2, a reserved area leaves no wide gap or close dot
     Cell { x: (i % block.width + block.x) % 36, y: (i / block.width + block.y) % 32 }
   })
 
-  for level in light_and_dark_levels(seeded(Tile(36, 32, reserved), radius, seed)) {
+  for level in light_and_dark_levels(seeded(Tile(36, 32, reserved), in_cells(radius), seed)) {
     // A cell on the rim only has dots on one side, so its nearest may be farther than usual.
     expect level.widest_gap < 1.5
     if level.coverage <= 0.04 { expect level.closest_pair > 0.5 }
@@ -190,12 +188,12 @@ test "at any radius from 1 to 2, a reserved area leaves no wide gap or close dot
 }
 
 test "a 64 by 64 mask scores under 0.135" {
-  expect seeded(Tile(64, 64), 150, each(1, 2, 3)).clumping() < 0.135
+  expect seeded(Tile(64, 64), 1.5, each(1, 2, 3)).clumping() < 0.135
 }
 
 test "a smaller radius keeps more dots from touching" {
   (radius, about): (Hundredths, F64) = each((100, 0.06), (150, 0.3), (200, 0.5))
-  pattern = seeded(Tile(64, 64), radius, each(1, 2, 3)).pattern(0.25)
+  pattern = seeded(Tile(64, 64), in_cells(radius), each(1, 2, 3)).pattern(0.25)
   touching = pattern.cells().count(cell => {
     [(1, 0), (-1, 0), (0, 1), (0, -1)].any(((x, y)) => pattern.is_on(cell.x + x, cell.y + y))
   })

@@ -1,11 +1,12 @@
 // How evenly a set's inks are scattered. Thin parts are in shapes.tests.
 
 import voidcluster { InkCount, InkSet, Pattern, Tile }
-import ./ruler { Hundredths, Side, distance, seeded_set, usable_where }
+import ./ruler { Hundredths, MediumSide, distance, in_cells }
+import ./samples { seeded_set, usable_where }
 
 // That's 0.4 of their spacing. In 10,000 sets of 5 to 8 inks, the closest were 10 cells apart.
 test "an ink's first two dots are far apart" (inks: InkCount, radius: Hundredths, seed: u32) {
-  set = seeded_set(Tile(32, 32), inks, radius, seed)
+  set = seeded_set(Tile(32, 32), inks, in_cells(radius), seed)
   for ink in set.inks_with_counts(List.filled(inks, 2)) {
     expect distance(set.tile(), ink.cells()[0], ink.cells()[1]) > 9.0
   }
@@ -39,13 +40,13 @@ test "inks are even when they're light, when they're together and when they're a
   seed: u32,
 ) {
   set_time_limit(120s)
-  expect_even(seeded_set(Tile(width, height), inks, radius, seed), seed % inks)
+  expect_even(seeded_set(Tile(width, height), inks, in_cells(radius), seed), seed % inks)
 }
 
 test "inks are even on a large tile and on a long one" {
   set_time_limit(120s)
   (width, height, inks, radius) = each((256, 256, 4, 150), (64, 500, 8, 100), (500, 64, 2, 200))
-  expect_even(seeded_set(Tile(width, height), inks, radius, 1), inks - 1)
+  expect_even(seeded_set(Tile(width, height), inks, in_cells(radius), 1), inks - 1)
 }
 
 // Random dots score 1 on average.
@@ -58,14 +59,14 @@ fn expect_scattered(set: InkSet) {
 }
 
 test "inks are well scattered on a small tile" (
-  width: Side,
-  height: Side,
+  width: MediumSide,
+  height: MediumSide,
   inks: InkCount,
   radius: Hundredths,
   seed: u32,
 ) {
   set_time_limit(120s)
-  expect_scattered(seeded_set(Tile(width, height), inks, radius, seed))
+  expect_scattered(seeded_set(Tile(width, height), inks, in_cells(radius), seed))
 }
 
 test "inks are well scattered on a narrow tile, and on one with reserved cells" {
@@ -77,12 +78,12 @@ test "inks are well scattered on a narrow tile, and on one with reserved cells" 
     usable_where(48, 48, (x, y) => x < 16 or y % 8 == 0),
   )
 
-  expect_scattered(seeded_set(tile, each(2, 4), 150, each(0..3)))
+  expect_scattered(seeded_set(tile, each(2, 4), 1.5, each(0..3)))
 }
 
 test "no ink is just whole rows or whole columns, on each tile from 3 by 3 to 8 by 8" {
   (width, height) = (each(3..=8), each(3..=8))
-  set = seeded_set(Tile(width, height), each(2, 3, 4, 8), 150, 0)
+  set = seeded_set(Tile(width, height), each(2, 3, 4, 8), 1.5, 0)
   for ink in 0..set.ink_count {
     for count in 1..set.size() {
       dots = alone(set, ink, F64(count) / F64(set.size())).cells()

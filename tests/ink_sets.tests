@@ -1,15 +1,11 @@
 // Ink sets as a user calls them.
 
 import voidcluster { InkSet, Pattern, Tile }
-import ./ruler { seeded, seeded_set, usable_where }
+import ./samples { includes, seeded, seeded_set, usable_where }
 
-fn four_inks(width: Int, height: Int) -> InkSet { seeded_set(Tile(width, height), 4, 150, 1) }
+fn four_inks(width: Int, height: Int) -> InkSet { seeded_set(Tile(width, height), 4, 1.5, 1) }
 
 fn counts_of(patterns: [Pattern]) -> List<Size> { patterns.map(pattern => pattern.count()) }
-
-fn includes(larger: Pattern, smaller: Pattern) -> Bool {
-  smaller.cells().all(cell => larger.is_on(cell.x, cell.y))
-}
 
 test "light inks after a heavy one are even, and so are equal inks together" {
   set = four_inks(64, 64)
@@ -84,7 +80,7 @@ test "bad counts are refused with a reason, for patterns and for a pixel" {
 
 test "a bad number of inks is refused with a reason" {
   inks = each(1, 9)
-  reason = "{seeded_set(Tile(64, 64), inks, 150, 1).size()}" catch e { "{e}" }
+  reason = "{seeded_set(Tile(64, 64), inks, 1.5, 1).size()}" catch e { "{e}" }
   expect reason == "a set must have from 2 to 8 inks, and not {inks}"
 }
 
@@ -112,7 +108,7 @@ test rounded {
 }
 
 test "an ink may borrow every usable cell, and no reserved one" {
-  set = seeded_set(usable_where(8, 8, (_, y) => y > 0), 3, 150, 1)
+  set = seeded_set(usable_where(8, 8, (_, y) => y > 0), 3, 1.5, 1)
   expect set.fair_share() == 18
   for pattern in [set.inks_with_counts([0, 56, 0])[1], set.together_with_counts([18, 18, 20])] {
     expect pattern.count() == 56 and pattern.cells().all(cell => cell.y > 0)
@@ -127,7 +123,7 @@ test "a tile may have fewer usable cells than inks, or none" {
   expect counts_of(tiny.inks_with_counts([0, 2, 0, 1])) == [0, 2, 0, 1]
   expect tiny.together_with_counts([0, 2, 0, 1]).count() == 3
 
-  empty = seeded_set(usable_where(4, 4, (_, _) => false), 2, 150, 1)
+  empty = seeded_set(usable_where(4, 4, (_, _) => false), 2, 1.5, 1)
   expect counts_of(empty.inks([0.5, 0.5])) == [0, 0]
   expect counts_of(empty.inks([1.0, 1.0])) == [0, 0]
 }
@@ -136,7 +132,7 @@ test "a set prints a deep blue in its proportions, and a mask refuses it" {
   set = four_inks(64, 64)
   reduced = set.inks([0.6, 0.4, 0.0, 0.0])
   expect set.inks([0.9, 0.6, 0.0, 0.0]).map(ink => ink.cells()) == reduced.map(ink => ink.cells())
-  expect seeded(Tile(64, 64), 150, 1).inks([0.9, 0.6]) fails :too_much_ink(_)
+  expect seeded(Tile(64, 64), 1.5, 1).inks([0.9, 0.6]) fails :too_much_ink(_)
 }
 
 test "each pixel of a dark color has the one ink whose pattern has it" {
@@ -159,7 +155,7 @@ test "each pixel of a dark color has the one ink whose pattern has it" {
 }
 
 test "a dark color leaves just the reserved cells blank" {
-  set = seeded_set(usable_where(8, 8, (_, y) => y > 0), 3, 150, 1)
+  set = seeded_set(usable_where(8, 8, (_, y) => y > 0), 3, 1.5, 1)
   expect counts_of(set.inks([0.6, 0.0, 0.9])) == [22, 0, 34]
   together = set.together([0.6, 0.0, 0.9])
   expect together.count() == 56 and together.cells().all(cell => cell.y > 0)
@@ -172,7 +168,7 @@ test "a dark color leaves a light ink its cells, and a heavier one those of its 
 }
 
 fn dark_counts(width: Int, height: Int, color: [F64]) -> List<Size> {
-  counts_of(seeded_set(Tile(width, height), color.size, 150, 1).inks(color))
+  counts_of(seeded_set(Tile(width, height), color.size, 1.5, 1).inks(color))
 }
 
 test dark_counts {

@@ -1,14 +1,9 @@
-import random
-import voidcluster { Cell, Mask, Tile }
+import voidcluster { Cell, Tile }
 import ../plain { Layout }
-
-fn seeded(tile: Tile) -> Mask {
-  var rng = random.new(7)
-  voidcluster.generate(tile, 1.5, edit rng)
-}
+import ./samples { seeded }
 
 test "inks take consecutive ranks" {
-  mask = seeded(Tile(4, 3, [Cell { x: 1, y: 1 }]))
+  mask = seeded(Tile(4, 3, [Cell { x: 1, y: 1 }]), 1.5, 7)
   ranks = mask.inks_with_counts([2, 0, 3]).map(ink => {
     ink.cells().filter_map(cell => mask.rank_at(cell.x, cell.y)).sorted()
   })
@@ -18,7 +13,7 @@ test "inks take consecutive ranks" {
 }
 
 test "inks can't have more cells than there are" {
-  mask = seeded(Tile(4, 3, [Cell { x: 1, y: 1 }]))
+  mask = seeded(Tile(4, 3, [Cell { x: 1, y: 1 }]), 1.5, 7)
   expect mask.inks_with_counts([6, 5]) succeeds
   expect mask.inks_with_counts([6, 6]) fails :bad_count(6, 5)
   expect mask.inks_with_counts([6, -1]) fails :bad_count(-1, 5)
@@ -30,9 +25,11 @@ test "inks can't have more cells than there are" {
 
 test "coverages that add up to 1 fill the tile exactly" {
   expect 0.33 + 0.56 + 0.11 > 1.0
-  expect seeded(Tile(10, 10)).inks([0.33, 0.56, 0.11]).map(ink => ink.count()) == [33, 56, 11]
-  expect seeded(Tile(3, 3)).inks([0.5, 0.5]).map(ink => ink.count()) == [5, 4]
-  expect seeded(Tile(5, 2)).inks(List.filled(3, 1.0 / 3.0)).map(ink => ink.count()) == [3, 4, 3]
+  expect seeded(Tile(10, 10), 1.5, 7).inks([0.33, 0.56, 0.11]).map(ink => ink.count())
+    == [33, 56, 11]
+  expect seeded(Tile(3, 3), 1.5, 7).inks([0.5, 0.5]).map(ink => ink.count()) == [5, 4]
+  expect seeded(Tile(5, 2), 1.5, 7).inks(List.filled(3, 1.0 / 3.0)).map(ink => ink.count())
+    == [3, 4, 3]
 }
 
 test "each cell has one ink at most, and each ink has its share" (
@@ -40,7 +37,7 @@ test "each cell has one ink at most, and each ink has its share" (
   parts: List<u8>,
   blank: u8,
 ) {
-  mask = seeded(layout.tile())
+  mask = seeded(layout.tile(), 1.5, 7)
   whole = max(1, parts.sum(part => Int(part)) + blank)
   coverages = parts.map(part => F64(part) / F64(whole))
   inks = mask.inks(coverages)
@@ -58,6 +55,6 @@ test "each cell has one ink at most, and each ink has its share" (
 
 test "each ink is far more even than chance" {
   coverages = List.filled(4, each(0.05, 0.1, 0.25))
-  scores = seeded(Tile(64, 64)).inks(coverages).map(ink => ink.clumping())
+  scores = seeded(Tile(64, 64), 1.5, 7).inks(coverages).map(ink => ink.clumping())
   expect scores[0] < 0.12 and scores.all(score => score < 0.4)
 }

@@ -5,12 +5,8 @@
 import crc
 import random
 import voidcluster { Cell, Mask, Pattern, Tile }
-import ./ruler { Hundredths, cells_of_ink, seeded_set, usable_where }
-
-fn seeded(tile: Tile, radius: F64, seed: Int) -> Mask {
-  var rng = random.new(seed)
-  voidcluster.generate(tile, radius, edit rng)
-}
+import ./ruler { cells_of_ink }
+import ./samples { seeded, seeded_set, usable_where }
 
 // Each cell's rank in reading order, with -1 for a reserved cell.
 fn ranks(mask: Mask) -> List<Int> {
@@ -59,14 +55,12 @@ test "a large mask with a reserved area keeps its ranks" {
 }
 
 test "a mask whose usable cells are thinly spread keeps its ranks" {
-  cells = List.filled_by(48 * 40, i => Cell { x: i % 48, y: i / 48 })
-  tile = Tile(48, 40, cells.filter(cell => cell.x % 4 != 0 or cell.y % 2 != 0))
+  tile = usable_where(48, 40, (x, y) => x % 4 == 0 and y % 2 == 0)
   expect checksum(seeded(tile, 1.5, 7)) == 1024335765
 }
 
 test "a mask with both a solid part and a thin one keeps its ranks" {
-  cells = List.filled_by(48 * 40, i => Cell { x: i % 48, y: i / 48 })
-  tile = Tile(48, 40, cells.filter(cell => cell.x >= 16 and cell.y % 8 != 0))
+  tile = usable_where(48, 40, (x, y) => x < 16 or y % 8 == 0)
   expect checksum(seeded(tile, 1.5, 7)) == 1036621503
 }
 
@@ -78,21 +72,21 @@ test "making a mask leaves the generator where it did before" {
 }
 
 // The first `solid` columns are usable, and so is every eighth row.
-fn set_checksum(width: Int, height: Int, solid: Int, inks: Int, radius: Hundredths) -> u32 {
+fn set_checksum(width: Int, height: Int, solid: Int, inks: Int, radius: F64) -> u32 {
   tile = usable_where(width, height, (x, y) => x < solid or y % 8 == 0)
   set = seeded_set(tile, inks, radius, 1)
   crc.crc32(0, "{List.filled_by(inks, ink => cells_of_ink(set, ink))}")
 }
 
 test set_checksum {
-  7, 5, 7, 3, 150    => 1044766151
-  40, 31, 40, 2, 200 => 3300849049
-  64, 64, 64, 4, 150 => 2568141408
-  33, 47, 33, 8, 100 => 100986317
-  48, 40, 16, 3, 150 => 646893260
+  7, 5, 7, 3, 1.5    => 1044766151
+  40, 31, 40, 2, 2.0 => 3300849049
+  64, 64, 64, 4, 1.5 => 2568141408
+  33, 47, 33, 8, 1.0 => 100986317
+  48, 40, 16, 3, 1.5 => 646893260
 
   // Here the solid part runs out of free cells, so its last turns are taken in the thin rows.
-  48, 40, 6, 8, 150  => 513341998
+  48, 40, 6, 8, 1.5  => 513341998
 }
 
 fn sum_of(pattern: Pattern) -> Int { pattern.cells().sum(cell => 64 * cell.y + cell.x) }
@@ -101,7 +95,7 @@ fn expect_sums(tile: Tile, usable: Int, of_mask: [Int], of_set: [Int]) {
   mask = seeded(tile, 1.5, 1)
   expect mask.size() == usable
   expect [0.03, 0.5, 0.9].map(coverage => sum_of(mask.pattern(coverage))) == of_mask
-  expect seeded_set(tile, 3, 150, 1).inks([0.02, 0.2, 0.5]).map(ink => sum_of(ink)) == of_set
+  expect seeded_set(tile, 3, 1.5, 1).inks([0.02, 0.2, 0.5]).map(ink => sum_of(ink)) == of_set
 }
 
 test "a solid part beside lines through a grid keeps its mask and its set" {

@@ -1,28 +1,14 @@
-// Generated masks, and ways to measure them that share nothing with the blur that made them.
+// Ways to measure masks and sets that share nothing with the blur that made them.
 
-import random
 import voidcluster { Cell, InkSet, Mask, Tile }
 
 // A radius at which even scatter is promised, in hundredths of a cell.
 pub type Hundredths = Int where 100 <= it <= 200
 
+pub fn in_cells(radius: Hundredths) -> F64 { F64(radius) / 100.0 }
+
 // Large enough to have light levels, and on both sides of the limit for the fine blur.
-pub type Side = Int where 16 <= it <= 48
-
-pub fn usable_where(width: Int, height: Int, is_usable: fn(Int, Int) -> Bool) -> Tile {
-  everywhere = List.filled_by(width * height, i => Cell { x: i % width, y: i / width })
-  Tile(width, height, everywhere.filter(cell => not is_usable(cell.x, cell.y)))
-}
-
-pub fn seeded(tile: Tile, radius: Hundredths, seed: Int) -> Mask {
-  var rng = random.new(seed)
-  voidcluster.generate(tile, F64(radius) / 100.0, edit rng)
-}
-
-pub fn seeded_set(tile: Tile, inks: Int, radius: Hundredths, seed: Int) -> InkSet {
-  var rng = random.new(seed)
-  voidcluster.generate_ink_set(tile, inks, F64(radius) / 100.0, edit rng)
-}
+pub type MediumSide = Int where 16 <= it <= 48
 
 // The shortest way between two cells, which may cross the tile's edges.
 pub fn distance(tile: Tile, a: Cell, b: Cell) -> F64 {
@@ -33,12 +19,6 @@ pub fn distance(tile: Tile, a: Cell, b: Cell) -> F64 {
 
 pub fn cells_in_order(mask: Mask) -> List<Cell> {
   List.filled_by(mask.size(), rank => mask.cell_with_rank(rank) else panic("a rank is missing"))
-}
-
-pub fn usable_cells(tile: Tile) -> List<Cell> {
-  List
-    .filled_by(tile.width * tile.height, i => Cell { x: i % tile.width, y: i / tile.width })
-    .filter(cell => not tile.is_reserved(cell.x, cell.y))
 }
 
 // The cells of one of a set's inks, in the order that it takes them, up to its fair share.

@@ -2,7 +2,8 @@
 // at a middle tone, shows as too many dots or too few.
 
 import voidcluster { Mask, Tile }
-import ./ruler { Hundredths, Side, seeded }
+import ./ruler { Hundredths, MediumSide, in_cells }
+import ./samples { seeded }
 
 const window = 6
 
@@ -41,13 +42,13 @@ fn unevenness_above(mask: Mask, y: Int) -> F64 {
 }
 
 test "no window has a clump or a gap at any tone, inside the tile or where tiles meet" (
-  width: Side,
-  height: Side,
+  width: MediumSide,
+  height: MediumSide,
   radius: Hundredths,
   seed: u32,
 ) {
   // Random dots would often be 9 or more from their share.
-  mask = seeded(Tile(width, height), radius, seed)
+  mask = seeded(Tile(width, height), in_cells(radius), seed)
   for y in 0..height {
     for x in 0..width {
       expect excesses(mask, x, y).all(excess => excess.abs() < 7.5)
@@ -63,7 +64,7 @@ test "the seams where tiles meet are as even as lines through the middle" (
   (width, height) = each((32, 33), (21, 24))
   var side_seam = 0.0, top_seam = 0.0, middle = 0.0
   for later in 0..6 {
-    mask = seeded(Tile(width, height), radius, Int(seed) + later)
+    mask = seeded(Tile(width, height), in_cells(radius), Int(seed) + later)
     side_seam += unevenness_left_of(mask, 0)
     top_seam += unevenness_above(mask, 0)
     for line in 5..16 by 2 {

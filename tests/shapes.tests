@@ -2,10 +2,8 @@
 
 import random
 import voidcluster { Cell, InkCount, Tile }
-import ./ruler {
-  Hundredths, Side, cells_in_order, cells_of_ink, distance, rooms, seeded, seeded_set, usable_cells,
-  usable_where,
-}
+import ./ruler { Hundredths, MediumSide, cells_in_order, cells_of_ink, distance, in_cells, rooms }
+import ./samples { seeded, seeded_set, usable_cells, usable_where }
 
 // The first 21 columns are solid, and the thin part is in the rest.
 fn beside_solid(is_thin: fn(Int, Int) -> Bool) -> Tile {
@@ -18,7 +16,7 @@ fn beside_grid(pitch: Int) -> Tile { beside_solid((x, y) => x % pitch == 0 and y
 fn mean_from(from: Int, tile: Tile, radius: Hundredths, coverage: F64, seeds: Int) -> F64 {
   var total = 0
   for seed in 0..seeds {
-    mask = seeded(tile, radius, seed)
+    mask = seeded(tile, in_cells(radius), seed)
     total += cells_in_order(mask).count(cell => {
       cell.x >= from and mask.is_on(cell.x, cell.y, coverage) == (coverage <= 0.5)
     })
@@ -51,7 +49,7 @@ test "every sixteenth row of a large tile gets its share of dots" {
 fn holes_in_lined_grid(first_row: Int, radius: Hundredths, coverage: F64) -> F64 {
   tile = beside_solid((x, y) => y % 8 == first_row or (x % 4 == 0 and y % 4 == 0))
   grid = usable_cells(tile).filter(cell => cell.x >= 21 and cell.y % 8 != first_row)
-  patterns = List.filled_by(20, seed => seeded(tile, radius, seed).pattern(coverage))
+  patterns = List.filled_by(20, seed => seeded(tile, in_cells(radius), seed).pattern(coverage))
   F64(patterns.sum(dots => grid.count(cell => not dots.is_on(cell.x, cell.y)))) / 20.0
 }
 
@@ -71,7 +69,7 @@ test "a hairline among scattered cells gets its share of dots and of holes" {
     (x < 8 and y < 8) or if x < 100 and 99 <= y <= 101 { y == 100 } else { picks[y * 256 + x] }
   })
 
-  masks = List.filled_by(3, seed => seeded(tile, 100, seed))
+  masks = List.filled_by(3, seed => seeded(tile, 1.0, seed))
   expect masks[0].size() == 52_250
   line = List.filled_by(100, x => x)
   for (coverage, least, most) in [(0.08, 5.4, 12.0), (0.05, 3.4, 7.5), (0.95, 3.4, 7.5)] {
@@ -91,14 +89,14 @@ test "a dashed line of squares gets its share of dots and of holes" {
 
 type Thickness = Int where 1 <= it <= 8
 type Gap = Int where 1 <= it <= 16
-type Pitch = Int where 1 <= it <= 4
+type ClosePitch = Int where 1 <= it <= 4
 type OneIn = Int where 2 <= it <= 16
 
 type Texture =
   | rows(Thickness, Gap)
   | columns(Thickness, Gap)
   | diagonals(Thickness, Gap)
-  | grid(Pitch, Pitch)
+  | grid(ClosePitch, ClosePitch)
   | by_chance(OneIn)
 
 fn Texture.has(self, x: Int, y: Int) -> Bool {
@@ -146,7 +144,9 @@ fn expect_fair_shares(shape: Shape, radius: Hundredths, seeds: [Int]) {
 
 // Checks the dots of each level up to half, and the holes of each level from there on.
 fn expect_shares_of(tile: Tile, radius: Hundredths, seeds: [Int], part_of: fn(Cell) -> Int?) {
-  masks = seeds.map(seed => cells_in_order(seeded(tile, radius, seed)).map(cell => part_of(cell)))
+  masks = seeds.map(
+    seed => cells_in_order(seeded(tile, in_cells(radius), seed)).map(cell => part_of(cell))
+  )
   usable = masks[0].size
   for part in Set.of(masks[0]) {
     cells = masks[0].count(found => found == part)
@@ -166,8 +166,8 @@ fn expect_shares_of(tile: Tile, radius: Hundredths, seeds: [Int], part_of: fn(Ce
 type Sixteenths = Int where 0 <= it <= 12
 
 test "a solid part and a thin one each get their share, at every level" (
-  width: Side,
-  height: Side,
+  width: MediumSide,
+  height: MediumSide,
   solid: Sixteenths,
   texture: Texture,
   radius: Hundredths,
@@ -296,7 +296,7 @@ test "the first 12 dots and the last 12 holes of a thin part are scattered over 
   radius: Hundredths = each(100, 200)
   var room = 0.0, gap = 0.0
   for seed in 0..10 {
-    cells = cells_in_order(seeded(tile, radius, seed)).filter(cell => cell.x >= 16)
+    cells = cells_in_order(seeded(tile, in_cells(radius), seed)).filter(cell => cell.x >= 16)
     for dots in [cells.first_items(12), cells.last_items(12)] {
       room += rooms(tile, cells, dots).sum() / 12.0 / 20.0
       gap += widest_gap(tile, cells, dots) / 20.0
@@ -312,7 +312,7 @@ test "beside a thin part, a solid one has no close dots and no wide gap" (
   seed: u32,
 ) {
   tile = third_solid(textures[pick % textures.size])
-  ranked = cells_in_order(seeded(tile, radius, seed))
+  ranked = cells_in_order(seeded(tile, in_cells(radius), seed))
   solid = ranked.filter(cell => cell.x < 16)
   for cells in [ranked, ranked.reversed()] {
     for one_in in [100, 50, 25] {
@@ -343,7 +343,7 @@ fn rimmed_tiles() -> List<Tile> {
 test "neither dots nor holes line the rim of a disc, a hole, thick lines or a solid part" {
   set_time_limit(120s)
   tile = each(rimmed_tiles())
-  masks = List.filled_by(10, seed => cells_in_order(seeded(tile, 150, seed)))
+  masks = List.filled_by(10, seed => cells_in_order(seeded(tile, 1.5, seed)))
   rim = masks[0].count(cell => is_on_rim(tile, cell))
   for ranked in [masks, masks.map(cells => cells.reversed())] {
     var total = 0
@@ -357,7 +357,7 @@ test "neither dots nor holes line the rim of a disc, a hole, thick lines or a so
 
 test "every sixteenth row gets its share of each of a set's inks" {
   tile = beside_solid((_, y) => y % 16 == 0)
-  sets = List.filled_by(20, seed => seeded_set(tile, 3, 150, seed).inks([0.05, 0.05, 0.05]))
+  sets = List.filled_by(20, seed => seeded_set(tile, 3, 1.5, seed).inks([0.05, 0.05, 0.05]))
   expect sets.all(inks => inks.all(ink => ink.count() == 76))
   for ink in 0..3 {
     total = sets.sum(inks => inks[ink].cells().count(cell => cell.x >= 21))
@@ -367,7 +367,7 @@ test "every sixteenth row gets its share of each of a set's inks" {
 
 // Checks each count of each ink, up to its fair share.
 fn expect_fair_shares_of_inks(shape: Shape, inks: InkCount, radius: Hundredths, seeds: [Int]) {
-  sets = seeds.map(seed => seeded_set(shape.tile(), inks, radius, seed))
+  sets = seeds.map(seed => seeded_set(shape.tile(), inks, in_cells(radius), seed))
   usable = usable_cells(sets[0].tile()).map(cell => shape.part_at(cell.x, cell.y))
   for ink in 0..inks {
     ranked = sets.map(set => cells_of_ink(set, ink).map(cell => shape.part_at(cell.x, cell.y)))
@@ -386,8 +386,8 @@ fn expect_fair_shares_of_inks(shape: Shape, inks: InkCount, radius: Hundredths, 
 }
 
 test "a solid part and a thin one each get their share of each of a set's inks" (
-  width: Side,
-  height: Side,
+  width: MediumSide,
+  height: MediumSide,
   solid: Sixteenths,
   texture: Texture,
   inks: InkCount,
@@ -413,7 +413,7 @@ test "each part of an awkward shape gets its share of each of a set's inks" {
 
 test "the first 12 dots that each of a set's inks has in a thin part are scattered over it" {
   tile = third_solid(each(textures))
-  sets = List.filled_by(20, seed => seeded_set(tile, 3, 150, seed))
+  sets = List.filled_by(20, seed => seeded_set(tile, 3, 1.5, seed))
   thin = usable_cells(sets[0].tile()).filter(cell => cell.x >= 16)
   for ink in 0..3 {
     firsts = sets.map(set => copy cells_of_ink(set, ink).filter(cell => cell.x >= 16)[..12])
@@ -425,7 +425,7 @@ test "the first 12 dots that each of a set's inks has in a thin part are scatter
 test "none of a set's inks lines the rim of a disc, a hole, thick lines or a solid part" {
   set_time_limit(120s)
   tile = each(rimmed_tiles())
-  sets = List.filled_by(10, seed => seeded_set(tile, 3, 150, seed))
+  sets = List.filled_by(10, seed => seeded_set(tile, 3, 1.5, seed))
   rim = usable_cells(sets[0].tile()).count(cell => is_on_rim(tile, cell))
   for ink in 0..3 {
     ranked = sets.map(set => cells_of_ink(set, ink))
@@ -442,7 +442,7 @@ test "none of a set's inks lines the rim of a disc, a hole, thick lines or a sol
 test "a set's lightest dots don't line the rims of thick lines" {
   set_time_limit(120s)
   tile = usable_where(256, 256, (_, y) => y % 16 < 5)
-  sets = List.filled_by(4, seed => seeded_set(tile, 2, 150, seed).inks([0.005, 0.005]))
+  sets = List.filled_by(4, seed => seeded_set(tile, 2, 1.5, seed).inks([0.005, 0.005]))
   for ink in 0..2 {
     expect sets.all(inks => inks[ink].count() == 102)
     expect sets.sum(inks => inks[ink].cells().count(cell => is_on_rim(tile, cell))) < 4 * 51
@@ -479,7 +479,7 @@ test "however light a set's inks are, they don't line a rim, with or without a s
   set_time_limit(120s)
   tile = rimmed.tile(bulk, gap, if has_solid_part { 8 } else { 0 })
   rim = usable_cells(tile).count(cell => is_on_rim(tile, cell))
-  sets = List.filled_by(6, later => seeded_set(tile, 3, radius, seed + later))
+  sets = List.filled_by(6, later => seeded_set(tile, 3, in_cells(radius), seed + later))
   for count in [4, 8, 16, 32].filter(count => count <= sets[0].fair_share()) {
     dots = sets.flat_map(set => set.together_with_counts([count; 3]).cells())
     share = F64(dots.size * rim) / F64(sets[0].size())

@@ -3,29 +3,29 @@
 
 import random
 import voidcluster { Tile }
-import ./ruler { Hundredths, cells_in_order, distance, rooms, seeded, usable_where }
+import ./ruler { Hundredths, cells_in_order, distance, in_cells, rooms }
+import ./samples { Pitch, seeded, usable_where }
 
 fn every_eighth() -> Tile { usable_where(96, 96, (x, y) => x % 8 == 0 and y % 8 == 0) }
 
 test "8 dots on every eighth cell of every eighth row are far apart" {
   // In a square grid they'd be 34 apart.
   tile = every_eighth()
-  dots = seeded(tile, 150, each(1, 2, 3)).pattern_with_count(8).cells()
+  dots = seeded(tile, 1.5, each(1, 2, 3)).pattern_with_count(8).cells()
   expect dots.all(a => dots.all(b => a == b or distance(tile, a, b) > 17.0))
 }
 
 test "8 dots on a tile's one usable row are evenly spaced" {
-  mask = seeded(usable_where(400, 32, (_, y) => y == 0), 150, each(1, 2, 3))
+  mask = seeded(usable_where(400, 32, (_, y) => y == 0), 1.5, each(1, 2, 3))
   dots = mask.pattern_with_count(8).cells().map(cell => cell.x)
   gaps = List.filled_by(8, i => (dots[(i + 1) % 8] - dots[i]).floor_mod(400))
   expect gaps.all(gap => 17 < gap < 100)
 }
 
-type Pitch = Int where 1 <= it <= 8
-type OneIn = Int where 2 <= it <= 24
+type Rarity = Int where 2 <= it <= 24
 
 // Each leaves about 144 cells usable. A grid's rows may each be shifted from the one above.
-type Spread = grid(Pitch, Pitch, u8) | by_chance(OneIn, u32) | row | column | diagonal
+type Spread = grid(Pitch, Pitch, u8) | by_chance(Rarity, u32) | row | column | diagonal
 
 fn Spread.tile(self) -> Tile {
   match self {
@@ -50,7 +50,7 @@ test "however the usable cells are spread, each sparse dot or hole has room arou
   seed: u32,
 ) {
   tile = spread.tile()
-  cells = cells_in_order(seeded(tile, radius, seed))
+  cells = cells_in_order(seeded(tile, in_cells(radius), seed))
   for count in [3, 5, 8] {
     for dots in [cells.first_items(count), cells.last_items(count)] {
       expect rooms(tile, cells, dots).all(room => room > 0.5)
@@ -63,5 +63,5 @@ test "however the usable cells are spread, a mask scores far better than chance"
   radius: Hundredths,
   seed: u32,
 ) {
-  expect seeded(spread.tile(), radius, seed).clumping() < 0.4
+  expect seeded(spread.tile(), in_cells(radius), seed).clumping() < 0.4
 }

@@ -1,14 +1,9 @@
 // Looks for solid rows and columns, which become unbroken lines once the tile repeats, and for
 // shorter runs of dots.
 
-import random
 import voidcluster { Mask, Pattern, Tile }
-import ./ruler { Hundredths }
-
-fn seeded(width: Int, height: Int, radius: F64, seed: Int) -> Mask {
-  var rng = random.new(seed)
-  voidcluster.generate(Tile(width, height), radius, edit rng)
-}
+import ./ruler { Hundredths, in_cells }
+import ./samples { seeded }
 
 // A line is solid if it's all on or all off.
 fn solid_rows(pattern: Pattern) -> Int {
@@ -24,25 +19,25 @@ fn solid_columns(pattern: Pattern) -> Int {
 fn solid_lines(pattern: Pattern) -> Int { solid_rows(pattern) + solid_columns(pattern) }
 
 test "half of a 4 by 4 tile has no solid line" {
-  expect solid_lines(seeded(4, 4, 1.5, each(0..100)).pattern_with_count(8)) == 0
+  expect solid_lines(seeded(Tile(4, 4), 1.5, each(0..100)).pattern_with_count(8)) == 0
 }
 
 test "half of a 2 by 2 tile is a diagonal" {
-  pattern = seeded(2, 2, each(1.5, 2.0), each(0..100)).pattern_with_count(2)
+  pattern = seeded(Tile(2, 2), each(1.5, 2.0), each(0..100)).pattern_with_count(2)
   expect pattern.is_on(0, 0) == pattern.is_on(1, 1)
 }
 
 test "half of an 8 by 3 or an 8 by 8 tile has at most 2 solid lines" {
   (height, seed, count) = each((3, 0, 12), (8, 48, 32))
-  expect solid_lines(seeded(8, height, 1.5, seed).pattern_with_count(count)) <= 2
+  expect solid_lines(seeded(Tile(8, height), 1.5, seed).pattern_with_count(count)) <= 2
 }
 
 test "half of a 10 by 4 tile has no solid row" {
-  expect solid_rows(seeded(10, 4, 1.0, 6).pattern_with_count(20)) == 0
+  expect solid_rows(seeded(Tile(10, 4), 1.0, 6).pattern_with_count(20)) == 0
 }
 
 test "half of a 16 by 2 tile has at most 8 solid columns" {
-  expect solid_columns(seeded(16, 2, 2.0, 0).pattern_with_count(16)) <= 8
+  expect solid_columns(seeded(Tile(16, 2), 2.0, 0).pattern_with_count(16)) <= 8
 }
 
 // How many cells would have to change to make every line solid, given the dots in each.
@@ -67,28 +62,28 @@ fn striped_levels(mask: Mask) -> List<Int> {
   levels
 }
 
-type Side = Int where 2 <= it <= 40
+type ShortOrMediumSide = Int where 2 <= it <= 40
 
 test "no level is close to stripes, on any tile and at any radius from 1 to 2" (
-  width: Side,
-  height: Side,
+  width: ShortOrMediumSide,
+  height: ShortOrMediumSide,
   radius: Hundredths,
   seed: u32,
 ) {
-  expect striped_levels(seeded(width, height, F64(radius) / 100.0, seed)) == []
+  expect striped_levels(seeded(Tile(width, height), in_cells(radius), seed)) == []
 }
 
 test "no level is close to stripes, on each tile up to 10 by 10" {
   (width, height, radius) = (each(2..=10), each(2..=10), each(1.0, 1.25, 1.5, 2.0))
   for seed in 0..4 {
-    expect striped_levels(seeded(width, height, radius, seed)) == []
+    expect striped_levels(seeded(Tile(width, height), radius, seed)) == []
   }
 }
 
 test "no level is close to stripes, on a long and narrow tile" {
   (long, narrow, radius) = (each(16, 32, 100), each(2, 3, 4), each(1.0, 1.5, 2.0))
   (width, height) = each((long, narrow), (narrow, long))
-  expect striped_levels(seeded(width, height, radius, 0)) == []
+  expect striped_levels(seeded(Tile(width, height), radius, 0)) == []
 }
 
 // For each dot at this coverage, or each hole if they're fewer, the length of the run that starts
@@ -114,7 +109,7 @@ fn runs(mask: Mask, coverage: F64, across: Int, down: Int) -> List<Int> {
 
 // Random dots make runs of every length. Stripes would make more of them.
 test "a large tile has fewer short stripes than random dots do" (radius: Hundredths, seed: u32) {
-  mask = seeded(64, 64, F64(radius) / 100.0, seed)
+  mask = seeded(Tile(64, 64), in_cells(radius), seed)
   for coverage in [0.25, 0.375, 0.5, 0.625, 0.75] {
     in_rows = runs(mask, coverage, 1, 0)
     in_columns = runs(mask, coverage, 0, 1)
@@ -136,13 +131,13 @@ type ShortSide = Int where 2 <= it <= 31
 
 test "a small tile has no stripe over 6 cells long" (
   short: ShortSide,
-  other: Side,
+  other: ShortOrMediumSide,
   is_tall: Bool,
   radius: Hundredths,
   seed: u32,
 ) {
   (width, height) = if is_tall { (short, other) } else { (other, short) }
-  mask = seeded(width, height, F64(radius) / 100.0, seed)
+  mask = seeded(Tile(width, height), in_cells(radius), seed)
 
   // Runs of dots only grow as the level rises to half, and runs of holes as it falls. So the dots
   // at half, and the holes just above it, have the longest runs of any level.
