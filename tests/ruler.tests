@@ -1,6 +1,7 @@
 // Ways to measure masks and sets that share nothing with the blur that made them.
 
 import voidcluster { Cell, InkSet, Mask, Tile }
+import ./samples { seeded, seeded_set, usable_cells }
 
 // A radius at which even scatter is promised, in hundredths of a cell.
 pub type Hundredths = Int where 100 <= it <= 200
@@ -30,6 +31,40 @@ pub fn cells_of_ink(set: InkSet, ink: Int) -> List<Cell> {
   set.together_with_counts(alone[set.fair_share()]).cells().sorted_by(cell => {
     alone.partition_point(counts => set.ink_at_with_counts(cell.x, cell.y, counts) is none)
   })
+}
+
+// The order in which cells are taken, with a list for each of several seeds.
+pub type Orders = List<List<Cell>>
+
+// A mask's dots at each level up to half, and its holes at each level from there on.
+pub fn mask_orders(tile: Tile, radius: F64, seeds: [Int]) -> List<Orders> {
+  masks = seeds.map(seed => cells_in_order(seeded(tile, radius, seed)))
+  half = masks[0].size / 2
+  [masks.map(cells => copy cells[..half]), masks.map(cells => cells.last_items(half).reversed())]
+}
+
+// Each of a set's inks, up to its fair share.
+pub fn ink_orders(tile: Tile, inks: Int, radius: F64, seeds: [Int]) -> List<Orders> {
+  sets = seeds.map(seed => seeded_set(tile, inks, radius, seed))
+  List.filled_by(inks, ink => sets.map(set => cells_of_ink(set, ink)))
+}
+
+pub fn seeds_from(first: Int, count: Size) -> List<Int> {
+  List.filled_by(count, later => first + later)
+}
+
+// How many times its share a part has on average, at each level where that share is at least 5.
+pub fn times_its_share(tile: Tile, orders: Orders, is_in_part: fn(Cell) -> Bool) -> List<F64> {
+  usable = usable_cells(tile)
+  part_size = usable.count(cell => is_in_part(cell))
+  var ratios = List<F64>(), total = 0
+  for level in 1..=orders[0].size {
+    total += orders.count(cells => is_in_part(cells[level - 1]))
+    share = F64(level * part_size) / F64(usable.size)
+    if share >= 5.0 { ratios.push(F64(total) / F64(orders.size) / share) }
+  }
+
+  ratios
 }
 
 // For each dot, the number of usable cells that are no farther than the next dot, over its share of

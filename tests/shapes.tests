@@ -2,7 +2,10 @@
 
 import random
 import voidcluster { Cell, InkCount, Tile }
-import ./ruler { Hundredths, MediumSide, cells_in_order, cells_of_ink, distance, in_cells, rooms }
+import ./ruler {
+  Hundredths, MediumSide, Orders, cells_in_order, cells_of_ink, distance, in_cells, ink_orders,
+  mask_orders, rooms, seeds_from, times_its_share,
+}
 import ./samples { seeded, seeded_set, usable_cells, usable_where }
 
 // The first 21 columns are solid, and the thin part is in the rest.
@@ -13,10 +16,10 @@ fn beside_solid(is_thin: fn(Int, Int) -> Bool) -> Tile {
 fn beside_grid(pitch: Int) -> Tile { beside_solid((x, y) => x % pitch == 0 and y % pitch == 0) }
 
 // The mean number of dots from column `from` on, or of holes above half coverage.
-fn mean_from(from: Int, tile: Tile, radius: Hundredths, coverage: F64, seeds: Int) -> F64 {
+fn mean_from(from: Int, tile: Tile, radius: F64, coverage: F64, seeds: Int) -> F64 {
   var total = 0
   for seed in 0..seeds {
-    mask = seeded(tile, in_cells(radius), seed)
+    mask = seeded(tile, radius, seed)
     total += cells_in_order(mask).count(cell => {
       cell.x >= from and mask.is_on(cell.x, cell.y, coverage) == (coverage <= 0.5)
     })
@@ -26,30 +29,30 @@ fn mean_from(from: Int, tile: Tile, radius: Hundredths, coverage: F64, seeds: In
 }
 
 test "every second cell of every second row gets its share of dots and of holes" {
-  expect 22.5 <= mean_from(21, beside_grid(2), 150, each(0.05, 0.95), 20) <= 50.5
+  expect 22.5 <= mean_from(21, beside_grid(2), 1.5, each(0.05, 0.95), 20) <= 50.5
 }
 
 test "every sixteenth row gets its share of dots" {
   tile = beside_solid((_, y) => y % 16 == 0)
-  expect 5.8 <= mean_from(21, tile, each(100, 150, 200), 0.05, 20) <= 12.9
+  expect 5.8 <= mean_from(21, tile, each(1.0, 1.5, 2.0), 0.05, 20) <= 12.9
 }
 
 test "every fourth cell of every fourth row gets its share of dots and of holes" {
   (coverage, least, most) = each((0.1, 10.7, 23.9), (0.75, 26.7, 60.0))
-  expect least <= mean_from(21, beside_grid(4), 150, coverage, 20) <= most
+  expect least <= mean_from(21, beside_grid(4), 1.5, coverage, 20) <= most
 }
 
 test "every sixteenth row of a large tile gets its share of dots" {
   set_time_limit(120s)
   tile = usable_where(320, 320, (x, y) => x < 105 or y % 16 == 0)
-  expect 57.4 <= mean_from(105, tile, 150, 0.02, 3) <= 129.0
+  expect 57.4 <= mean_from(105, tile, 1.5, 0.02, 3) <= 129.0
 }
 
 // The mean number of holes in a grid that has a hairline in every eighth row, from `first_row` on.
-fn holes_in_lined_grid(first_row: Int, radius: Hundredths, coverage: F64) -> F64 {
+fn holes_in_lined_grid(first_row: Int, radius: F64, coverage: F64) -> F64 {
   tile = beside_solid((x, y) => y % 8 == first_row or (x % 4 == 0 and y % 4 == 0))
   grid = usable_cells(tile).filter(cell => cell.x >= 21 and cell.y % 8 != first_row)
-  patterns = List.filled_by(20, seed => seeded(tile, in_cells(radius), seed).pattern(coverage))
+  patterns = List.filled_by(20, seed => seeded(tile, radius, seed).pattern(coverage))
   F64(patterns.sum(dots => grid.count(cell => not dots.is_on(cell.x, cell.y)))) / 20.0
 }
 
@@ -57,7 +60,7 @@ test "a grid that has hairlines through it gets its share of holes" {
   set_time_limit(120s)
   (first_row, coverage, least, most) =
     each((2, 0.9, 10.7, 24.0), (2, 0.95, 5.4, 11.9), (0, 0.9, 5.4, 12.0))
-  expect least <= holes_in_lined_grid(first_row, each(100, 150, 200), coverage) <= most
+  expect least <= holes_in_lined_grid(first_row, each(1.0, 1.5, 2.0), coverage) <= most
 }
 
 // slow/large_shapes.stet takes the mean of 20 seeds, at more radii and coverages.
@@ -84,7 +87,7 @@ test "a dashed line of squares gets its share of dots and of holes" {
   (side, pitch, coverage, least, most) =
     each((9, 16, 0.03, 26.0, 58.3), (9, 16, 0.97, 26.0, 58.3), (17, 32, 0.993, 10.8, 24.3))
   tile = usable_where(256, 256, (x, y) => x < 200 or (220 <= x < 220 + side and y % pitch < side))
-  expect least <= mean_from(200, tile, 150, coverage, 3) <= most
+  expect least <= mean_from(200, tile, 1.5, coverage, 3) <= most
 }
 
 type Thickness = Int where 1 <= it <= 8
@@ -138,29 +141,19 @@ fn Shape.tile(self) -> Tile {
   usable_where(@width, @height, (x, y) => @part_at(x, y) is not none)
 }
 
-fn expect_fair_shares(shape: Shape, radius: Hundredths, seeds: [Int]) {
-  expect_shares_of(shape.tile(), radius, seeds, cell => shape.part_at(cell.x, cell.y))
-}
-
-// Checks the dots of each level up to half, and the holes of each level from there on.
-fn expect_shares_of(tile: Tile, radius: Hundredths, seeds: [Int], part_of: fn(Cell) -> Int?) {
-  masks = seeds.map(
-    seed => cells_in_order(seeded(tile, in_cells(radius), seed)).map(cell => part_of(cell))
-  )
-  usable = masks[0].size
-  for part in Set.of(masks[0]) {
-    cells = masks[0].count(found => found == part)
-    for ranked in [masks, masks.map(parts => parts.reversed())] {
-      var total = 0
-      for level in 1..=usable / 2 {
-        total += ranked.count(parts => parts[level - 1] == part)
-        share = F64(level * cells) / F64(usable)
-        if share >= 5.0 {
-          expect 2.0 / 3.0 <= F64(total) / F64(seeds.size) / share <= 1.5
-        }
+fn expect_shares(tile: Tile, all_orders: [Orders], part_of: fn(Cell) -> Int?) {
+  for part in Set.of(usable_cells(tile).map(cell => part_of(cell))) {
+    for orders in all_orders {
+      for times in times_its_share(tile, orders, cell => part_of(cell) == part) {
+        expect 2.0 / 3.0 <= times <= 1.5
       }
     }
   }
+}
+
+fn expect_mask_shares(shape: Shape, radius: F64, seeds: [Int]) {
+  tile = shape.tile()
+  expect_shares(tile, mask_orders(tile, radius, seeds), cell => shape.part_at(cell.x, cell.y))
 }
 
 type Sixteenths = Int where 0 <= it <= 12
@@ -175,13 +168,13 @@ test "a solid part and a thin one each get their share, at every level" (
 ) {
   set_time_limit(120s)
   shape = Shape { width, height, solid: 5 + (width - 5) * solid / 16, textures: [texture] }
-  expect_fair_shares(shape, radius, List.filled_by(12, later => seed + later))
+  expect_mask_shares(shape, in_cells(radius), seeds_from(seed, 12))
 }
 
 // The 4 seeds from 10 on give the solid part 0.66 of a share of about 5 dots.
 test "a narrow solid part beside thick diagonals gets its share" {
   shape = Shape { width: 46, height: 38, solid: 5, textures: [:diagonals(8, 3)] }
-  expect_fair_shares(shape, 100, List.filled_by(20, seed => seed))
+  expect_mask_shares(shape, 1.0, seeds_from(0, 20))
 }
 
 type WideGap = Int where 5 <= it <= 16
@@ -207,7 +200,7 @@ test "two thin parts that run through each other each get their share, at every 
   seed: u32,
 ) {
   set_time_limit(120s)
-  expect_fair_shares(mix.shape(), radius, List.filled_by(12, later => seed + later))
+  expect_mask_shares(mix.shape(), in_cells(radius), seeds_from(seed, 12))
 }
 
 type DashSide = Int where 1 <= it <= 12
@@ -224,12 +217,8 @@ test "a dashed line gets its share at every level, whatever the size of its dash
     x < 26 or (29 <= x < 29 + width and y % (height + gap) < height)
   })
 
-  expect_shares_of(
-    tile,
-    radius,
-    List.filled_by(6, later => seed + later),
-    cell => Int(cell.x >= 26),
-  )
+  orders = mask_orders(tile, in_cells(radius), seeds_from(seed, 6))
+  expect_shares(tile, orders, cell => Int(cell.x >= 26))
 }
 
 const awkward_shapes: List<Shape> = [
@@ -257,14 +246,14 @@ const awkward_shapes: List<Shape> = [
 
 test "each part of an awkward shape gets its share, at every level" {
   set_time_limit(120s)
-  expect_fair_shares(each(awkward_shapes), each(100, 200), List.filled_by(10, seed => seed))
+  expect_mask_shares(each(awkward_shapes), each(1.0, 2.0), seeds_from(0, 10))
 }
 
 test "cells that are more than 4 apart get their share too" {
   set_time_limit(120s)
   tile = usable_where(128, 128, (x, y) => x < 6 or (x % 8 == 0 and y % 16 == 0))
   (coverage, share) = each((0.05, 6.0), (0.5, 60.0), (0.95, 6.0))
-  expect 2.0 / 3.0 <= mean_from(6, tile, 150, coverage, 4) / share <= 1.5
+  expect 2.0 / 3.0 <= mean_from(6, tile, 1.5, coverage, 4) / share <= 1.5
 }
 
 // The most cells that are nearer to some cell than its nearest dot is, over a dot's share of them.
@@ -293,10 +282,10 @@ fn third_solid(texture: Texture) -> Tile {
 // For random dots, the mean room is from 1.1 to 1.3, and the mean widest gap from 2.6 to 3.6.
 test "the first 12 dots and the last 12 holes of a thin part are scattered over it" {
   tile = third_solid(each(textures))
-  radius: Hundredths = each(100, 200)
+  radius = each(1.0, 2.0)
   var room = 0.0, gap = 0.0
   for seed in 0..10 {
-    cells = cells_in_order(seeded(tile, in_cells(radius), seed)).filter(cell => cell.x >= 16)
+    cells = cells_in_order(seeded(tile, radius, seed)).filter(cell => cell.x >= 16)
     for dots in [cells.first_items(12), cells.last_items(12)] {
       room += rooms(tile, cells, dots).sum() / 12.0 / 20.0
       gap += widest_gap(tile, cells, dots) / 20.0
@@ -340,19 +329,18 @@ fn rimmed_tiles() -> List<Tile> {
   ]
 }
 
+fn expect_unlined_rim(tile: Tile, all_orders: [Orders]) {
+  for orders in all_orders {
+    for times in times_its_share(tile, orders, cell => is_on_rim(tile, cell)) {
+      expect times < 1.25
+    }
+  }
+}
+
 test "neither dots nor holes line the rim of a disc, a hole, thick lines or a solid part" {
   set_time_limit(120s)
   tile = each(rimmed_tiles())
-  masks = List.filled_by(10, seed => cells_in_order(seeded(tile, 1.5, seed)))
-  rim = masks[0].count(cell => is_on_rim(tile, cell))
-  for ranked in [masks, masks.map(cells => cells.reversed())] {
-    var total = 0
-    for level in 1..=masks[0].size / 2 {
-      total += ranked.count(cells => is_on_rim(tile, cells[level - 1]))
-      share = F64(level * rim) / F64(masks[0].size)
-      if share >= 5.0 { expect F64(total) / 10.0 < 1.25 * share }
-    }
-  }
+  expect_unlined_rim(tile, mask_orders(tile, 1.5, seeds_from(0, 10)))
 }
 
 test "every sixteenth row gets its share of each of a set's inks" {
@@ -365,24 +353,9 @@ test "every sixteenth row gets its share of each of a set's inks" {
   }
 }
 
-// Checks each count of each ink, up to its fair share.
-fn expect_fair_shares_of_inks(shape: Shape, inks: InkCount, radius: Hundredths, seeds: [Int]) {
-  sets = seeds.map(seed => seeded_set(shape.tile(), inks, in_cells(radius), seed))
-  usable = usable_cells(sets[0].tile()).map(cell => shape.part_at(cell.x, cell.y))
-  for ink in 0..inks {
-    ranked = sets.map(set => cells_of_ink(set, ink).map(cell => shape.part_at(cell.x, cell.y)))
-    for part in 0..=shape.last_part() {
-      cells = usable.count(found => found == part)
-      var total = 0
-      for count in 1..=sets[0].fair_share() {
-        total += ranked.count(parts => parts[count - 1] == part)
-        share = F64(count * cells) / F64(usable.size)
-        if share >= 5.0 {
-          expect 2.0 / 3.0 <= F64(total) / F64(seeds.size) / share <= 1.5
-        }
-      }
-    }
-  }
+fn expect_ink_shares(shape: Shape, inks: Int, radius: F64, seeds: [Int]) {
+  tile = shape.tile()
+  expect_shares(tile, ink_orders(tile, inks, radius, seeds), cell => shape.part_at(cell.x, cell.y))
 }
 
 test "a solid part and a thin one each get their share of each of a set's inks" (
@@ -396,19 +369,19 @@ test "a solid part and a thin one each get their share of each of a set's inks" 
 ) {
   set_time_limit(120s)
   shape = Shape { width, height, solid: 5 + (width - 5) * solid / 16, textures: [texture] }
-  expect_fair_shares_of_inks(shape, inks, radius, List.filled_by(12, later => seed + later))
+  expect_ink_shares(shape, inks, in_cells(radius), seeds_from(seed, 12))
 }
 
 // The first 4 seeds alone give the lines 0.65 of a share of about 5 dots.
 test "short thick lines that nearly touch get their share of each of a set's inks" {
   shape = Shape { width: 16, height: 33, solid: 12, textures: [:rows(5, 1)] }
-  expect_fair_shares_of_inks(shape, 2, 100, List.filled_by(20, seed => seed))
+  expect_ink_shares(shape, 2, 1.0, seeds_from(0, 20))
 }
 
 test "each part of an awkward shape gets its share of each of a set's inks" {
   set_time_limit(120s)
-  (inks, radius): (InkCount, Hundredths) = each((2, 200), (3, 100), (8, 150))
-  expect_fair_shares_of_inks(each(awkward_shapes), inks, radius, List.filled_by(10, seed => seed))
+  (inks, radius) = each((2, 2.0), (3, 1.0), (8, 1.5))
+  expect_ink_shares(each(awkward_shapes), inks, radius, seeds_from(0, 10))
 }
 
 test "the first 12 dots that each of a set's inks has in a thin part are scattered over it" {
@@ -425,17 +398,7 @@ test "the first 12 dots that each of a set's inks has in a thin part are scatter
 test "none of a set's inks lines the rim of a disc, a hole, thick lines or a solid part" {
   set_time_limit(120s)
   tile = each(rimmed_tiles())
-  sets = List.filled_by(10, seed => seeded_set(tile, 3, 1.5, seed))
-  rim = usable_cells(sets[0].tile()).count(cell => is_on_rim(tile, cell))
-  for ink in 0..3 {
-    ranked = sets.map(set => cells_of_ink(set, ink))
-    var total = 0
-    for count in 1..=sets[0].fair_share() {
-      total += ranked.count(cells => is_on_rim(tile, cells[count - 1]))
-      share = F64(count * rim) / F64(sets[0].size())
-      if share >= 5.0 { expect F64(total) / 10.0 < 1.25 * share }
-    }
-  }
+  expect_unlined_rim(tile, ink_orders(tile, 3, 1.5, seeds_from(0, 10)))
 }
 
 // slow/large_shapes.stet takes the mean of 20 seeds, and has a larger tile too.
