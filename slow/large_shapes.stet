@@ -1,9 +1,8 @@
 // Checks the shares of thin parts and of rims on large tiles, over 20 seeds. It takes about two
 // minutes, so the tests make do with a few. Build it with `stet build`, and run it.
 
-import random
 import voidcluster { Cell, Mask, Tile }
-import ../tests/samples { seeded, seeded_set, usable_where }
+import ../tests/samples { dashed_squares, hairline_in_a_scatter, seeded, seeded_set, usable_where }
 
 const seeds = 20
 
@@ -28,13 +27,7 @@ fn check(name: Str, mean: F64, is_right: fn(F64) -> Bool) {
 }
 
 fn check_hairline(radius: F64) {
-  var rng = random.new(1)
-  picks = List.filled_by(256 * 256, _ => rng.below(5) != 0)
-  tile = usable_where(256, 256, (x, y) => {
-    (x < 8 and y < 8) or if x < 100 and 99 <= y <= 101 { y == 100 } else { picks[y * 256 + x] }
-  })
-
-  masks = masks_for(tile, radius)
+  masks = masks_for(hairline_in_a_scatter(), radius)
   for (coverage, least, most) in [(0.08, 5.4, 12.0), (0.05, 3.4, 7.5), (0.95, 3.4, 7.5)] {
     mean = mean_in(masks, coverage, cell => cell.x < 100 and cell.y == 100)
     check("a hairline at {coverage}, radius {radius}", mean, found => least <= found <= most)
@@ -42,8 +35,7 @@ fn check_hairline(radius: F64) {
 }
 
 fn check_squares(side: Int, pitch: Int, coverages: [F64], least: F64, most: F64) {
-  tile = usable_where(256, 256, (x, y) => x < 200 or (220 <= x < 220 + side and y % pitch < side))
-  masks = masks_for(tile, 1.5)
+  masks = masks_for(dashed_squares(side, pitch), 1.5)
   for coverage in coverages {
     mean = mean_in(masks, coverage, cell => cell.x >= 200)
     check("squares of {side} at {coverage}", mean, found => least <= found <= most)

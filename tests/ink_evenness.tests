@@ -1,4 +1,4 @@
-// How evenly a set's inks are scattered. Thin parts are in shapes.tests.
+// How evenly a set's inks are scattered. Thin parts are in thin_evenness.tests.
 
 import voidcluster { InkCount, InkSet, Pattern, Tile }
 import ./ruler { Hundredths, MediumSide, distance, in_cells }

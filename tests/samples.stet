@@ -31,6 +31,20 @@ pub fn usable_cells(tile: Tile) -> List<Cell> {
   all_cells(tile.width, tile.height).filter(cell => not tile.is_reserved(cell.x, cell.y))
 }
 
+// A random fifth is reserved, apart from a small solid part and a hairline in row 100.
+pub fn hairline_in_a_scatter() -> Tile {
+  var rng = random.new(1)
+  picks = List.filled_by(256 * 256, _ => rng.below(5) != 0)
+  usable_where(256, 256, (x, y) => {
+    (x < 8 and y < 8) or if x < 100 and 99 <= y <= 101 { y == 100 } else { picks[y * 256 + x] }
+  })
+}
+
+// The first 200 columns are solid.
+pub fn dashed_squares(side: Int, pitch: Int) -> Tile {
+  usable_where(256, 256, (x, y) => x < 200 or (220 <= x < 220 + side and y % pitch < side))
+}
+
 pub fn includes(larger: Pattern, smaller: Pattern) -> Bool {
   smaller.cells().all(cell => larger.is_on(cell.x, cell.y))
 }
