@@ -56,7 +56,7 @@ test "on every eighth cell of every eighth row, a grid scores near 0 and a block
   expect score(tile, block) > 3.0
 }
 
-test "on a grid of any pitch, a pattern's score says whether it's even or a clump" (
+test "on a grid of any pitch up to 8, a pattern's score says whether it's even or a clump" (
   across: Pitch,
   down: Pitch,
 ) {

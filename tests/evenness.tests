@@ -38,7 +38,7 @@ fn light_and_dark_levels(mask: Mask) -> List<Level> {
   sparse_levels(mask.tile, cells) + sparse_levels(mask.tile, cells.reversed())
 }
 
-test "no two dots are close and no gap is wide, at any light or dark level" {
+test "in six masks, no two dots are close and no gap is wide, at any light or dark level" {
   (width, height) = each((48, 48), (61, 29))
   for level in light_and_dark_levels(seeded(Tile(width, height), 1.5, each(1, 2, 3))) {
     expect level.closest_pair > 0.4 and level.widest_gap < 1.2
@@ -95,7 +95,7 @@ test "the masks that had the closest dots in 500 seeds have few pairs and no clu
   expect_few_pairs_and_no_clumps(seeded(Tile(48, 48), in_cells(radius), seed), radius)
 }
 
-test "rows, columns and diagonals form no stripes, at any level" {
+test "in nine masks, rows, columns and diagonals form no stripes, at any level" {
   side = 48
   cells = cells_in_order(seeded(Tile(side, side), each(1.0, 1.5, 2.0), each(1, 2, 3)))
   (across, down) = each((1, 0), (0, 1), (1, 1), (1, -1))

@@ -81,7 +81,7 @@ test "inks are well scattered on a narrow tile, and on one with reserved cells" 
   expect_scattered(seeded_set(tile, each(2, 4), 1.5, each(0..3)))
 }
 
-test "no ink is just whole rows or whole columns, on each tile from 3 by 3 to 8 by 8" {
+test "with seed 0 and radius 1.5, no ink is just whole rows or columns, from 3 by 3 to 8 by 8" {
   (width, height) = (each(3..=8), each(3..=8))
   set = seeded_set(Tile(width, height), each(2, 3, 4, 8), 1.5, 0)
   for ink in 0..set.ink_count {
@@ -91,4 +91,10 @@ test "no ink is just whole rows or whole columns, on each tile from 3 by 3 to 8 
       expect dots.any(dot => dots.count(other => other.x == dot.x) < height)
     }
   }
+}
+
+// README.md gives this limit.
+test "with another seed, an ink on a 3 by 5 tile is one whole row" {
+  dots = seeded_set(Tile(3, 5), 8, 1.0, 11).together_with_counts([0, 0, 0, 3, 0, 0, 0, 0])
+  expect dots.cells().map(cell => cell.y) == [4, 4, 4]
 }

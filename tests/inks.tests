@@ -53,7 +53,7 @@ test "each cell has one ink at most, and each ink has its share" (
   }
 }
 
-test "each ink is far more even than chance" {
+test "each of four equal inks is far more even than chance" {
   coverages = List.filled(4, each(0.05, 0.1, 0.25))
   scores = seeded(Tile(64, 64), 1.5, 7).inks(coverages).map(ink => ink.clumping())
   expect scores[0] < 0.12 and scores.all(score => score < 0.4)

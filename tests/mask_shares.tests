@@ -119,7 +119,7 @@ fn Mix.shape(self) -> Shape {
   Shape { width: 40, height: 36, solid: 6, textures: [:grid(@across, @down)], over }
 }
 
-test "two thin parts that run through each other each get their share, at every level" (
+test "a grid and the hairlines through it each get their share, at every level" (
   mix: Mix,
   radius: Hundredths,
   seed: u32,
@@ -130,7 +130,7 @@ test "two thin parts that run through each other each get their share, at every 
 
 type DashSide = Int where 1 <= it <= 12
 
-test "a dashed line gets its share at every level, whatever the size of its dashes" (
+test "a dashed line gets its share at every level, with dashes of up to 12 by 12" (
   width: DashSide,
   height: DashSide,
   gap: Gap,
@@ -151,7 +151,7 @@ test "each part of an awkward shape gets its share, at every level" {
   expect_mask_shares(each(awkward_shapes), each(1.0, 2.0), seeds_from(0, 10))
 }
 
-test "cells that are more than 4 apart get their share too" {
+test "every eighth cell of every sixteenth row gets its share too" {
   set_time_limit(120s)
   tile = usable_where(128, 128, (x, y) => x < 6 or (x % 8 == 0 and y % 16 == 0))
   (coverage, share) = each((0.05, 6.0), (0.5, 60.0), (0.95, 6.0))

@@ -71,7 +71,7 @@ fn Rimmed.tile(self, bulk: Bulk, gap: Gap, solid: Int) -> Tile {
 }
 
 // One ink has too few dots on so small a tile, so this adds up all of the inks of several sets.
-test "however light a set's inks are, they don't line a rim, with or without a solid part" (
+test "a set's first 32 dots of each ink don't line a rim, with or without a solid part" (
   rimmed: Rimmed,
   bulk: Bulk,
   gap: Gap,

@@ -44,7 +44,7 @@ fn Spread.tile(self) -> Tile {
   }
 }
 
-test "however the usable cells are spread, each sparse dot or hole has room around it" (
+test "on a sparse grid, scatter or line, each sparse dot or hole has room around it" (
   spread: Spread,
   radius: Hundredths,
   seed: u32,
@@ -58,7 +58,7 @@ test "however the usable cells are spread, each sparse dot or hole has room arou
   }
 }
 
-test "however the usable cells are spread, a mask scores far better than chance" (
+test "on a sparse grid, scatter or line, a mask scores far better than chance" (
   spread: Spread,
   radius: Hundredths,
   seed: u32,

@@ -64,7 +64,7 @@ fn striped_levels(mask: Mask) -> List<Int> {
 
 type ShortOrMediumSide = Int where 2 <= it <= 40
 
-test "no level is close to stripes, on any tile and at any radius from 1 to 2" (
+test "no level is close to stripes, on tiles up to 40 by 40 and at any radius from 1 to 2" (
   width: ShortOrMediumSide,
   height: ShortOrMediumSide,
   radius: Hundredths,
