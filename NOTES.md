@@ -52,6 +52,8 @@ None.
 - A reserved cell has to be given inside the tile, though lookups wrap. It may be given twice.
 - Any finite radius above 0 is accepted. The main blur is never narrower than 0.4 of the distance
   between dots, or between holes if they're fewer, so all radii below about 0.55 act alike.
+- A tile whose shorter side is from 2 to 31 cells also gets a fine blur, which keeps dots from
+  touching. The radius makes less difference there, and on the smallest tiles it may make none.
 - A small tile's level may be a regular lattice, such as a checkerboard, whose dots touch at their
   corners in diagonal lines. That doesn't count as stripes.
 - The distance between dots allows for reserved cells that lie between the usable ones, in both the
@@ -64,8 +66,15 @@ None.
 - A set's dot that would fall on a rim may move up to a quarter of the distance between dots inward.
 - A thin part's count is rounded at each level, so one whose share is under half a dot may get none
   from any seed.
+- Cells that are about as thick, and have about as many usable cells around them, count as one thin
+  part wherever they are. So do kinds of cell that would have just a dot or two. The radius doesn't
+  change how a thin part's dots are chosen.
+- A set's blanks aren't held to any share, so a nearly solid color may print a thin part too dark.
 - A mask's inks may add up to 1e-9 over 1, to allow for floating point. It rounds their running
-  total, so coverages that add up to 1 leave no usable cell blank.
+  total, so two equal inks may differ by a cell.
+- A dark color's reduced coverages are the nearest that floating point has for equal inks, decimals
+  of up to six places, and the levels of an 8-bit or 16-bit picture. Others, such as sevenths, may
+  be off in about the 15th place.
 - On a tile that has reserved cells and a side of over 256, the scores of very sparse patterns are
   approximate. With just two usable cells, one was off by about a tenth.
 - An empty or a full pattern has a clumping score of 0.

@@ -5,7 +5,8 @@ import random
 import voidcluster { Tile }
 import ../tests/samples { seeded, usable_where }
 
-// They take up to 5 times as long. Time that grew faster than the tile would be far over this.
+// They take up to about 6 times as long. Time that grew faster than the tile would be far over
+// this.
 const most_slowdown = 8.0
 
 type Layout =
