@@ -76,5 +76,5 @@ None.
   of up to six places, and the levels of an 8-bit or 16-bit picture. Others, such as sevenths, may
   be off in about the 15th place.
 - On a tile that has reserved cells and a side of over 256, the scores of very sparse patterns are
-  approximate. With just two usable cells, one was off by about a tenth.
+  approximate, and may be off by about a tenth.
 - An empty or a full pattern has a clumping score of 0.
