@@ -36,19 +36,7 @@ pub fn Crowd.new(take blurs: List<Blur>, is_member: [Bool], background: [Int]) -
   claim result.members == is_member
 
   var crowding = blur_all(blurs, is_member)
-  spec sums = crowding
   for index in 0..crowding.size {
-    invariant crowding.size == sums.size
-    invariant every cell, sum in sums {
-      crowding[cell]
-        == sum
-          + if cell < index {
-            background[cell] + if is_member[cell] { membership } else { 0 }
-          } else {
-            0
-          }
-    }
-
     crowding[index] += background[index] + if is_member[index] { membership } else { 0 }
   }
 
@@ -91,10 +79,6 @@ pub fn Crowd.tightest(self) -> Size {
   }
 
   index = @peaks.highest()
-  prove every cell in 0..@members.size { 0 <= sum_in(@blurs, cell, @members) <= max_sum } by {
-    sums_are_limited(@blurs, cell, @members)
-  }
-
   if not @is_member(index) { panic("the crowd is empty") }
   index
 }

@@ -55,12 +55,10 @@ fn even_out(scatter: Scatter, edit mask: Mask, level: Size) {
   var on = measure_crowd(scatter, mask, 0, level, leaving: 0, held: [])
   var off = measure_crowd(scatter, mask, level, mask.size(), leaving: 0, held: [])
   loop {
-    invariant mask.tile == old mask.tile and mask.size() == (old mask).size()
     invariant mask.marks_band(on.members, 0, level)
     invariant mask.marks_band(off.members, level, mask.size())
     decreases off.energy()
 
-    prove on.has(mask.order[0])
     cluster = on.tightest()
     on.remove(cluster)
     off.add(cluster)

@@ -45,6 +45,8 @@ pub proof fn a_larger_count_includes_one_within_the_share(
 
   an_ink_has_the_cells_of_its_ranks(set, fewer, ink, x, y)
   an_ink_has_the_cells_of_its_ranks(set, more, ink, x, y)
+
+  // With either count, the ink takes its own ranks first, and in the same order.
   if set.mask.rank_at(x, y) is some(rank) {
     own_ranks_come_first(Allotment(fewer, set.ink_count, set.size()), ink, rank)
     own_ranks_come_first(Allotment(more, set.ink_count, set.size()), ink, rank)

@@ -69,6 +69,8 @@ pub proof fn a_light_coverage_stays_put(
   a_set_is_asked_alike_by_coverage(set, color, x, y)
   a_set_is_asked_alike_by_coverage(set, other, x, y)
   equal_coverages_round_alike(color[ink], other[ink], set.size())
+
+  // Both colors give the ink the same count, and so the same cells.
   no_color_changes_a_light_count(set, color, ink)
   no_color_changes_a_light_count(set, other, ink)
   if set.counts_for(color) returns counts and set.counts_for(other) returns others {
