@@ -84,17 +84,20 @@ spec fn are_left(mask: Mask, is_free: [Bool], taken: Int) -> Bool {
 
 // What stays the same during a round. An ink's own dots are blurred to keep it even, and all of the
 // dots to keep the inks even together. The second blur counts half as much.
-type Round { of_own: List<Blur>, of_all: List<Blur>, background: List<Int> }
-  claim are_for(@of_own, @background.size) and are_for(@of_all, @background.size)
-  claim every amount in @background { 0 <= amount <= max_round_background }
+// `room` is each cell's before any dots are counted, with the thin parts set aside.
+type Round { of_own: List<Blur>, of_all: List<Blur>, thin: List<Part>, room: List<Int> }
+  claim are_for(@of_own, @room.size) and are_for(@of_all, @room.size)
+  claim are_parts_of(@thin, @room.size)
+  claim every amount in @room { max_crowding - max_round_background <= amount <= max_room }
 
 // A round in which each ink has this many dots at first, and gains `adding` more.
 fn start_round(scatter: Scatter, mask: Mask, inks: InkCount, dots: Size, adding: Size) -> Round {
+  from scatter
   proved require adding >= 1 and (dots + adding) * inks <= mask.size()
   proved require scatter.jitter.size == mask.tile.usable.size
     and scatter.spacing.usable == mask.size()
   claim never panics except [weight_at]
-  claim result.background.size == mask.tile.usable.size
+  claim result.room.size == mask.tile.usable.size
 
   // The spacing of a single dot would give a flat blur, and then its second could land beside it.
   own_radius = max(scatter.radius, own_radius_per_spacing * scatter.spacing.of(dots + 2))
@@ -106,12 +109,15 @@ fn start_round(scatter: Scatter, mask: Mask, inks: InkCount, dots: Size, adding:
 
   own_share = share_halfway(dots + adding, adding, mask.size())
   all_share = share_halfway((dots + adding) * inks, adding * inks, mask.size())
-  var background = scatter.background(mask.tile, of_own, own_share)
-  for cell, amount in scatter.background(mask.tile, of_all, all_share) {
-    background[cell] += amount / 2 + jitter_strength * scatter.jitter[cell]
-  }
+  for_own = scatter.background(mask.tile, of_own, own_share)
+  for_all = scatter.background(mask.tile, of_all, all_share)
+  var room = List.filled_by(for_own.size, cell => {
+    max_crowding - (for_own[cell] + for_all[cell] / 2 + jitter_strength * Int(scatter.jitter[cell]))
+  })
 
-  Round { of_own, of_all, background }
+  thin = scatter.parts_among(max(1, dots)).filter(part => part.is_thin)
+  set_aside(thin, edit room, max_crowding)
+  Round { of_own, of_all, thin, room }
 }
 
 // The turn of the ink that has these dots.
@@ -123,7 +129,7 @@ fn start_turn(
   take is_free: List<Bool>,
 ) -> Turn {
   from scatter
-  proved require round.background.size == is_free.size and tile.usable.size == is_free.size
+  proved require round.room.size == is_free.size and tile.usable.size == is_free.size
   proved require scatter.jitter.size == is_free.size and every cell in own { cell < is_free.size }
   claim never panics
   claim result.gaps.is_free == old is_free
@@ -132,12 +138,11 @@ fn start_turn(
   for cell in own { is_own[cell] = true }
   is_taken = List.filled_by(is_free.size, cell => tile.usable[cell] and not is_free[cell])
   dots = max(1, own.size)
-  thin = scatter.parts_among(dots).filter(part => part.is_thin)
   depth = (depth_per_spacing * scatter.spacing.of(dots)).to_int_clamped(0, is_free.size)
-  gaps = Gaps(round.of_own, is_free, round.room(is_own, is_taken, thin))
-  if scatter.thin_cells is some(found) and not thin.is_empty() {
+  gaps = Gaps(round.of_own, is_free, round.room_left(is_own, is_taken))
+  if scatter.thin_cells is some(found) and not round.thin.is_empty() {
     along_paths = PathCrowd(tile, found.paths, own, dots, narrowing * scatter.spacing.of(dots))
-    rations = Rations(thin, found.kinds, along_paths, gaps.is_free)
+    rations = Rations(round.thin, found.kinds, along_paths, gaps.is_free)
     return Turn(gaps, depth, rations)
   }
 
@@ -145,23 +150,18 @@ fn start_turn(
 }
 
 // How much room each cell has for an ink's next dot.
-fn Round.room(self, is_own: [Bool], is_taken: [Bool], thin: [Part]) -> List<Int> {
-  proved require is_own.size == @background.size and is_taken.size == @background.size
-  proved require are_parts_of(thin, @background.size)
+fn Round.room_left(self, is_own: [Bool], is_taken: [Bool]) -> List<Int> {
+  proved require is_own.size == @room.size and is_taken.size == @room.size
   claim never panics
-  claim result.size == @background.size and every amount in result { 0 <= amount <= max_room }
+  claim result.size == @room.size and every amount in result { 0 <= amount <= max_room }
 
   (by_own, by_all) = (blur_all(@of_own, is_own), blur_all(@of_all, is_taken))
-  var room = List.filled_by(by_own.size, cell => {
-    max_crowding - (@background[cell] + by_own[cell] + by_all[cell] / 2)
-  })
+  var left = List.filled_by(by_own.size, cell => @room[cell] - by_own[cell] - by_all[cell] / 2)
 
-  // The blurs misjudge thin cells, so those start each turn level. That shows once the rest run
-  // out.
-  for part in thin {
-    for cell in part.cells { room[cell] = max_crowding }
+  // The blurs misjudge thin cells, so those start each turn level, though still behind the rest.
+  for part in @thin {
+    for cell in part.cells { left[cell] = 0 }
   }
 
-  set_aside(thin, edit room, max_crowding)
-  room
+  left
 }

@@ -57,7 +57,7 @@ pub fn set_aside(parts: [Part], edit scores: [Int], most: Int) {
   proved require are_parts_of(parts, scores.size) and 0 <= most <= max_crowding
   proved require every score in scores { 0 <= score <= most }
   claim never panics
-  claim every score in scores { 0 <= score <= most + lead_over(most) }
+  claim every cell, score in old scores { score <= scores[cell] <= score + lead_over(most) }
 
   if parts.is_empty() { return }
   for cell, is_in_part in mark_cells(parts, scores.size) {
