@@ -50,6 +50,19 @@ fn seconds_for(tile: Tile) -> F64 {
   (Clock.monotonic() - start).float_seconds()
 }
 
+// A shared machine may run at half its speed for a few seconds. That only ever adds time, so if the
+// tile seems too slow, both are timed again, and the quickest run of each counts.
+fn slowdown_of(tile: Tile, first_open: F64) -> F64 {
+  var open = first_open, reserved = seconds_for(tile)
+  for _ in 0..3 {
+    if reserved / open <= most_slowdown { break }
+    open = min(open, seconds_for(Tile(tile.width, tile.height)))
+    reserved = min(reserved, seconds_for(tile))
+  }
+
+  reserved / open
+}
+
 fn main() -> u8 {
   var code: u8 = 0
   for (width, height) in [(60 * 1440, 1), (1, 50_000), (4, 25_000), (25_000, 4), (400, 400)] {
@@ -59,7 +72,7 @@ fn main() -> u8 {
       // too.
       if layout is :solid_and_sparse | :solid_and_dense and width != height { continue }
 
-      slowdown = seconds_for(laid_out(width, height, layout)) / open
+      slowdown = slowdown_of(laid_out(width, height, layout), open)
       if slowdown > most_slowdown {
         Console.print("{width} by {height}, {layout.name}: {slowdown.to_fixed(1)} times as long")
         code = 1
